@@ -1,0 +1,21 @@
+# Notes
+
+## Open questions about the spec
+SPEC.md is a short brief, so these were decided here.
+- **Which boundaries count?** Rounding to nearest changes at the midpoints between floats, and
+  rounding up, down or toward zero changes at the floats themselves. Both count, unless the tester
+  chooses one kind.
+- **What are "the extra bits needed"?** The least n for which the true answer is at least 2^-n ulp
+  from the boundary. The closeness threshold is given in the same unit.
+- **Where does an answer go that is exactly a midpoint,** such as 10^23 in binary64? It's neither
+  representable nor a miss, so it has a third list, of exact ties.
+- **Is an answer that vanishes "near" the boundary at zero?** No, or every large negative input of
+  exp would be a hardest case. An answer below a quarter of the smallest subnormal isn't listed.
+
+## Rules that must always hold
+1. No hard input is missed: a stretch is skipped only when its error bound shows that it holds none.
+2. The list is the one that I'd get by checking each input individually: the same inputs, in
+   rising order, once each.
+3. Every answer that's printed is correctly rounded, and its count of extra bits is exact.
+4. An exactly representable answer is always listed, and never among the near misses.
+5. Every float in the range that I asked for is searched, and none outside it.
