@@ -1,0 +1,85 @@
+// Where an exact number lies among a format's floats, and so how it rounds and how narrowly.
+import big { Integer, Nat }
+import ./formats { Format, Ordinal }
+
+// A number's place on the line of floats. Every number between two with the same place has it too.
+pub type Place =
+  | vanishing    // not zero, but below a quarter of the smallest subnormal
+  | overflowing  // at least the power of two that follows the largest float
+  | among_floats(Position)
+
+// The extra bits for a boundary are the least n for which it's at least 2^-n ulp away. They're none
+// for a number that's exactly on it.
+pub data Position {
+  is_negative: Bool,
+  // The ordinal of the magnitude, rounded down.
+  truncated: Ordinal,
+  // Which quarter of the way from there to the next float the magnitude is in, from 0 to 3.
+  quarter: Int,
+  bits_for_float: Int?,
+  bits_for_midpoint: Int?,
+}
+
+// Returns the place of mantissa * 2^exponent.
+pub fn place(format: Format, mantissa: Integer, exponent: Int) -> Place {
+  if mantissa.is_zero() { return :among_floats(position(format, mantissa, 2, 0)) }
+
+  binade = mantissa.magnitude.bit_length() - 1 + exponent
+  if binade > format.max_exponent { return :overflowing }
+  if binade < format.min_ulp_exponent() - 2 { return :vanishing }
+
+  ulp_exponent = max(binade - format.precision + 1, format.min_ulp_exponent())
+  doublings = ulp_exponent - format.min_ulp_exponent()
+  fraction_bits = ulp_exponent - exponent
+  if fraction_bits < 2 {
+    return :among_floats(position(format, mantissa.shl(2 - fraction_bits), 2, doublings))
+  }
+
+  :among_floats(position(format, mantissa, fraction_bits, doublings))
+}
+
+// `ulps` is in fixed point, and its ulp is the smallest subnormal times 2^doublings.
+fn position(format: Format, ulps: Integer, fraction_bits: Size, doublings: Int) -> Position {
+  require fraction_bits >= 2
+
+  quarters =
+    Int(ulps.magnitude.shr(fraction_bits - 2).to_u64() else panic("it has 55 bits at most"))
+  quarter = quarters % 4
+  fraction = ulps.magnitude.low_bits(fraction_bits).to_integer()
+  half = Integer.from_int(1).shl(fraction_bits - 1)
+  from_midpoint = fraction.sub(half)
+  from_float = if quarter < 2 { fraction } else { from_midpoint.sub(half) }
+  Position {
+    is_negative: ulps.negative,
+    truncated: doublings * format.binade_size() + quarters / 4,
+    quarter,
+    bits_for_float: extra_bits(from_float.magnitude, fraction_bits),
+    bits_for_midpoint: extra_bits(from_midpoint.magnitude, fraction_bits),
+  }
+}
+
+fn extra_bits(distance: Nat, fraction_bits: Size) -> Int? {
+  if distance.is_zero() { none } else { fraction_bits + 1 - distance.bit_length() }
+}
+
+pub fn Position.is_float(self) -> Bool { @bits_for_float is none }
+pub fn Position.is_midpoint(self) -> Bool { @bits_for_midpoint is none }
+
+// Rounds toward minus infinity.
+pub fn Position.down(self) -> Ordinal {
+  if @is_negative { -@magnitude_rounded_up() } else { @truncated }
+}
+
+// Rounds toward plus infinity.
+pub fn Position.up(self) -> Ordinal {
+  if @is_negative { -@truncated } else { @magnitude_rounded_up() }
+}
+
+// Rounds to the nearest float, and a tie to the even one.
+pub fn Position.nearest(self) -> Ordinal {
+  rounds_away = if @is_midpoint() { @truncated % 2 == 1 } else { @quarter >= 2 }
+  magnitude = @truncated + Int(rounds_away)
+  if @is_negative { -magnitude } else { magnitude }
+}
+
+fn Position.magnitude_rounded_up(self) -> Ordinal { @truncated + Int(not @is_float()) }
