@@ -16,6 +16,19 @@ pub table Format | precision: Int | max_exponent: Int {
 // The number significand * 2^exponent.
 pub data Float { significand: Int, exponent: Int }
 
+// Returns the same number with an odd significand, or zero with an exponent of 0.
+pub fn Float.reduced(self) -> Float {
+  if @significand == 0 { return Float { significand: 0, exponent: 0 } }
+  zeros = @significand.trailing_zeros()
+  Float { significand: @significand >> zeros, exponent: @exponent + zeros }
+}
+
+// Returns none unless the number is whole and fits.
+pub fn Float.to_int(self) -> Int? {
+  odd = @reduced()
+  if 0 <= odd.exponent < 63 { odd.significand.checked_mul(1 << odd.exponent) } else { none }
+}
+
 // Returns the exponent of the smallest subnormal.
 pub fn Format.min_ulp_exponent(self) -> Int { 2 - @max_exponent - @precision }
 

@@ -1,0 +1,63 @@
+import ./literal
+
+fn answer_at(function: Function, format: Format, text: Str) -> Answer {
+  input = literal.parse(format, text) else panic("it's a number")
+  expect input.down == input.up
+  function.answer(format, input.down)
+}
+
+fn position_at(function: Function, format: Format, text: Str) -> Position {
+  :finite(position, _) = answer_at(function, format, text) else panic("it's in range")
+  position
+}
+
+test "the hardest binary64 logarithm, which Lefèvre and Muller found" {
+  found = position_at(:log, :binary64, "0x1.62a88613629b6p+678")
+  expect Format.binary64.hex(found.nearest()) == "0x1.d6479eba7c971p+8"
+  expect found.bits_for_float == 66  // mpmath puts it 2^-65.15 ulp away.
+}
+
+test "the precision rises as far as an input needs" {
+  above = position_at(:exp, :binary64, "0x1p-1074")
+  expect above.bits_for_float == 1022 and above.down() == Int(F64(1).bits())
+  below = position_at(:exp, :binary64, "-0x1p-1074")
+  expect below.bits_for_float == 1022 and below.up() == Int(F64(1).bits())
+}
+
+test "exact answers and exact ties" {
+  expect position_at(:exp, :binary64, "0").is_float()
+  expect position_at(:log, :binary64, "1").is_float()
+  expect position_at(:log2, :binary64, "0x1p-1074").is_float()
+  expect position_at(:log10, :binary64, "1e22").is_float()
+  expect position_at(:exp10, :binary64, "22").is_float()
+  expect position_at(:exp10, :binary64, "23").is_midpoint()
+  expect position_at(:exp2, :binary64, "-1075").is_midpoint()
+  expect position_at(:exp2, :binary64, "-1076").bits_for_midpoint == 2
+}
+
+test "inputs with no answer in range" {
+  expect answer_at(:log, :binary64, each("0", "-1")) == :undefined
+  expect answer_at(:exp, :binary64, each("710", "2047", "0x1p1023")) == :overflowing
+  expect answer_at(:exp10, :binary64, each("-325", "-2047", "-0x1p1023")) == :vanishing
+  expect answer_at(:exp2, :binary64, "1024") == :overflowing
+}
+
+test "answers agree with the machine's, to within its error" (function: Function, draw: u32) {
+  input = Int(draw >> 1) % Format.binary32.infinity()
+  x = F64(F32.from_bits(u32(input)))
+  expected = match function {
+    :exp => x.exp()
+    :exp2 => F64(2).pow(x)
+    :exp10 => F64(10).pow(x)
+    :log => x.ln()
+    :log2 => x.log2()
+    :log10 => x.log10()
+  }
+
+  if function.answer(:binary32, input) is :finite(position, _) {
+    expect position.down().abs() == Int(F32(expected).abs().bits())
+      or position.up().abs() == Int(F32(expected).abs().bits())
+  } else {
+    expect not F32(expected).is_finite()
+  }
+}
