@@ -1,0 +1,25 @@
+import big { Integer }
+
+// Classifies the binary16 answer 1 + ulps / 256.
+fn kind_of(mode: Rounding, min_bits: MinBits, ulps: Int) -> Kind? {
+  place = rounding.place(:binary16, Integer.from_int((1 << 18) + ulps), -18)
+  :among_floats(answer) = place else panic("it's in range")
+  Query { function: :exp, format: :binary16, rounding: mode, min_bits }.classify(answer)
+}
+
+test "the threshold includes answers that need just that many bits" {
+  expect kind_of(:any, 7, each(2, 3, 253, 254)) == :near(:float, 7)
+  expect kind_of(:any, 7, each(125, 126, 130, 131)) == :near(:midpoint, 7)
+  expect kind_of(:any, 7, each(4, 124, 132, 252)) is none
+}
+
+test "each rounding has its own boundaries" {
+  expect kind_of(:nearest, 7, 1) is none and kind_of(:directed, 7, 1) == :near(:float, 8)
+  expect kind_of(:directed, 7, 129) is none and kind_of(:nearest, 7, 129) == :near(:midpoint, 8)
+}
+
+test "exact answers are always listed, and ties wherever they matter" {
+  expect kind_of(each(Rounding.all), each(1, 1000), 0) == :exact
+  expect kind_of(each(:any, :nearest), each(1, 1000), 128) == :tie
+  expect kind_of(:directed, 2, 128) is none
+}

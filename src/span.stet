@@ -1,0 +1,24 @@
+import ./formats { Ordinal }
+
+// Consecutive floats, including both ends.
+pub data Span { first: Ordinal, last: Ordinal } where first <= last
+
+// All of binary64 has too many floats for an Int.
+pub fn Span.size(self) -> i128 { i128(@last) - @first + 1 }
+
+pub fn Span.has(self, input: Int) -> Bool { @first <= input <= @last }
+
+// Cuts at the roundest ordinal inside, so that zero and the ends of binades are the first cuts.
+pub fn Span.split(self) -> (Span, Span) {
+  require @first < @last
+  claim result.0.first == @first, result.1.first == result.0.last + 1, result.1.last == @last
+
+  cut = if @first < 0 <= @last {
+    0
+  } else {
+    low_bits = u64(@first ^ @last).bit_width() - 1
+    (@last >> low_bits) << low_bits
+  }
+
+  (Span { first: @first, last: cut - 1 }, Span { first: cut, last: @last })
+}
