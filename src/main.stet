@@ -1,1 +1,70 @@
-fn main() {}
+import cli
+import io
+import ./cases { MinBits, Query, Rounding }
+import ./formats { Format }
+import ./functions { Function }
+import ./literal
+import ./report { Report }
+import ./search { Search }
+import ./span { Span }
+
+// Lists the inputs whose exponential or logarithm is hardest to round.
+data Options {
+  function: Function,
+  format: Format = :binary64,
+  from: Text,                 // the lowest input, such as 1.5, -2e-3 or 0x1.8p+0
+  to: Text,                   // the highest input
+  bits: MinBits,              // list answers that need at least N extra bits
+  rounding: Rounding = :any,  // whose boundaries count
+}
+
+Options is cli.Cli {
+  function as "FUNCTION",
+  format as "--format",
+  from as "--from X",
+  to as "--to X",
+  bits as "--bits N",
+  rounding as "--rounding"
+}
+
+table RangeError | message: LogLine {
+  bad_from       | "--from has to be a finite number, in decimal or hexadecimal"
+  bad_to         | "--to has to be a finite number, in decimal or hexadecimal"
+  empty          | "the format has no float from --from up to --to"
+}
+
+fn Options.range(self) -> Span {
+  from = literal.parse(@format, @from) else fail RangeError.bad_from
+  to = literal.parse(@format, @to) else fail RangeError.bad_to
+  if from.up > to.down { fail RangeError.empty }
+  Span { first: from.up, last: to.down }
+}
+
+fn print_cases(query: Query, range: Span) {
+  var search = Search.new(query, range), report = Report.new(query, range)
+  io.write_stdout(report.opening())
+  while search.next() is some(findings) {
+    lines = report.add(findings)
+    if not lines.is_empty() { io.write_stdout(lines) }
+  }
+
+  io.write_stdout(report.closing())
+  io.print_error("hardround: {report.summary()}")
+}
+
+fn main() -> u8 {
+  options = cli.read<Options>("hardround") catch e { return cli.report(e) }
+  range = options.range() catch e { return cli.report(cli.invalid("hardround", e.message)) }
+  query = Query {
+    function: options.function,
+    format: options.format,
+    rounding: options.rounding,
+    min_bits: options.bits,
+  }
+
+  print_cases(query, range) catch e {
+    return io.report(1, "hardround: the list is incomplete: {e}")
+  }
+
+  0
+}

@@ -1,0 +1,67 @@
+// The listing. Near misses are written as they're found. Exact answers and ties are few, and wait
+// for their own sections at the end.
+import ./cases { Case, Query }
+import ./formats { Format }
+import ./search { Findings }
+import ./span { Span }
+
+pub type Report {
+  query: Query,
+  range: Span,
+  near_count: Int = 0,
+  exact: List<Case> = [],
+  ties: List<Case> = [],
+  evaluated: Int = 0,
+  out_of_range: i128 = 0,
+}
+
+pub fn Report.new(query: Query, range: Span) -> Report { Report { query, range } }
+
+pub fn Report.opening(self) -> Text {
+  format = @query.format
+  "# {@query.function.name} in {format.name}, "
+    + "from {format.hex(@range.first)} to {format.hex(@range.last)}, "
+    + "{@query.rounding.name} rounding, at least {@query.min_bits.with_noun("extra bit", "extra bits")}\n"
+    + "# Near misses: input nearest down up extra_bits boundary\n"
+}
+
+// Returns the lines that can be written now.
+pub fn Report.add(edit self, findings: Findings) -> Text {
+  @evaluated += findings.evaluated
+  @out_of_range += findings.out_of_range
+  var lines = ""
+  for case in findings.cases {
+    match case.kind {
+      :near(boundary, extra_bits) => {
+        @near_count += 1
+        lines.add("near {roundings(@query.format, case)} {extra_bits} {boundary.name}\n")
+      }
+      :exact => @exact.push(case)
+      :tie => @ties.push(case)
+    }
+  }
+
+  lines
+}
+
+pub fn Report.closing(self) -> Text {
+  format = @query.format
+  var lines = "# Exact answers: input answer\n"
+  for case in @exact {
+    lines.add("exact {format.hex(case.input)} {format.hex(case.answer.nearest())}\n")
+  }
+
+  lines.add("# Exact ties: input nearest down up\n")
+  for case in @ties { lines.add("tie {roundings(format, case)}\n") }
+  lines
+}
+
+pub fn Report.summary(self) -> Text {
+  "inputs {@range.size()}, out of range {@out_of_range}, evaluated {@evaluated}, "
+    + "near misses {@near_count}, exact answers {@exact.size}, exact ties {@ties.size}"
+}
+
+fn roundings(format: Format, case: Case) -> Text {
+  columns = [case.input, case.answer.nearest(), case.answer.down(), case.answer.up()]
+  columns.map(ordinal => format.hex(ordinal)).join(" ")
+}
