@@ -20,10 +20,10 @@ pub data Window { radius: Radius, width: Width }
 // What's known about the steps at which a line is in a window.
 pub type Sighting = clear | only_at(Int) | unsure
 
-type Stride = Int where -(1 << 60) <= it <= 1 << 60
+pub type Stride = Int where -(1 << 60) <= it <= 1 << 60
 
 // Any two strides give a true answer. Bad ones only give `unsure`.
-pub type Strides { first: Stride = 0, second: Stride = 0 }
+pub data Strides { first: Stride = 0, second: Stride = 0 }
 
 const turn = i128(1) << 64
 const half_turn = i128(1) << 63
