@@ -1,0 +1,67 @@
+import random
+import ./cases { Rounding }
+import ./formats { Format }
+
+// Returns the answer's distance above the nearest of the rounding's boundaries, as the cubic's
+// height measures it, rounded down.
+fn true_height(answer: Ball, ulp_exponent: Int, rounding: Rounding) -> Int {
+  ulps = answer.shifted(-ulp_exponent)
+  in_boundaries = match rounding {
+    :any => ulps.shifted(1)
+    :nearest => ulps.add(Ball.exact(-1, -1))
+    :directed => ulps
+  }
+
+  Int(fraction(in_boundaries.fixed(128)) >> 64)
+}
+
+test "the cubic is within its error bound of the true answers" (
+  function: Function,
+  format: Format,
+  rounding: Rounding,
+  seed: u64,
+) {
+  var rng = random.new(seed)
+  one = format.max_exponent * format.binade_size()
+  start = one - 8 * format.binade_size() + rng.below(11 * format.binade_size())
+  sign = if function.is_logarithm or rng.below(2) == 0 { 1 } else { -1 }
+
+  // The longest block that's accepted has the largest error.
+  for size_bits in reverse 1..=min(format.precision - 2, 32) {
+    count = 1 << size_bits
+    first = if sign > 0 { start - start % count } else { -start + start % count - count + 1 }
+    :finite(first_at, first_answer) = function.answer(format, first) else return
+    :finite(last_at, last_answer) = function.answer(format, first + count - 1) else return
+    ulp_exponent = format.decode(first_at.truncated).exponent
+    if ulp_exponent != format.decode(last_at.truncated).exponent { continue }
+
+    block = Block {
+      first_input: format.decode(first),
+      count,
+      first_answer,
+      last_answer,
+      ulp_exponent,
+    }
+
+    query = Query { function, format, rounding, min_bits: 1000 }
+    found = approximate(query, block) else continue
+    for step in [0, count - 1, rng.below(count)] {
+      :finite(_, answer) = function.answer(format, first + step) else panic("it's between the ends")
+      difference = found.cubic.height(step) -% true_height(answer, ulp_exponent, rounding)
+      expect difference.abs() <= found.tolerance
+    }
+
+    return
+  }
+}
+
+test "a binary64 block of a billion inputs is followed to 32 bits" {
+  first = Int(F64(1.5).bits())
+  :finite(_, first_answer) = Function.exp.answer(:binary64, first) else panic("it's in range")
+  :finite(_, last_answer) =
+    Function.exp.answer(:binary64, first + (1 << 30) - 1) else panic("so is this")
+  first_input = Format.binary64.decode(first)
+  block = Block { first_input, count: 1 << 30, first_answer, last_answer, ulp_exponent: -50 }
+  query = Query { function: :exp, format: :binary64, rounding: :any, min_bits: 60 }
+  expect approximate(query, block) is some(found) and found.tolerance < 1 << 32
+}
