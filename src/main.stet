@@ -1,6 +1,7 @@
 import cli
 import io
 import ./cases { MinBits, Query, Rounding }
+import ./examiner { Examiner, Method }
 import ./formats { Format }
 import ./functions { Function }
 import ./literal
@@ -16,6 +17,7 @@ data Options {
   to: Text,                   // the highest input
   bits: MinBits,              // list answers that need at least N extra bits
   rounding: Rounding = :any,  // whose boundaries count
+  exhaustive: Bool,           // skip nothing, and check each input individually
 }
 
 Options is cli.Cli {
@@ -40,8 +42,8 @@ fn Options.range(self) -> Span {
   Span { first: from.up, last: to.down }
 }
 
-fn print_cases(query: Query, range: Span) {
-  var search = Search.new(query, range), report = Report.new(query, range)
+fn print_cases(query: Query, range: Span, method: Method) {
+  var search = Search.new(Examiner.new(query, method), range), report = Report.new(query, range)
   io.write_stdout(report.opening())
   while search.next() is some(findings) {
     lines = report.add(findings)
@@ -62,7 +64,7 @@ fn main() -> u8 {
     min_bits: options.bits,
   }
 
-  print_cases(query, range) catch e {
+  print_cases(query, range, if options.exhaustive { :exhaustive } else { :filtered }) catch e {
     return io.report(1, "hardround: the list is incomplete: {e}")
   }
 

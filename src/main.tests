@@ -35,6 +35,16 @@ test "the summary goes to standard error" with scenarios {
   })
 }
 
+test "--exhaustive evaluates every input, and prints the same list" with scenarios {
+  with_tool(() => {
+    arguments = "log --format binary32 --from 3 --to 3.001 --bits 12"
+    (filtered, exhaustive) = (run_command(arguments), run_command("{arguments} --exhaustive"))
+    expect filtered.stdout == exhaustive.stdout and filtered.stdout.contains("near 0x")
+    expect exhaustive.stderr.contains("inputs 4195, out of range 0, evaluated 4195,")
+    expect not filtered.stderr.contains("evaluated 4195,")
+  })
+}
+
 test "the range's ends are rounded inward" with scenarios {
   with_tool(() => {
     expect run_command("exp --format binary16 --from 1.0001 --to 1.0029 --bits 1").stdout

@@ -1,8 +1,8 @@
 // The listing. Near misses are written as they're found. Exact answers and ties are few, and wait
 // for their own sections at the end.
 import ./cases { Case, Query }
+import ./examiner { Findings }
 import ./formats { Format }
-import ./search { Findings }
 import ./span { Span }
 
 pub type Report {

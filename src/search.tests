@@ -1,17 +1,76 @@
-fn run(query: Query, range: Span) -> Findings {
-  var search = Search.new(query, range), all = Findings {}
-  while search.next() is some(findings) {
-    all.cases.extend(findings.cases)
-    all.evaluated += findings.evaluated
-    all.out_of_range += findings.out_of_range
-  }
+import random
+import ./cases { Query, Rounding }
+import ./examiner { Method }
+import ./formats { Format }
+import ./functions { Function }
 
+fn run(query: Query, range: Span, method: Method) -> Findings {
+  var search = Search.new(Examiner.new(query, method), range), all = Findings {}
+  while search.next() is some(findings) { all.add(findings) }
   all
 }
 
 test "every input is visited once, in order" {
   query = Query { function: :log, format: :binary16, rounding: :any, min_bits: 1 }
-  found = run(query, Span { first: -1500, last: 3000 })
+  found = run(query, Span { first: -1500, last: 3000 }, each(Method.all))
   expect found.cases.map(case => case.input) == List.filled_by(3000, i => i + 1)
   expect found.out_of_range == 1501
+}
+
+fn expect_same_as_exhaustive(query: Query, range: Span) {
+  (filtered, exhaustive) = (run(query, range, :filtered), run(query, range, :exhaustive))
+  expect filtered.cases == exhaustive.cases
+  expect filtered.out_of_range == exhaustive.out_of_range
+}
+
+test "filtering loses nothing on a random range" (
+  function: Function,
+  format: Format,
+  rounding: Rounding,
+  seed: u64,
+) {
+  var rng = random.new(seed)
+  binades = rng.below(format.precision + 14) - format.precision - 4
+  start = max(format.max_exponent + binades, 0) * format.binade_size()
+
+  // Half of the ranges cross from one binade to the next.
+  magnitude = start + if rng.below(2) == 0 { rng.below(format.binade_size()) } else { 0 }
+  center = if function.is_logarithm or rng.below(2) == 0 { magnitude } else { -magnitude }
+  expect_same_as_exhaustive(
+    Query { function, format, rounding, min_bits: 1 + rng.below(11) },
+    Span { first: center - rng.below(150), last: center + rng.below(150) },
+  )
+}
+
+fn binary64(x: F64) -> Int {
+  if x < 0.0 { -Int(x.abs().bits()) } else { Int(x.bits()) }
+}
+
+test "filtering loses nothing where answers overflow, vanish or become subnormal" {
+  center =
+    binary64(each(709.782712893384, -708.3964185322641, -745.1332191019412, -745.8263662825011))
+  expect_same_as_exhaustive(
+    Query { function: :exp, format: :binary64, rounding: each(Rounding.all), min_bits: each(2, 7) },
+    Span { first: center - 500, last: center + 500 },
+  )
+}
+
+test "the hardest binary64 logarithm is found among ten billion inputs" {
+  hardest = ((1023 + 678) << 52) + 0x6_2a88_6136_29b6
+  found = run(
+    Query { function: :log, format: :binary64, rounding: :any, min_bits: 55 },
+    Span { first: hardest - 7_000_000_000, last: hardest + 3_000_000_000 },
+    :filtered,
+  )
+  expect found.cases.map(case => (case.input, case.kind)) == [(hardest, :near(:float, 66))]
+  expect found.evaluated < 100
+}
+
+test "where exp is flat, 2^62 inputs are skipped at once" {
+  found = run(
+    Query { function: :exp, format: :binary64, rounding: :nearest, min_bits: 20 },
+    Span { first: binary64(-1e-18), last: binary64(1e-18) },
+    :filtered,
+  )
+  expect found.cases.map(case => (case.input, case.kind)) == [(0, :exact)]
 }

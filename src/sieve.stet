@@ -107,7 +107,8 @@ fn Sieve.halve(edit self, start: Int, end: Int, bend: Bend, strides: Strides) {
   @search_stretch(middle, end, bend, strides)
 }
 
-fn Sieve.search_stretch(edit self, start: Int, end: Int, bend: Bend, take strides: Strides) {
+fn Sieve.search_stretch(edit self, start: Int, end: Int, bend: Bend, hint: Strides) {
+  var strides = copy hint
   radius = (end - start) / 2
   fit = bend.fit(radius, @tolerance)
   center = start + radius
