@@ -7,6 +7,7 @@
 //
 // The next stretch has almost the same slope, so it starts from the same strides. Most stretches
 // then need no division at all.
+import hint
 
 pub type Radius = Int where 0 <= it <= 1 << 32
 pub type Width = Int where 0 <= it
@@ -25,30 +26,18 @@ pub type Stride = Int where -(1 << 60) <= it <= 1 << 60
 // Any two strides give a true answer. Bad ones only give `unsure`.
 pub data Strides { first: Stride = 0, second: Stride = 0 }
 
+// A long stride's rise changes quickly with the slope, so it would have to be replaced for nearly
+// every stretch. But the other stride is then flat enough to rule out most stretches by itself.
+const long_stride_in_radii = 16
+
 const turn = i128(1) << 64
 const half_turn = i128(1) << 63
 
-// Looks for the line in the window, and takes steps of Euclid's algorithm if that needs them.
-pub fn Strides.look(edit self, line: Line, window: Window) -> Sighting {
-  sighting = @look_with_both(line, window)
-  if sighting is not :unsure { return sighting }
-
-  if not @is_basis(line.slope) { self = Strides.start(line.slope) }
-  @reduce(line.slope, window)
-
-  // If the slope is close to a simple fraction, only one stride is good, but it's very good.
-  if rules_out(@first, line, window) or rules_out(@second, line, window) { return :clear }
-  @look_with_both(line, window)
-}
-
 // If the line is at height y at step t, then stride * y - rise * t = stride * value, give or take
-// whole turns. This bounds the left side, for any y and t in the window.
+// whole turns. This bounds the left side, for any y and t in the window. Below half a turn, it
+// leaves no room for a whole one, and the equation is exact.
 fn reach(stride: Stride, slope: Int, window: Window) -> i128 {
   i128(stride.abs()) * window.width + i128(stride *% slope).abs() * window.radius
-}
-
-fn rules_out(stride: Stride, line: Line, window: Window) -> Bool {
-  i128(stride *% line.value).abs() > reach(stride, line.slope, window)
 }
 
 // Returns true if every step can be made of the two strides.
@@ -56,48 +45,96 @@ fn Strides.is_basis(self, slope: Int) -> Bool {
   i128(@first) * (@second *% slope) - i128(@second) * (@first *% slope) == turn
 }
 
-fn Strides.look_with_both(self, line: Line, window: Window) -> Sighting {
-  if reach(@first, line.slope, window) >= half_turn
-      or reach(@second, line.slope, window) >= half_turn
-      or not @is_basis(line.slope) {
-    return :unsure
-  }
+inline fn rules_out(stride: Stride, line: Line, window: Window) -> Bool {
+  i128(stride *% line.value).abs() > reach(stride, line.slope, window)
+}
 
-  // Neither stride's equation has room for a whole turn, so both are exact. Solve them for t.
+pub fn Strides.look(self, line: Line, window: Window) -> Sighting {
+  // If the slope is close to a simple fraction, only one stride is good, but it's usually enough.
+  if rules_out(@first, line, window) or rules_out(@second, line, window) { return :clear }
+  if reach(@first, line.slope, window) >= half_turn { return :unsure }
+  if reach(@second, line.slope, window) >= half_turn { return :unsure }
+  if not @is_basis(line.slope) { return :unsure }
+
+  // Solve the two equations for t.
   step =
     Int((i128(@second) * (@first *% line.value) - i128(@first) * (@second *% line.value)) >> 64)
   height = line.value +% line.slope *% step
-  if -window.width <= height <= window.width and -window.radius <= step <= window.radius {
+  if is_within(height, window.width) and is_within(step, window.radius) {
     :only_at(step)
   } else {
     :clear
   }
 }
 
-// Takes Euclid's first step, which divides a whole turn by the slope.
-fn Strides.start(slope: Int) -> Strides {
-  if slope == 0 { return Strides { first: 1 } }
-  Strides { first: 1, second: Stride.of(-turn / slope) else 0 }
+// Returns a number of lines, from the first on, that all stay out of the window. It stops at one
+// that needs other strides or a closer look. The search spends most of its time here.
+pub fn Strides.count_clear(self, lines: [Line], window: Window) -> Size {
+  long = long_stride_in_radii * window.radius
+  if @first.abs() > long { return count_clear_with_one(@second, lines, window) }
+  if @second.abs() > long { return count_clear_with_one(@first, lines, window) }
+  count_clear_with_two(@first, @second, lines, window)
 }
 
-// Divides the larger rise by the smaller, until both are small enough or a stride is too long.
-fn Strides.reduce(edit self, slope: Int, window: Window) {
+fn count_clear_with_one(stride: Stride, lines: [Line], window: Window) -> Size {
+  lines.find_where(line => not rules_out(stride, line, window)) else lines.size
+}
+
+fn count_clear_with_two(first: Stride, second: Stride, lines: [Line], window: Window) -> Size {
+  hint.no_inline()
+
+  // While both rises are within max_rise, both equations are exact.
+  room = Width.of(half_turn - 1 - i128(max(first.abs(), second.abs())) * window.width) else return 0
+  max_rise = room / max(window.radius, 1)
+
+  // Solving them for y gives determinant * y = cross. So in the window, cross has a small bound.
+  max_determinant = i128(first.abs() + second.abs()) * max_rise
+  max_cross = Width.of(((max_determinant >> 64) + 1) * window.width + 1) else return 0
+  for at, line in lines {
+    (first_rise, second_rise) = (first *% line.slope, second *% line.slope)
+    if not is_within(first_rise, max_rise) or not is_within(second_rise, max_rise) { return at }
+    cross = turns(second_rise, first *% line.value) - turns(first_rise, second *% line.value)
+    if is_within(cross, max_cross) { return at }
+  }
+
+  lines.size
+}
+
+// Returns the whole turns in a product.
+inline fn turns(a: Int, b: Int) -> Int { Int((i128(a) * b) >> 64) }
+
+// This takes one comparison.
+inline fn is_within(n: Int, limit: Width) -> Bool { u64.wrap(n +% limit) <= 2 * u64(limit) }
+
+// Takes steps of Euclid's algorithm until both rises are small, or a stride would be too long.
+pub fn Strides.adapt(edit self, slope: Int, window: Window) {
+  if not @is_basis(slope) { self = Strides.start(slope) }
+
+  // The rises get most of the half turn, since a stride is seldom long enough to need much of it.
+  small_rise = u64(half_turn / 8 * 7) / u64(max(window.radius, 1))
   loop {
     (first_rise, second_rise) = (@first *% slope, @second *% slope)
+    if max(magnitude(first_rise), magnitude(second_rise)) <= small_rise { return }
     if magnitude(first_rise) > magnitude(second_rise) {
-      @first = shortened(@first, @second, slope, window) else return
+      @first = remainder(@first, @second, slope, window) else return
     } else {
-      @second = shortened(@second, @first, slope, window) else return
+      @second = remainder(@second, @first, slope, window) else return
     }
   }
 }
 
-// Returns a stride with a smaller rise than `steep` has, or none if that wouldn't help.
-fn shortened(steep: Stride, flat: Stride, slope: Int, window: Window) -> Stride? {
-  if reach(steep, slope, window) < half_turn { return none }
-  quotient = try (steep *% slope).checked_div(flat *% slope)
-  stride = try Stride.of(steep - i128(quotient) * flat)
-  if reach(stride, slope, window) < reach(steep, slope, window) { stride } else { none }
+// Takes Euclid's first step, which divides a whole turn by the slope.
+fn Strides.start(slope: Int) -> Strides {
+  Strides { first: 1, second: if slope == 0 { 0 } else { Stride.of(-turn / slope) else 0 } }
 }
 
-fn magnitude(n: Int) -> u64 { u64(i128(n).abs()) }
+// Returns the stride whose rise is the remainder of dividing one rise by the other, if it's usable.
+inline fn remainder(steep: Stride, flat: Stride, slope: Int, window: Window) -> Stride? {
+  quotient = try (steep *% slope).checked_div(flat *% slope)
+  stride = try Stride.of(steep - i128(quotient) * flat)
+  if i128(stride.abs()) * window.width < half_turn { stride } else { none }
+}
+
+inline fn magnitude(n: Int) -> u64 {
+  u64.wrap(if n < 0 { 0 -% n } else { n })
+}

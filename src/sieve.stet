@@ -3,6 +3,7 @@
 // The steps are cut into stretches. Over each, the cubic is replaced by its tangent line, and the
 // window is widened by a bound on their difference, so a line that stays out of the window shows
 // that the cubic does.
+import hint
 import ./euclid { Line, Radius, Strides, Width, Window }
 
 pub const max_steps = 1 << 32
@@ -16,6 +17,8 @@ pub type TooMany {}
 
 // A stretch of this many steps is quicker to try step by step.
 const few_steps = 8
+
+const lines_per_batch = 512
 
 // Returns the distance above the nearest whole number, in fractions of 2^64.
 pub fn Cubic.height(self, step: Int) -> Int { Int(@at(step) >> 64) }
@@ -56,7 +59,7 @@ fn Bend.of(cubic: Cubic, count: StepCount) -> Bend? {
 // Longer stretches are fewer, but need more of Euclid's steps, and more often have to be halved.
 // These limits were found by timing, and have no effect on what's found.
 fn Bend.best_radius(self, tolerance: Width) -> Radius? {
-  for_bend = (F64(2).powi(120) / (F64(@high - @low) + 1.0)).cbrt().to_int_clamped(0, 1 << 28)
+  for_bend = (F64(2).powi(118) / (F64(@high - @low) + 1.0)).cbrt().to_int_clamped(0, 1 << 28)
   radius = min(for_bend, (1 << 58) / max(tolerance, 1))
   if 2 * radius < few_steps { none } else { radius }
 }
@@ -80,42 +83,82 @@ fn Cubic.line_at(self, center: Int, lift: i128) -> Line {
   Line { value: Int((@at(center) +% lift) >> 64), slope: Int(@slope_at(center) >> 64) }
 }
 
+// Makes the lines for evenly spaced centers by additions alone. Each array has a polynomial's next
+// value and then its differences, which are exact, so the lines are just those of `line_at`.
+type Tangents { values: [i128; 4], slopes: [i128; 3] }
+
+fn Tangents.new(cubic: Cubic, first_center: Int, spacing: Int, lift: i128) -> Tangents {
+  var values = [i128(0); 4], slopes = [i128(0); 3]
+  for i in 0..4 { values[i] = cubic.at(first_center + i * spacing) +% lift }
+  for i in 0..3 { slopes[i] = cubic.slope_at(first_center + i * spacing) }
+  take_differences(edit values)
+  take_differences(edit slopes)
+  Tangents { values, slopes }
+}
+
+fn take_differences(edit values: [i128]) {
+  for order in 1..values.size {
+    for i in reverse order..values.size { values[i] -%= values[i - 1] }
+  }
+}
+
+fn Tangents.fill(edit self, edit lines: [Line]) {
+  hint.no_inline()
+
+  var values = @values, slopes = @slopes
+  for edit line in lines {
+    line = Line { value: Int(values[0] >> 64), slope: Int(slopes[0] >> 64) }
+    for i in 0..3 { values[i] +%= values[i + 1] }
+    for i in 0..2 { slopes[i] +%= slopes[i + 1] }
+  }
+
+  self = Tangents { values, slopes }
+}
+
 type Sieve { cubic: Cubic, tolerance: Width, limit: Size, found: List<Int> = [] }
 
 fn Sieve.sweep(edit self, count: StepCount, bend: Bend, radius: Radius) {
   fit = bend.fit(radius, @tolerance)
-  var strides = Strides {}, start = 0
-  while start + 2 * radius < count {
-    (center, end) = (start + radius, start + 2 * radius + 1)
-    match strides.look(@cubic.line_at(center, fit.lift), fit.window) {
-      :clear => {}
-      :only_at(offset) => @try_step(center + offset)
-      :unsure => @halve(start, end, bend, strides)
+  length = 2 * radius + 1
+  var tangents = Tangents.new(@cubic, radius, length, fit.lift)
+  var lines = [Line { value: 0, slope: 0 }; lines_per_batch], strides = Strides {}, start = 0
+  while start + length <= count {
+    batch_size = min((count - start) / length, lines_per_batch)
+    tangents.fill(edit lines[..batch_size])
+    var at = 0
+    while at < batch_size {
+      strides.adapt(lines[at].slope, fit.window)
+      cleared = strides.count_clear(lines[at..batch_size], fit.window)
+      if cleared == 0 {
+        @search_stretch(start + at * length, start + (at + 1) * length, bend, strides)
+      }
+
+      at += max(cleared, 1)
     }
 
-    start = end
+    start += batch_size * length
   }
 
-  @halve(start, count, bend, strides)
+  @search_stretch(start, count, bend, strides)
 }
 
-// Searches from `start` up to `end` as two stretches, whose lines are closer to the cubic.
-fn Sieve.halve(edit self, start: Int, end: Int, bend: Bend, strides: Strides) {
+fn Sieve.search_stretch(edit self, start: Int, end: Int, bend: Bend, nearby: Strides) {
   if end - start <= few_steps { return @try_each(start, end) }
-  middle = (start + end) / 2
-  @search_stretch(start, middle, bend, strides)
-  @search_stretch(middle, end, bend, strides)
-}
 
-fn Sieve.search_stretch(edit self, start: Int, end: Int, bend: Bend, hint: Strides) {
-  var strides = copy hint
   radius = (end - start) / 2
   fit = bend.fit(radius, @tolerance)
   center = start + radius
-  match strides.look(@cubic.line_at(center, fit.lift), fit.window) {
+  line = @cubic.line_at(center, fit.lift)
+  var strides = copy nearby
+  strides.adapt(line.slope, fit.window)
+  match strides.look(line, fit.window) {
     :clear => {}
     :only_at(offset) => if center + offset < end { @try_step(center + offset) }
-    :unsure => @halve(start, end, bend, strides)
+    :unsure => {
+      // Each half has a line that's closer to the cubic.
+      @search_stretch(start, center, bend, strides)
+      @search_stretch(center, end, bend, strides)
+    }
   }
 }
 

@@ -53,6 +53,17 @@ test "it finds a step that's planted among billions" (seed: u64) {
   expect near_steps(planted(edit rng, cubic, step, 1000), max_steps, 1000, 100).has(step)
 }
 
+test "differences give the same lines as the polynomials do" (
+  cubic: Cubic,
+  spacing: u16,
+  lift: i128,
+) {
+  var tangents = Tangents.new(cubic, 7, spacing, lift), lines = [Line { value: 0, slope: 0 }; 9]
+  tangents.fill(edit lines[..4])
+  tangents.fill(edit lines[4..])
+  for i, line in lines { expect line == cubic.line_at(7 + i * Int(spacing), lift) }
+}
+
 test "it gives up past the limit" {
   flat = Cubic { c0: 0, c1: 0, c2: 0, c3: 0 }
   expect near_steps(flat, 3, 0, 3) == [0, 1, 2]
