@@ -9,6 +9,8 @@
 // then need no division at all.
 import hint
 
+part proofs/euclid
+
 pub type Radius = Int where 0 <= it <= 1 << 32
 pub type Width = Int where 0 <= it
 
@@ -33,6 +35,19 @@ const long_stride_in_radii = 16
 const turn = i128(1) << 64
 const half_turn = i128(1) << 63
 
+// Drops whole turns, leaving the remainder that's nearest to zero.
+pub spec fn wrapped(n: Int) -> Int { n - (1 << 64) * whole_turns(n) }
+pub spec fn whole_turns(n: Int) -> Int { (n + (1 << 63)).floor_div(1 << 64) }
+
+pub spec fn enters(line: Line, window: Window, step: Int) -> Bool {
+  -window.radius <= step <= window.radius
+    and -window.width <= wrapped(line.value + line.slope * step) <= window.width
+}
+
+pub spec fn stays_out(line: Line, window: Window) -> Bool {
+  every step: Int { not enters(line, window, step) }
+}
+
 // If the line is at height y at step t, then stride * y - rise * t = stride * value, give or take
 // whole turns. This bounds the left side, for any y and t in the window. Below half a turn, it
 // leaves no room for a whole one, and the equation is exact.
@@ -46,10 +61,24 @@ fn Strides.is_basis(self, slope: Int) -> Bool {
 }
 
 inline fn rules_out(stride: Stride, line: Line, window: Window) -> Bool {
+  claim every t: Int {
+    if result { not enters(line, window, t) }
+  } by {
+    stride_equation(stride, line, window, t)
+  }
+
   i128(stride *% line.value).abs() > reach(stride, line.slope, window)
 }
 
 pub fn Strides.look(self, line: Line, window: Window) -> Sighting {
+  claim every t: Int {
+    if enters(line, window, t) {
+      result is :unsure or (result is :only_at(found) and found == t)
+    }
+  }
+
+  claim if result is :only_at(found) { enters(line, window, found) }
+
   // If the slope is close to a simple fraction, only one stride is good, but it's usually enough.
   if rules_out(@first, line, window) or rules_out(@second, line, window) { return :clear }
   if reach(@first, line.slope, window) >= half_turn { return :unsure }
@@ -59,7 +88,14 @@ pub fn Strides.look(self, line: Line, window: Window) -> Sighting {
   // Solve the two equations for t.
   step =
     Int((i128(@second) * (@first *% line.value) - i128(@first) * (@second *% line.value)) >> 64)
+  prove every t: Int {
+    if enters(line, window, t) { t == step }
+  } by {
+    solve_for_step(@first, @second, line, window, t)
+  }
+
   height = line.value +% line.slope *% step
+  prove height == wrapped(line.value + line.slope * step)
   if is_within(height, window.width) and is_within(step, window.radius) {
     :only_at(step)
   } else {
@@ -70,6 +106,8 @@ pub fn Strides.look(self, line: Line, window: Window) -> Sighting {
 // Returns a number of lines, from the first on, that all stay out of the window. It stops at one
 // that needs other strides or a closer look. The search spends most of its time here.
 pub fn Strides.count_clear(self, lines: [Line], window: Window) -> Size {
+  claim result <= lines.size, every i in 0..result { stays_out(lines[i], window) }
+
   long = long_stride_in_radii * window.radius
   if @first.abs() > long { return count_clear_with_one(@second, lines, window) }
   if @second.abs() > long { return count_clear_with_one(@first, lines, window) }
@@ -77,10 +115,14 @@ pub fn Strides.count_clear(self, lines: [Line], window: Window) -> Size {
 }
 
 fn count_clear_with_one(stride: Stride, lines: [Line], window: Window) -> Size {
+  claim result <= lines.size, every i in 0..result { stays_out(lines[i], window) }
+
   lines.find_where(line => not rules_out(stride, line, window)) else lines.size
 }
 
 fn count_clear_with_two(first: Stride, second: Stride, lines: [Line], window: Window) -> Size {
+  claim result <= lines.size, every i in 0..result { stays_out(lines[i], window) }
+
   hint.no_inline()
 
   // While both rises are within max_rise, both equations are exact.
@@ -91,10 +133,15 @@ fn count_clear_with_two(first: Stride, second: Stride, lines: [Line], window: Wi
   max_determinant = i128(first.abs() + second.abs()) * max_rise
   max_cross = Width.of(((max_determinant >> 64) + 1) * window.width + 1) else return 0
   for at, line in lines {
+    invariant every i in 0..at { stays_out(lines[i], window) }
+
     (first_rise, second_rise) = (first *% line.slope, second *% line.slope)
     if not is_within(first_rise, max_rise) or not is_within(second_rise, max_rise) { return at }
     cross = turns(second_rise, first *% line.value) - turns(first_rise, second *% line.value)
     if is_within(cross, max_cross) { return at }
+    prove every t: Int { not enters(line, window, t) } by {
+      cross_is_small(first, second, line, window, max_rise, t)
+    }
   }
 
   lines.size
@@ -104,7 +151,11 @@ fn count_clear_with_two(first: Stride, second: Stride, lines: [Line], window: Wi
 inline fn turns(a: Int, b: Int) -> Int { Int((i128(a) * b) >> 64) }
 
 // This takes one comparison.
-inline fn is_within(n: Int, limit: Width) -> Bool { u64.wrap(n +% limit) <= 2 * u64(limit) }
+inline fn is_within(n: Int, limit: Width) -> Bool {
+  claim result == (-limit <= n <= limit)
+
+  u64.wrap(n +% limit) <= 2 * u64(limit)
+}
 
 // Takes steps of Euclid's algorithm until both rises are small, or a stride would be too long.
 pub fn Strides.adapt(edit self, slope: Int, window: Window) {
