@@ -37,7 +37,7 @@ const half_turn = i128(1) << 63
 
 // Drops whole turns, leaving the remainder that's nearest to zero.
 pub spec fn wrapped(n: Int) -> Int { n - (1 << 64) * whole_turns(n) }
-pub spec fn whole_turns(n: Int) -> Int { (n + (1 << 63)).floor_div(1 << 64) }
+pub spec fn whole_turns(n: Int) -> Int { (n + (1 << 63)) >> 64 }
 
 pub spec fn enters(line: Line, window: Window, step: Int) -> Bool {
   -window.radius <= step <= window.radius
@@ -132,6 +132,8 @@ fn count_clear_with_two(first: Stride, second: Stride, lines: [Line], window: Wi
   // Solving them for y gives determinant * y = cross. So in the window, cross has a small bound.
   max_determinant = i128(first.abs() + second.abs()) * max_rise
   max_cross = Width.of(((max_determinant >> 64) + 1) * window.width + 1) else return 0
+  prove max(first.abs(), second.abs()) * window.width + max_rise * window.radius < half_turn
+  prove max_determinant * window.width <= (max_cross - 1) * turn
   for at, line in lines {
     invariant every i in 0..at { stays_out(lines[i], window) }
 
@@ -140,6 +142,10 @@ fn count_clear_with_two(first: Stride, second: Stride, lines: [Line], window: Wi
     cross = turns(second_rise, first *% line.value) - turns(first_rise, second *% line.value)
     if is_within(cross, max_cross) { return at }
     prove every t: Int { not enters(line, window, t) } by {
+      prove first_rise == wrapped(first * line.slope)
+        and second_rise == wrapped(second * line.slope)
+      prove first *% line.value == wrapped(first * line.value)
+      prove second *% line.value == wrapped(second * line.value)
       cross_is_small(first, second, line, window, max_rise, t)
     }
   }

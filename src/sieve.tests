@@ -58,9 +58,8 @@ test "differences give the same lines as the polynomials do" (
   spacing: u16,
   lift: i128,
 ) {
-  var tangents = Tangents.new(cubic, 7, spacing, lift), lines = [Line { value: 0, slope: 0 }; 9]
-  tangents.fill(edit lines[..4])
-  tangents.fill(edit lines[4..])
+  var lines = [Line { value: 0, slope: 0 }; 9]
+  cubic.fill_lines(7, spacing, lift, edit lines)
   for i, line in lines { expect line == cubic.line_at(7 + i * Int(spacing), lift) }
 }
 
