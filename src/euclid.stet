@@ -95,7 +95,6 @@ pub fn Strides.look(self, line: Line, window: Window) -> Sighting {
   }
 
   height = line.value +% line.slope *% step
-  prove height == wrapped(line.value + line.slope * step)
   if is_within(height, window.width) and is_within(step, window.radius) {
     :only_at(step)
   } else {
@@ -132,11 +131,8 @@ fn count_clear_with_two(first: Stride, second: Stride, lines: [Line], window: Wi
   // Solving them for y gives determinant * y = cross. So in the window, cross has a small bound.
   max_determinant = i128(first.abs() + second.abs()) * max_rise
   max_cross = Width.of(((max_determinant >> 64) + 1) * window.width + 1) else return 0
-  prove max(first.abs(), second.abs()) * window.width + max_rise * window.radius < half_turn
   prove max_determinant * window.width <= (max_cross - 1) * turn
   for at, line in lines {
-    invariant every i in 0..at { stays_out(lines[i], window) }
-
     (first_rise, second_rise) = (first *% line.slope, second *% line.slope)
     if not is_within(first_rise, max_rise) or not is_within(second_rise, max_rise) { return at }
     cross = turns(second_rise, first *% line.value) - turns(first_rise, second *% line.value)

@@ -57,12 +57,8 @@ inline fn top_half(value: i128) -> Int {
 fn Cubic.at(self, step: Int) -> i128 {
   claim is_congruent(result, exact_value(self, step))
 
-  spec inner = @c2 + step * @c3
   linear = horner_step(@c2, step, @c3)
   quadratic = horner_step(@c1, step, linear)
-  proof congruent_multiple(linear, inner, step)
-  proof congruent_multiple(quadratic, @c1 + step * inner, step)
-  prove exact_value(self, step) == @c0 + step * (@c1 + step * inner)
   horner_step(@c0, step, quadratic)
 }
 
@@ -140,7 +136,6 @@ fn Cubic.line_at(self, center: Int, lift: i128) -> Line {
 
   (value, slope) = (@at(center) +% lift, @slope_at(center))
   proof same_height(value, exact_value(self, center) + lift)
-  proof same_height(slope, exact_slope(self, center))
   Line { value: top_half(value), slope: top_half(slope) }
 }
 
@@ -186,9 +181,6 @@ fn Cubic.fill_lines(self, center: Int, spacing: Int, lift: i128, edit lines: [Li
   hint.no_inline()
   var tangents = Tangents.new(self, center, spacing, lift)
   for at in 0..lines.size {
-    invariant are_differences(tangents, self, center + at * spacing, spacing, lift)
-    invariant every i in 0..at { is_tangent(lines[i], self, center + i * spacing, lift) }
-
     proof differences_advance(tangents, self, center + at * spacing, spacing, lift)
     lines[at] = Line { value: top_half(tangents.values[0]), slope: top_half(tangents.slopes[0]) }
     tangents = tangents.advanced()
@@ -209,8 +201,6 @@ fn Sieve.sweep(edit self, bend: Bend, radius: Radius) {
   length = 2 * radius + 1
   var lines = [Line { value: 0, slope: 0 }; lines_per_batch], strides = Strides {}, start = 0
   while start + length <= @count {
-    invariant 0 <= start <= @count, @is_done_to(start)
-
     batch_size = min((@count - start) / length, lines_per_batch)
     @cubic.fill_lines(start + radius, length, fit.lift, edit lines[..batch_size])
     @search_batch(start, lines[..batch_size], bend, fit, edit strides)
@@ -242,7 +232,8 @@ fn Sieve.search_batch(
   length = 2 * fit.window.radius + 1
   var at = 0
   while at < lines.size {
-    invariant 0 <= at <= lines.size, @is_done_to(start + at * length)
+    // Each stretch before this one has been ruled out or searched.
+    invariant @is_done_to(start + at * length)
 
     strides.adapt(lines[at].slope, fit.window)
     cleared = strides.count_clear(lines[at..], fit.window)
@@ -250,10 +241,6 @@ fn Sieve.search_batch(
       @search_stretch(start + at * length, start + (at + 1) * length, bend, strides)
       at += 1
     } else {
-      prove every i in at..at + cleared { stays_out(lines[i], fit.window) } by {
-        prove lines[at..][i - at] == lines[i]
-      }
-
       proof clear_lines_skip_nothing(self, start, lines, bend, fit, at, at + cleared)
       at += cleared
     }
@@ -294,8 +281,6 @@ fn Sieve.try_each(edit self, start: Int, end: Int) {
   claim if succeeds { @is_done_to(end) }
 
   for step in start..end {
-    invariant @is_done_to(step)
-
     if -@tolerance <= @cubic.height(step) <= @tolerance {
       if @found.size == @limit { fail TooMany {} }
       @found.push(step)

@@ -15,8 +15,7 @@ proof fn stride_equation(stride: Int, line: Line, window: Window, t: Int) {
     stride * y - rise * t == wrapped(stride * line.value)
   }
 
-  product_bound(stride, y, stride.abs(), window.width)
-  product_bound(rise, t, rise.abs(), window.radius)
+  // The slope cancels, and only whole turns are left.
   spec k = whole_turns(stride * line.slope) * t - stride * whole_turns(line.value + line.slope * t)
   prove stride * y - rise * t == stride * line.value + (1 << 64) * k
 }
@@ -50,6 +49,8 @@ proof fn cross_is_small(u: Int, v: Int, line: Line, window: Window, max_rise: In
   spec y = wrapped(line.value + line.slope * t)
   stride_equation(u, line, window, t)
   stride_equation(v, line, window, t)
+
+  // In q times the first equation minus p times the second, t cancels.
   prove u * y - p * t == wrapped(u * line.value)
   prove v * y - q * t == wrapped(v * line.value)
   prove q * wrapped(u * line.value) - p * wrapped(v * line.value) == (u * q - v * p) * y

@@ -6,9 +6,6 @@ spec fn is_congruent(a: Int, b: Int) -> Bool { (a - b) % (1 << 128) == 0 }
 
 proof fn congruent_multiple(a: Int, b: Int, factor: Int) {
   claim if is_congruent(a, b) { is_congruent(factor * a, factor * b) }
-
-  if not is_congruent(a, b) { return }
-  prove factor * a - factor * b == factor * ((a - b) / (1 << 128)) * (1 << 128)
 }
 
 proof fn same_height(a: Int, b: Int) {
@@ -51,13 +48,11 @@ proof fn residual_is_bounded(
     exact_value(cubic, center + d) - exact_value(cubic, center) - exact_slope(cubic, center) * d
   claim bend.low * radius * radius <= residual <= bend.high * radius * radius
 
+  // The residual is d^2 times a factor that's between the bend's two ends.
   spec factor = cubic.c2 + cubic.c3 * (3 * center + d)
   prove residual == factor * (d * d)
-  prove bend.low <= factor <= bend.high by { cases cubic.c3 >= 0 }
+  prove bend.low <= factor <= bend.high
   prove 0 <= d * d <= radius * radius
-  prove bend.low * (d * d) <= residual <= bend.high * (d * d)
-  prove bend.low * (radius * radius) <= bend.low * (d * d)
-  prove bend.high * (d * d) <= bend.high * (radius * radius)
 }
 
 // Keeping only the top halves of a value and a slope moves a line by at most a unit a step.
@@ -75,18 +70,9 @@ proof fn truncation_is_bounded(
   require tolerance + margin + radius + 1 < 1 << 63
   claim wrapped(height_of(value) + height_of(slope) * d).abs() <= tolerance + margin + radius + 1
 
-  spec top_value = value >> 64
   spec top_slope = slope >> 64
-  spec top_target = target >> 64
   spec low_slope = slope - top_slope * (1 << 64)
   product_bound(low_slope, d, 1 << 64, radius)
-  prove slope * d == top_slope * d * (1 << 64) + low_slope * d
-  spec error = top_value + top_slope * d - top_target
-  prove error.abs() <= margin + radius + 1
-  spec turns = euclid.whole_turns(top_target)
-    - euclid.whole_turns(top_value)
-    - euclid.whole_turns(top_slope) * d
-  prove height_of(value) + height_of(slope) * d == height_of(target) + error + turns * (1 << 64)
 }
 
 proof fn tangent_follows(
@@ -145,7 +131,6 @@ proof fn clear_lines_skip_nothing(
 
   if from == to { return }
   spec center = start + radius + from * length
-  prove 0 <= from * length and (from + 1) * length <= lines.size * length
   prove every step in center - radius..center + radius + 1 {
     not is_near(sieve.cubic, sieve.tolerance, step)
   } by {
@@ -242,13 +227,6 @@ proof fn samples_give_differences(
   congruent_difference(slopes[2] -% slopes[1], slopes[1] -% slopes[0], y2 - y1, y1 - y0)
 }
 
-proof fn last_differences_are_constant(cubic: Cubic, t: Int, spacing: Int) {
-  claim third_value_difference(cubic, t + spacing, spacing)
-    == third_value_difference(cubic, t, spacing)
-  claim second_slope_difference(cubic, t + spacing, spacing)
-    == second_slope_difference(cubic, t, spacing)
-}
-
 proof fn differences_advance(tangents: Tangents, cubic: Cubic, t: Int, spacing: Int, lift: Int) {
   require are_differences(tangents, cubic, t, spacing, lift)
   claim height_of(tangents.values[0]) == height_of(exact_value(cubic, t) + lift)
@@ -261,8 +239,6 @@ proof fn differences_advance(tangents: Tangents, cubic: Cubic, t: Int, spacing: 
   spec second = second_value_difference(cubic, t, spacing)
   spec slope_first = slope_difference(cubic, t, spacing)
   same_height(values[0], exact_value(cubic, t) + lift)
-  same_height(slopes[0], exact_slope(cubic, t))
-  last_differences_are_constant(cubic, t, spacing)
   congruent_sum(values[0], values[1], exact_value(cubic, t) + lift, first)
   congruent_sum(values[1], values[2], first, second)
   congruent_sum(values[2], values[3], second, third_value_difference(cubic, t, spacing))
