@@ -1,0 +1,41 @@
+#!/bin/sh
+# Runs the built program on ranges that are too large for the other tests.
+set -e
+
+# finds FUNCTION FROM TO "INPUT NEAREST" "EXTRA_BITS BOUNDARY"
+finds() {
+  "$PROGRAM" "$1" --from "$2" --to "$3" --bits 55 > found
+  grep -x "near $4 [^ ]* [^ ]* $5" found
+}
+
+# These are Lefèvre and Muller's hard cases, with answers from mpmath. Each is among 2^40 inputs.
+finds exp 0x1.83dp+2 0x1.83ep+2 "0x1.83d4bcdebb3f4p+2 0x1.ac50b409c8aeep+8" "59 float"
+finds exp 0x1.9e9p-31 0x1.9eap-31 "0x1.9e9cbbfd6080bp-31 0x1.000000033d398p+0" "59 midpoint"
+finds exp -0x1.ed4p-27 -0x1.ed3p-27 "-0x1.ed318efb627eap-27 0x1.ffffff84b39c5p-1" "61 float"
+finds exp2 0x1.e45p-10 0x1.e46p-10 "0x1.e4596526bf94dp-10 0x1.0053fc2ec2b53p+0" "61 midpoint"
+finds exp10 -0x1.142p-1 -0x1.141p-1 "-0x1.1416c72a588a6p-1 0x1.27d838f22d0a0p-2" "67 float"
+finds log 0x1.947p-384 0x1.948p-384 "0x1.9476e304cd7c7p-384 -0x1.09b60caf47b36p+8" "62 midpoint"
+finds log2 0x1.1bap+2 0x1.1bbp+2 "0x1.1ba39ff28e3eap+2 0x1.12eecf76d63cdp+1" "55 float"
+finds log10 0x1.e12p+429 0x1.e13p+429 "0x1.e12d66744ff81p+429 0x1.02d4f53729e45p+7" "70 midpoint"
+
+same_as_exhaustive() {
+  "$PROGRAM" "$@" > filtered
+  "$PROGRAM" "$@" --exhaustive > exhaustive
+  grep -q '^near' filtered
+  cmp filtered exhaustive
+}
+
+# Each of these has about two million inputs.
+same_as_exhaustive exp --from 1 --to 0x1.00000002p+0 --bits 18
+same_as_exhaustive log --from 0x1.fffffffep-1 --to 0x1.00000001p+0 --bits 18 --rounding nearest
+same_as_exhaustive exp10 --format binary32 --from -1.125 --to -0.9375 --bits 17 --rounding directed
+same_as_exhaustive log2 --format binary32 --from 0 --to 0x1p-128 --bits 17
+
+# All of binary32 has 277 powers of two.
+"$PROGRAM" log2 --format binary32 --from -1e39 --to 1e39 --bits 30 --rounding nearest > found
+test "$(grep -c '^exact' found)" = 277
+
+# Every tiny input of exp is a near miss, so this list is endless. It has to start at once, and stop
+# when its reader does.
+"$PROGRAM" exp --from 0x1p-100 --to 1 --bits 30 | head -n 100000 > found
+test "$(grep -c '^near' found)" = 99998
