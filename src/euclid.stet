@@ -7,7 +7,6 @@
 //
 // The next stretch has almost the same slope, so it starts from the same strides. Most stretches
 // then need no division at all.
-import hint
 
 part proofs/euclid
 
@@ -121,8 +120,6 @@ fn count_clear_with_one(stride: Stride, lines: [Line], window: Window) -> Size {
 
 fn count_clear_with_two(first: Stride, second: Stride, lines: [Line], window: Window) -> Size {
   claim result <= lines.size, every i in 0..result { stays_out(lines[i], window) }
-
-  hint.no_inline()
 
   // While both rises are within max_rise, both equations are exact.
   room = Width.of(half_turn - 1 - i128(max(first.abs(), second.abs())) * window.width) else return 0

@@ -19,9 +19,10 @@ pub fn Report.new(query: Query, range: Span) -> Report { Report { query, range }
 
 pub fn Report.opening(self) -> Text {
   format = @query.format
+  threshold = @query.min_bits.with_noun("extra bit", "extra bits")
   "# {@query.function.name} in {format.name}, "
     + "from {format.hex(@range.first)} to {format.hex(@range.last)}, "
-    + "{@query.rounding.name} rounding, at least {@query.min_bits.with_noun("extra bit", "extra bits")}\n"
+    + "{@query.rounding.name} rounding, at least {threshold}\n"
     + "# Near misses: input nearest down up extra_bits boundary\n"
 }
 

@@ -3,7 +3,6 @@
 // The steps are cut into stretches. Over each, the cubic is replaced by its tangent line, and the
 // window is widened by a bound on their difference, so a line that stays out of the window shows
 // that the cubic does.
-import hint
 import ./euclid { Line, Radius, Strides, Width, Window, enters, product_bound, stays_out, wrapped }
 
 part proofs/sieve
@@ -178,7 +177,6 @@ inline fn Tangents.advanced(self) -> Tangents {
 fn Cubic.fill_lines(self, center: Int, spacing: Int, lift: i128, edit lines: [Line]) {
   claim every i in 0..lines.size { is_tangent(lines[i], self, center + i * spacing, lift) }
 
-  hint.no_inline()
   var tangents = Tangents.new(self, center, spacing, lift)
   for at in 0..lines.size {
     proof differences_advance(tangents, self, center + at * spacing, spacing, lift)
