@@ -19,3 +19,19 @@ SPEC.md is a short brief, so these were decided here.
 3. Every answer that's printed is correctly rounded, and its count of extra bits is exact.
 4. An exactly representable answer is always listed, and never among the near misses.
 5. Every float in the range that I asked for is searched, and none outside it.
+
+## Other rules
+- A range's ends are rounded inward to floats, and may lie beyond the format's range. A range with
+  no float in it is refused, and so are `inf` and `nan`.
+- The two zeros are one input, printed as +0.
+- An input is counted as out of range, and never listed, if it's a logarithm's and isn't positive,
+  if its answer vanishes, or if its answer is at least the power of two after the largest float.
+  That power of two counts as a float boundary for the answers below it.
+- An ulp is the gap between the two floats that the true answer lies between, and a boundary is one
+  of those two or their midpoint. Subnormal answers use the subnormal gap.
+- Exact answers are listed whatever `--bits` and `--rounding` are. Ties are listed whatever `--bits`
+  is, but under `--rounding directed` a midpoint is an ordinary answer that needs 1 extra bit.
+- A tie's nearest float is the even one.
+- Floats are printed with a leading 1, even if they're subnormal.
+- Near misses are printed as they're found. Exact answers and ties come at the end, so a list that
+  was cut short lacks them.
