@@ -1,0 +1,63 @@
+// Two-word arithmetic, for work that's done too often for a Ball's lists of limbs.
+import ./ball { Ball }
+
+// The number mantissa * 2^exponent. The mantissa is zero, or has a magnitude from 2^125 to 2^126.
+pub data Wide { mantissa: i128, exponent: Int }
+
+pub const mantissa_bits = 126
+
+// Returns n * 2^exponent exactly, for an n of up to 126 bits.
+pub inline fn Wide.of(n: i128, exponent: Int) -> Wide {
+  magnitude = if n < 0 { ~n } else { n }
+  high = u64.wrap(magnitude >> 64)
+  bits = if high != 0 { 64 + high.bit_width() } else { u64.wrap(magnitude).bit_width() }
+  Wide { mantissa: n << (mantissa_bits - bits), exponent: exponent - (mantissa_bits - bits) }
+}
+
+// Keeps a ball's leading bits.
+pub fn Wide.of_ball(ball: Ball) -> Wide {
+  bits = mantissa_bits - ball.center.magnitude.bit_length() - ball.exponent
+  Wide.of(fixed_point(ball, bits), -bits)
+}
+
+// Returns a ball's center with this many bits after the point.
+pub fn fixed_point(ball: Ball, bits: Int) -> i128 {
+  ball.fixed(bits).center.to_i128() else panic("the caller leaves room for the whole part")
+}
+
+// Returns 1 / n, with a relative error below 2^-124.
+pub fn Wide.reciprocal(n: Int) -> Wide {
+  require n > 0
+
+  zeros = u64(n).leading_zeros()
+  divisor = u64(n) << zeros
+  (high, remainder) = (u64(1) << 60).div_wide(0, divisor)
+  (low, _) = remainder.div_wide(0, divisor)
+  Wide.of((i128(high) << 64) | low, zeros - 188)
+}
+
+// The relative error is below 2^-120.
+pub inline fn Wide.mul(self, other: Wide) -> Wide {
+  Wide.of(high_product(@mantissa, other.mantissa), @exponent + other.exponent + 128)
+}
+
+// Multiplies by 2^n.
+pub inline fn Wide.shifted(self, n: Int) -> Wide {
+  Wide { mantissa: @mantissa, exponent: @exponent + n }
+}
+
+// Rounds down to this many bits after the point, and keeps the last 128.
+pub inline fn Wide.fixed(self, bits: Int) -> i128 {
+  shift = @exponent + bits
+  if shift >= 128 { return 0 }
+  if shift >= 0 { @mantissa <<% shift } else { @mantissa >> min(-shift, 127) }
+}
+
+pub fn Wide.to_float(self) -> F64 { F64(Int(@mantissa >> 64)).ldexp(@exponent + 64) }
+
+// Returns a * b / 2^128, which is low by less than 3.
+pub inline fn high_product(a: i128, b: i128) -> i128 {
+  (a_high, a_low) = (i128(Int(a >> 64)), i128(u64.wrap(a)))
+  (b_high, b_low) = (i128(Int(b >> 64)), i128(u64.wrap(b)))
+  a_high * b_high + ((a_high * b_low) >> 64) + ((b_high * a_low) >> 64)
+}
