@@ -45,7 +45,7 @@ pub fn Examiner.examine(self, span: Span) -> Findings? {
   if is_exhaustive or @has_exact_candidate(span) { return none }
 
   (first, last) = (@answer(span.first), @answer(span.last))
-  if first is not :finite(_, _) and first == last { return Findings { out_of_range: span.size() } }
+  if first is not :finite(_) and first == last { return Findings { out_of_range: span.size() } }
   if @stays_clear(first, last) { return Findings {} }
 
   block = try @block(span, first, last)
@@ -62,7 +62,11 @@ pub fn Examiner.examine(self, span: Span) -> Findings? {
   @evaluate_each(survivors.map(step => span.first + step))
 }
 
-fn Examiner.answer(self, input: Ordinal) -> Answer { @query.function.answer(@query.format, input) }
+// An exhaustive search is a check on the filtered one, so it takes none of its shortcuts.
+fn Examiner.answer(self, input: Ordinal) -> Answer {
+  if @method is :exhaustive { return @query.function.plain_answer(@query.format, input) }
+  @query.function.answer(@query.format, input)
+}
 
 fn Examiner.has_exact_candidate(self, span: Span) -> Bool {
   next = @exact_candidates.partition_point(input => input < span.first)
@@ -72,7 +76,7 @@ fn Examiner.has_exact_candidate(self, span: Span) -> Bool {
 // Returns true if the function is so flat that its ends rule out the span, as exp is near zero.
 // With no float or midpoint between them, no answer is nearer to a boundary than both ends are.
 fn Examiner.stays_clear(self, first: Answer, last: Answer) -> Bool {
-  (:finite(low, _), :finite(high, _)) = (first, last) else return false
+  (:finite(low), :finite(high)) = (first, last) else return false
   low.down() == high.down()
     and low.nearest() == high.nearest()
     and @query.classify(low) is none
@@ -81,7 +85,7 @@ fn Examiner.stays_clear(self, first: Answer, last: Answer) -> Bool {
 
 // Returns none unless both the inputs and the boundaries are evenly spaced.
 fn Examiner.block(self, span: Span, first: Answer, last: Answer) -> Block? {
-  (:finite(low, first_answer), :finite(high, last_answer)) = (first, last) else return none
+  (:finite(low), :finite(high)) = (first, last) else return none
   format = @query.format
   first_input = format.decode(span.first)
   ulp_exponent = format.decode(low.truncated).exponent
@@ -91,19 +95,13 @@ fn Examiner.block(self, span: Span, first: Answer, last: Answer) -> Block? {
     and ulp_exponent == format.decode(high.truncated).exponent
   if not is_even { return none }
 
-  Block {
-    first_input,
-    count: try StepCount.of(span.size()),
-    first_answer,
-    last_answer,
-    ulp_exponent,
-  }
+  Block { first_input, count: try StepCount.of(span.size()), ulp_exponent }
 }
 
 fn Examiner.evaluate_each(self, inputs: [Ordinal]) -> Findings {
   var findings = Findings { evaluated: inputs.size }
   for input in inputs {
-    if @answer(input) is :finite(answer, _) {
+    if @answer(input) is :finite(answer) {
       if @query.classify(answer) is some(kind) { findings.cases.push(Case { input, answer, kind }) }
     } else {
       findings.out_of_range += 1

@@ -2,8 +2,10 @@
 import big { Integer }
 import ./ball { Ball }
 import ./formats { Float, Format, Ordinal }
-import ./rounding { Position }
+import ./rounding { Place, Position }
 import ./series
+import ./short_series { Rate }
+import ./wide { Wide }
 
 pub type Base = e | two | ten
 
@@ -17,11 +19,10 @@ pub table Function | is_logarithm: Bool | base: Base {
   log10            | true               | :ten
 }
 
-// The ball holds the true answer, and the position is that answer's.
-pub type Answer = undefined | vanishing | overflowing | finite(Position, Ball)
+pub type Answer = undefined | vanishing | overflowing | finite(Position)
 
 // This settles nearly every input, and the rest get twice as many bits until they're settled.
-pub const first_bits = 128
+const first_bits = 128
 
 // From 2^11 on, an input's exponential is far outside every format's range.
 const huge_input_bits = 11
@@ -34,13 +35,55 @@ pub fn Base.ln(self, bits: Size) -> Ball {
   }
 }
 
+// A base's natural logarithm, in the forms that two-word arithmetic needs.
+pub data Logarithm { rate: Rate, value: Wide, reciprocal: Wide }
+
+const logarithms: List<Logarithm> = Base.all.map(base => {
+  ln = base.ln(256)
+  Logarithm {
+    rate: Rate.of(ln),
+    value: Wide.of_ball(ln),
+    reciprocal: Wide.of_ball(Ball.exact(1).div(ln, 256)),
+  }
+})
+
+pub fn Base.logarithm(self) -> read Logarithm { logarithms[Int(self)] }
+
+// Two words settle nearly every input, in a thirtieth of the time that the long series take.
 pub fn Function.answer(self, format: Format, input: Ordinal) -> Answer {
   x = format.decode(input)
+  if @obvious_answer(x) is some(answer) { return answer }
+  place = rounding.place_of_estimate(format, @estimate(x)) else return @plain_answer(format, input)
+  answer_at_place(place)
+}
+
+// Returns the answer with a relative error below 2^-110, for an input with no obvious answer.
+pub fn Function.estimate(self, x: Float) -> Wide {
+  if not @is_logarithm { return short_series.exp(@base.logarithm().rate, x) }
+  short_series.ln(x).mul(@base.logarithm().reciprocal)
+}
+
+fn Function.obvious_answer(self, x: Float) -> Answer? {
   if @is_logarithm {
-    if input <= 0 { return :undefined }
-  } else if u64(x.significand.abs()).bit_width() + x.exponent > huge_input_bits {
-    return if input < 0 { :vanishing } else { :overflowing }
+    return if x.significand <= 0 { :undefined } else { none }
   }
+
+  if u64(x.significand.abs()).bit_width() + x.exponent <= huge_input_bits { return none }
+  if x.significand < 0 { :vanishing } else { :overflowing }
+}
+
+fn answer_at_place(place: Place) -> Answer {
+  match place {
+    :vanishing => :vanishing
+    :overflowing => :overflowing
+    :among_floats(position) => :finite(position)
+  }
+}
+
+// Uses the series of any precision alone.
+pub fn Function.plain_answer(self, format: Format, input: Ordinal) -> Answer {
+  x = format.decode(input)
+  if @obvious_answer(x) is some(answer) { return answer }
 
   // Places change only at fractions over a power of two. An answer that's one of those is computed
   // exactly, so this ends.
@@ -49,18 +92,14 @@ pub fn Function.answer(self, format: Format, input: Ordinal) -> Answer {
     value = @exact_value(x) else @approximate(x, bits)
     place = rounding.place(format, value.low(), value.exponent)
     if value.has_known_sign() and place == rounding.place(format, value.high(), value.exponent) {
-      return match place {
-        :vanishing => :vanishing
-        :overflowing => :overflowing
-        :among_floats(position) => :finite(position, value)
-      }
+      return answer_at_place(place)
     }
 
     bits *= 2
   }
 }
 
-fn Function.approximate(self, x: Float, bits: Size) -> Ball {
+pub fn Function.approximate(self, x: Float, bits: Size) -> Ball {
   if not @is_logarithm {
     exponent = Ball.exact(x.significand, x.exponent).mul(@base.ln(bits + huge_input_bits))
     return series.exp(exponent, bits)

@@ -1,3 +1,4 @@
+import random
 import ./literal
 
 fn answer_at(function: Function, format: Format, text: Str) -> Answer {
@@ -7,7 +8,7 @@ fn answer_at(function: Function, format: Format, text: Str) -> Answer {
 }
 
 fn position_at(function: Function, format: Format, text: Str) -> Position {
-  :finite(position, _) = answer_at(function, format, text) else panic("it's in range")
+  :finite(position) = answer_at(function, format, text) else panic("it's in range")
   position
 }
 
@@ -54,10 +55,27 @@ test "answers agree with the machine's, to within its error" (function: Function
     :log10 => x.log10()
   }
 
-  if function.answer(:binary32, input) is :finite(position, _) {
+  if function.answer(:binary32, input) is :finite(position) {
     expect position.down().abs() == Int(F32(expected).abs().bits())
       or position.up().abs() == Int(F32(expected).abs().bits())
   } else {
     expect not F32(expected).is_finite()
+  }
+}
+
+test "two words give the plain answer" (function: Function, format: Format, seed: u64) {
+  var rng = random.new(seed)
+  for _ in 0..10 {
+    // Most are near a power of two at which something happens, such as 1, or overflow.
+    binade = (format.max_exponent + rng.below(72) - 60).clamp(0, 2 * format.max_exponent)
+    offset = rng.below(1 << rng.below(format.precision)) * (1 - 2 * rng.below(2))
+    magnitude = match rng.below(4) {
+      0 => rng.below(format.infinity())
+      1 => format.max_exponent * format.binade_size() + offset
+      else => (binade * format.binade_size() + offset).abs()
+    }
+
+    input = if function.is_logarithm or rng.below(2) == 0 { magnitude } else { -magnitude }
+    expect function.answer(format, input) == function.plain_answer(format, input)
   }
 }

@@ -1,6 +1,7 @@
 // Where an exact number lies among a format's floats, and so how it rounds and how narrowly.
 import big { Integer, Nat }
 import ./formats { Format, Ordinal }
+import ./wide { Wide, mantissa_bits }
 
 // A number's place on the line of floats. Every number between two with the same place has it too.
 pub type Place =
@@ -60,6 +61,56 @@ fn position(format: Format, ulps: Integer, fraction_bits: Size, doublings: Int) 
 
 fn extra_bits(distance: Nat, fraction_bits: Size) -> Int? {
   if distance.is_zero() { none } else { fraction_bits + 1 - distance.bit_length() }
+}
+
+// Returns the place of a number that's within a relative 2^-110 of the estimate, or none if that
+// isn't enough to tell it.
+pub fn place_of_estimate(format: Format, estimate: Wide) -> Place? {
+  error = i128(1) << (mantissa_bits - 110)
+  magnitude = estimate.mantissa.abs()
+  if not (1 << (mantissa_bits - 1)) + error <= magnitude < (1 << mantissa_bits) - error {
+    return none
+  }
+
+  binade = mantissa_bits - 1 + estimate.exponent
+  if binade > format.max_exponent { return :overflowing }
+  if binade < format.min_ulp_exponent() - 2 { return :vanishing }
+
+  ulp_exponent = max(binade - format.precision + 1, format.min_ulp_exponent())
+  shift = ulp_exponent - estimate.exponent - 64
+  :among_floats(
+    try position_of_estimate(
+      is_negative: estimate.mantissa < 0,
+      ulps: magnitude >> shift,
+      error: Int(error >> shift) + 2,
+      binade_start: (ulp_exponent - format.min_ulp_exponent()) * format.binade_size(),
+    )
+  )
+}
+
+// `ulps` is a magnitude with 64 bits after the point, and counts from the ordinal `binade_start`.
+// Returns none unless every number within `error` of it has the same position.
+pub inline fn position_of_estimate(
+  is_negative: Bool,
+  ulps: i128,
+  error: Int,
+  binade_start: Int,
+) -> Position? {
+  quarter = Int(u64.wrap(ulps) >> 62)
+  distance = (Int.wrap(ulps <<% 1) >> 1).abs()
+  if distance <= error { return none }
+  width = u64(distance + error).bit_width()
+  if u64(distance - error).bit_width() != width { return none }
+
+  // The other kind of boundary is from a quarter to half of an ulp away.
+  is_near_midpoint = (quarter + 1) & 2 != 0
+  Position {
+    is_negative,
+    truncated: binade_start + Int(ulps >> 64),
+    quarter,
+    bits_for_float: if is_near_midpoint { 2 } else { 65 - width },
+    bits_for_midpoint: if is_near_midpoint { 65 - width } else { 2 },
+  }
 }
 
 pub fn Position.is_float(self) -> Bool { @bits_for_float is none }

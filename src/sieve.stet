@@ -47,6 +47,11 @@ pub fn Cubic.height(self, step: Int) -> Int {
   top_half(@at(step))
 }
 
+// Returns the same curve with its steps counted from `start`.
+pub fn Cubic.from(self, start: Int) -> Cubic {
+  Cubic { c0: @at(start), c1: @slope_at(start), c2: horner_step(@c2, start, 3 *% @c3), c3: @c3 }
+}
+
 inline fn top_half(value: i128) -> Int {
   claim result == height_of(value)
 

@@ -68,3 +68,7 @@ test "it gives up past the limit" {
   expect near_steps(flat, 3, 0, 3) == [0, 1, 2]
   expect near_steps(flat, max_steps, 0, 3) fails TooMany {}
 }
+
+test "a cubic can be counted from another step" (cubic: Cubic, start: i32, step: i32) {
+  expect cubic.from(start).at(step) == cubic.at(Int(start) + step)
+}

@@ -1,6 +1,8 @@
 import random
+import ./ball { Ball }
 import ./cases { Rounding }
 import ./formats { Format }
+import ./functions { Function }
 
 // Returns the answer's distance above the nearest of the rounding's boundaries, as the cubic's
 // height measures it, rounded down.
@@ -12,7 +14,9 @@ fn true_height(answer: Ball, ulp_exponent: Int, rounding: Rounding) -> Int {
     :directed => ulps
   }
 
-  Int(fraction(in_boundaries.fixed(128)) >> 64)
+  center = in_boundaries.fixed(64).center
+  low_word = Int.wrap(center.magnitude.low_limbs(1)[0])
+  if center.negative { 0 -% low_word } else { low_word }
 }
 
 test "the cubic is within its error bound of the true answers" (
@@ -30,23 +34,17 @@ test "the cubic is within its error bound of the true answers" (
   for size_bits in reverse 1..=min(format.precision - 2, 32) {
     count = 1 << size_bits
     first = if sign > 0 { start - start % count } else { -start + start % count - count + 1 }
-    :finite(first_at, first_answer) = function.answer(format, first) else return
-    :finite(last_at, last_answer) = function.answer(format, first + count - 1) else return
+    :finite(first_at) = function.answer(format, first) else return
+    :finite(last_at) = function.answer(format, first + count - 1) else return
     ulp_exponent = format.decode(first_at.truncated).exponent
     if ulp_exponent != format.decode(last_at.truncated).exponent { continue }
 
-    block = Block {
-      first_input: format.decode(first),
-      count,
-      first_answer,
-      last_answer,
-      ulp_exponent,
-    }
+    block = Block { first_input: format.decode(first), count, ulp_exponent }
 
     query = Query { function, format, rounding, min_bits: 1000 }
     found = approximate(query, block) else continue
     for step in [0, count - 1, rng.below(count)] {
-      :finite(_, answer) = function.answer(format, first + step) else panic("it's between the ends")
+      answer = function.approximate(format.decode(first + step), 200)
       difference = found.cubic.height(step) -% true_height(answer, ulp_exponent, rounding)
       expect difference.abs() <= found.tolerance
     }
@@ -57,11 +55,8 @@ test "the cubic is within its error bound of the true answers" (
 
 test "a binary64 block of a billion inputs is followed to 32 bits" {
   first = Int(F64(1.5).bits())
-  :finite(_, first_answer) = Function.exp.answer(:binary64, first) else panic("it's in range")
-  :finite(_, last_answer) =
-    Function.exp.answer(:binary64, first + (1 << 30) - 1) else panic("so is this")
   first_input = Format.binary64.decode(first)
-  block = Block { first_input, count: 1 << 30, first_answer, last_answer, ulp_exponent: -50 }
+  block = Block { first_input, count: 1 << 30, ulp_exponent: -50 }
   query = Query { function: :exp, format: :binary64, rounding: :any, min_bits: 60 }
   expect approximate(query, block) is some(found) and found.tolerance < 1 << 32
 }

@@ -41,6 +41,8 @@ pub inline fn Wide.mul(self, other: Wide) -> Wide {
   Wide.of(high_product(@mantissa, other.mantissa), @exponent + other.exponent + 128)
 }
 
+pub inline fn Wide.negated(self) -> Wide { Wide { mantissa: -@mantissa, exponent: @exponent } }
+
 // Multiplies by 2^n.
 pub inline fn Wide.shifted(self, n: Int) -> Wide {
   Wide { mantissa: @mantissa, exponent: @exponent + n }
