@@ -1,6 +1,6 @@
 // What the tester is looking for, and whether one input is such a case.
 import ./formats { Format, Ordinal }
-import ./functions { Function }
+import ./functions { Answer, Function }
 import ./rounding { Position }
 
 // Rounding to nearest changes at midpoints, and the directed roundings change at floats.
@@ -28,4 +28,14 @@ pub fn Query.classify(self, answer: Position) -> Kind? {
   needed = if boundary is :float { answer.bits_for_float } else { answer.bits_for_midpoint }
   extra_bits = needed else return :tie
   if extra_bits >= @min_bits { :near(boundary, extra_bits) } else { none }
+}
+
+// Returns true if the function is so flat that a span's ends rule it out, as exp is near zero.
+// With no float or midpoint between them, no answer is nearer to a boundary than both ends are.
+pub fn Query.stays_clear(self, first: Answer, last: Answer) -> Bool {
+  (:finite(low), :finite(high)) = (first, last) else return false
+  low.down() == high.down()
+    and low.nearest() == high.nearest()
+    and @classify(low) is none
+    and @classify(high) is none
 }

@@ -1,18 +1,14 @@
-// Finds the cases in one span. Every decision to skip inputs is made here.
+// Finds the cases in one job.
 import ./cases { Case, Query }
 import ./formats { Ordinal }
 import ./functions { Answer }
-import ./sieve { StepCount }
+import ./planner { Job, Method, cases_per_job, few_inputs }
+import ./sieve
 import ./span { Span }
 import ./taylor { Block }
 
-// This bounds the cases that a span can hold in memory.
-const max_evaluations_per_span = 1024
-
-// A span of this many inputs is quicker to evaluate than to approximate.
-const few_inputs = 8
-
-pub type Method = filtered | exhaustive
+// This bounds the cases that a job can hold in memory.
+pub const max_survivors = 2 * cases_per_job
 
 pub data Findings {
   cases: List<Case> = [],
@@ -28,74 +24,46 @@ pub fn Findings.add(edit self, later: Findings) {
   @out_of_range += later.out_of_range
 }
 
-pub type Examiner { query: Query, method: Method, exact_candidates: List<Ordinal> }
+pub data Examiner { query: Query, method: Method }
 
-pub fn Examiner.new(query: Query, method: Method) -> Examiner {
-  Examiner { query, method, exact_candidates: query.function.exact_candidates(query.format) }
+// Returns none if the job has to be cut in two.
+pub fn Examiner.examine(self, job: Job) -> Findings? {
+  match job.task {
+    :out_of_range => Findings { out_of_range: job.span.size() }
+    :clear => Findings {}
+    :filter(ulp_exponent, block_size) if job.span.size() > few_inputs =>
+      @filter(job.span, ulp_exponent, block_size)
+    :evaluate | :filter(_, _) =>
+      @evaluate_each(List.filled_by(Int(job.span.size()), step => job.span.first + step))
+  }
 }
 
-// Returns none if the span has to be cut in two.
-pub fn Examiner.examine(self, span: Span) -> Findings? {
-  is_exhaustive = @method is :exhaustive
-  if span.size() <= if is_exhaustive { max_evaluations_per_span } else { few_inputs } {
-    return @evaluate_each(List.filled_by(Int(span.size()), step => span.first + step))
+fn Examiner.filter(self, span: Span, ulp_exponent: Int, block_size: Int) -> Findings? {
+  if @query.stays_clear(@answer(span.first), @answer(span.last)) { return Findings {} }
+
+  size = Int(span.size())
+  var survivors = List<Ordinal>(), done = 0
+  while done < size {
+    first = span.first + done
+    count = min(block_size, size - done)
+    block = Block { first_input: @query.format.decode(first), count, ulp_exponent }
+    approximation = try taylor.approximate(@query, block)
+    limit = max_survivors - survivors.size
+    steps = sieve.near_steps(approximation.cubic, count, approximation.tolerance, limit) catch _ {
+      return none
+    }
+
+    for step in steps { survivors.push(first + step) }
+    done += count
   }
 
-  // An exact answer is listed even where floats aren't boundaries, so no filter may see one.
-  if is_exhaustive or @has_exact_candidate(span) { return none }
-
-  (first, last) = (@answer(span.first), @answer(span.last))
-  if first is not :finite(_) and first == last { return Findings { out_of_range: span.size() } }
-  if @stays_clear(first, last) { return Findings {} }
-
-  block = try @block(span, first, last)
-  approximation = try taylor.approximate(@query, block)
-  survivors = sieve.near_steps(
-    approximation.cubic,
-    block.count,
-    approximation.tolerance,
-    limit: max_evaluations_per_span,
-  ) catch _ {
-    return none
-  }
-
-  @evaluate_each(survivors.map(step => span.first + step))
+  @evaluate_each(survivors)
 }
 
 // An exhaustive search is a check on the filtered one, so it takes none of its shortcuts.
 fn Examiner.answer(self, input: Ordinal) -> Answer {
   if @method is :exhaustive { return @query.function.plain_answer(@query.format, input) }
   @query.function.answer(@query.format, input)
-}
-
-fn Examiner.has_exact_candidate(self, span: Span) -> Bool {
-  next = @exact_candidates.partition_point(input => input < span.first)
-  @exact_candidates.get(next) is some(input) and span.has(input)
-}
-
-// Returns true if the function is so flat that its ends rule out the span, as exp is near zero.
-// With no float or midpoint between them, no answer is nearer to a boundary than both ends are.
-fn Examiner.stays_clear(self, first: Answer, last: Answer) -> Bool {
-  (:finite(low), :finite(high)) = (first, last) else return false
-  low.down() == high.down()
-    and low.nearest() == high.nearest()
-    and @query.classify(low) is none
-    and @query.classify(high) is none
-}
-
-// Returns none unless both the inputs and the boundaries are evenly spaced.
-fn Examiner.block(self, span: Span, first: Answer, last: Answer) -> Block? {
-  (:finite(low), :finite(high)) = (first, last) else return none
-  format = @query.format
-  first_input = format.decode(span.first)
-  ulp_exponent = format.decode(low.truncated).exponent
-  is_even = (span.first < 0) == (span.last < 0)
-    and first_input.exponent == format.decode(span.last).exponent
-    and low.is_negative == high.is_negative
-    and ulp_exponent == format.decode(high.truncated).exponent
-  if not is_even { return none }
-
-  Block { first_input, count: try StepCount.of(span.size()), ulp_exponent }
 }
 
 fn Examiner.evaluate_each(self, inputs: [Ordinal]) -> Findings {

@@ -37,6 +37,12 @@ pub fn Format.binade_size(self) -> Int { 1 << (@precision - 1) }
 
 pub fn Format.infinity(self) -> Ordinal { (2 * @max_exponent + 1) * @binade_size() }
 
+// Returns the last float that has this one's sign and binade.
+pub fn Format.end_of_binade(self, ordinal: Ordinal) -> Ordinal {
+  low_bits = @binade_size() - 1
+  if ordinal >= 0 { ordinal | low_bits } else { min(-(-ordinal & ~low_bits), -1) }
+}
+
 // Returns a finite float's value. Its exponent is that of the gap to the next float away from zero.
 pub fn Format.decode(self, ordinal: Ordinal) -> Float {
   // The subnormals are spaced like the lowest binade.

@@ -1,10 +1,10 @@
 import cli
 import io
 import ./cases { MinBits, Query, Rounding }
-import ./examiner { Examiner, Method }
 import ./formats { Format }
 import ./functions { Function }
 import ./literal
+import ./planner { Method }
 import ./report { Report }
 import ./search { Search }
 import ./span { Span }
@@ -43,7 +43,7 @@ fn Options.range(self) -> Span {
 }
 
 fn print_cases(query: Query, range: Span, method: Method) {
-  var search = Search.new(Examiner.new(query, method), range), report = Report.new(query, range)
+  var search = Search.new(query, method, range), report = Report.new(query, range)
   io.write_stdout(report.opening())
   while search.next() is some(findings) {
     lines = report.add(findings)

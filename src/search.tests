@@ -1,11 +1,10 @@
 import random
 import ./cases { Query, Rounding }
-import ./examiner { Method }
 import ./formats { Format }
 import ./functions { Function }
 
 fn run(query: Query, range: Span, method: Method) -> Findings {
-  var search = Search.new(Examiner.new(query, method), range), all = Findings {}
+  var search = Search.new(query, method, range), all = Findings {}
   while search.next() is some(findings) { all.add(findings) }
   all
 }

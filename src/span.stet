@@ -8,6 +8,26 @@ pub fn Span.size(self) -> i128 { i128(@last) - @first + 1 }
 
 pub fn Span.has(self, input: Int) -> Bool { @first <= input <= @last }
 
+// Returns the first `count` floats, or all of them.
+pub fn Span.prefix(self, count: Int) -> Span {
+  require count > 0
+
+  if count < @size() { Span { first: @first, last: @first + count - 1 } } else { self }
+}
+
+// Returns the longest prefix whose last float passes a test that the first one passes, if the test
+// fails for all the floats after that.
+pub fn Span.prefix_while(self, passes: fn(Ordinal) -> Bool) -> Span {
+  if passes(@last) { return self }
+  var good = @first, bad = @last
+  while good + 1 < bad {
+    middle = Int((i128(good) + bad) >> 1)
+    if passes(middle) { good = middle } else { bad = middle }
+  }
+
+  Span { first: @first, last: good }
+}
+
 // Cuts at the roundest ordinal inside, so that zero and the ends of binades are the first cuts.
 pub fn Span.split(self) -> (Span, Span) {
   require @first < @last

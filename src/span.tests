@@ -10,3 +10,9 @@ test "any span of two floats or more can be cut" (a: Ordinal, b: Ordinal) {
   (lower, upper) = span.split()
   expect lower.size() + upper.size() == span.size()
 }
+
+test "a prefix ends where its test stops passing" (span: Span, end: Ordinal) {
+  if span.first <= end {
+    expect span.prefix_while(last => last <= end) == Span { ..span, last: min(span.last, end) }
+  }
+}

@@ -2,7 +2,7 @@
 import ./cases { Query }
 import ./euclid { Width }
 import ./formats { Float }
-import ./sieve { Cubic, StepCount }
+import ./sieve { Cubic, StepCount, max_steps }
 import ./wide { Wide }
 
 // Evenly spaced inputs, whose answers all have one ulp. Each next input's significand is one more.
@@ -14,6 +14,8 @@ pub data Approximation { cubic: Cubic, tolerance: Width }
 
 // A block is worth cutting if the cubic's error would let through more inputs than this.
 const max_false_survivors = 4
+
+const max_threshold_bits = 62
 
 const third = Wide.reciprocal(3)
 
@@ -72,6 +74,40 @@ const two_to_minus_128 = F64(1).ldexp(-128)
 const two_to_minus_53 = F64(1).ldexp(-53)
 const turn = F64(1).ldexp(64)
 
+// A rough guide to the inputs from one on, for choosing the sizes of jobs. The slope and the bend
+// are the magnitudes of the coefficients of t and t^2.
+pub data Outlook {
+  slope: F64,
+  bend: F64,
+  // The share of inputs that are near misses, if answers fall at random.
+  density: F64,
+  // How many inputs a cubic can follow, or 0 if the threshold would let most of them through.
+  block_size: Int,
+  // How many inputs all that holds for.
+  reach: Int,
+}
+
+pub fn outlook(query: Query, x: Float, ulp_exponent: Int) -> Outlook {
+  series = Series.at(query, x, ulp_exponent)
+
+  // The error lets through about half an input in a block, and the bend changes by under 1/64.
+  longest = (4.0 / series.fourth).pow(0.2).min_ignoring_nan(1.0 / (128.0 * series.growth))
+  bits = threshold_bits(query)
+  Outlook {
+    slope: series.terms[1].to_float(),
+    bend: series.terms[2].to_float().abs(),
+    density: F64(1).ldexp(bits - 63),
+    block_size: if bits > max_threshold_bits { 0 } else { longest.to_int_clamped(0, max_steps) },
+    reach: (0.25 / series.growth).to_int_clamped(1),
+  }
+}
+
+// An answer that needs n extra bits is less than 2^(1 - n) ulp from a boundary. This is that
+// exponent where the distance between boundaries is 2^64.
+fn threshold_bits(query: Query) -> Int {
+  max(65 - query.min_bits + boundaries_per_ulp_bits(query), 0)
+}
+
 // Returns none if the cubic wouldn't rule out enough inputs.
 pub fn approximate(query: Query, block: Block) -> Approximation? {
   radius = block.count / 2
@@ -82,10 +118,7 @@ pub fn approximate(query: Query, block: Block) -> Approximation? {
 
   // From here on, the unit is 2^-64. The error and the height each lose under one.
   height_error = (try (error * turn).to_int(0, 1 << 61)) + 2
-
-  // An answer that needs n extra bits is less than 2^(1 - n) ulp from a boundary.
-  threshold_bits = max(65 - query.min_bits + boundaries_per_ulp_bits(query), 0)
-  if threshold_bits > 62 { return none }
+  if threshold_bits(query) > max_threshold_bits { return none }
 
   half_ulp = if query.rounding is :nearest { i128.min_value() } else { 0 }
   centered = Cubic {
@@ -95,5 +128,8 @@ pub fn approximate(query: Query, block: Block) -> Approximation? {
     c3: series.terms[3].fixed(128),
   }
 
-  Approximation { cubic: centered.from(-radius), tolerance: height_error + (1 << threshold_bits) }
+  Approximation {
+    cubic: centered.from(-radius),
+    tolerance: height_error + (1 << threshold_bits(query)),
+  }
 }

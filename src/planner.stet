@@ -1,0 +1,126 @@
+// Cuts a range into jobs, in order. Each job can be examined without the others.
+import ./cases { Query }
+import ./formats { Ordinal }
+import ./functions { Answer }
+import ./span { Span }
+import ./taylor { Outlook }
+
+// This bounds the cases that a job is expected to hold in memory.
+pub const cases_per_job = 1024
+
+// These keep a job to about a millisecond. They have no effect on what's found.
+const max_blocks_per_job = 256
+const max_stretches_per_job = 2_000_000.0
+
+// A span of this many inputs is quicker to evaluate than to approximate.
+pub const few_inputs = 8
+
+pub type Method = filtered | exhaustive
+
+pub type Task =
+  | out_of_range  // Every answer is undefined, overflows or vanishes.
+  | clear         // No answer is near a boundary.
+  | evaluate
+  | filter(ulp_exponent: Int, block_size: Int)  // Inputs and boundaries are evenly spaced.
+
+// What's true of a job's span is true of any part of it.
+pub data Job { span: Span, task: Task, expected_cases: Int = 0 }
+
+// Where the inputs and the boundaries stop being evenly spaced.
+data EvenRun { last: Ordinal, ulp_exponent: Int }
+
+pub type Planner {
+  query: Query,
+  method: Method,
+  exact_candidates: List<Ordinal>,
+  rest: Span?,
+  run: EvenRun? = none,
+}
+
+pub fn Planner.new(query: Query, method: Method, range: Span) -> Planner {
+  Planner {
+    query,
+    method,
+    exact_candidates: query.function.exact_candidates(query.format),
+    rest: range,
+  }
+}
+
+// Returns none at the end of the range.
+pub fn Planner.next(edit self) -> Job? {
+  rest = try @rest
+  job = @first_job(rest)
+  @rest = if job.span.last < rest.last { Span { ..rest, first: job.span.last + 1 } } else { none }
+  job
+}
+
+fn Planner.first_job(edit self, rest: Span) -> Job {
+  if @method is :exhaustive or rest.size() <= few_inputs { return evaluation(rest) }
+
+  // An exact answer is listed even where floats aren't boundaries, so no filter may see one.
+  next = @exact_candidates.partition_point(input => input < rest.first)
+  candidate = @exact_candidates.get(next) else Int.max_value()
+  if candidate == rest.first { return evaluation(rest.prefix(1)) }
+  span = Span { ..rest, last: min(rest.last, candidate - 1) }
+
+  first = @answer(span.first)
+  if first is not :finite(_) {
+    return Job { span: span.prefix_while(last => @answer(last) == first), task: :out_of_range }
+  }
+
+  job = @filtering(span, first)
+  if not @query.stays_clear(first, @answer(job.span.last)) { return job }
+  Job { span: span.prefix_while(last => @query.stays_clear(first, @answer(last))), task: :clear }
+}
+
+fn Planner.answer(self, input: Ordinal) -> Answer { @query.function.answer(@query.format, input) }
+
+fn evaluation(rest: Span) -> Job {
+  span = rest.prefix(cases_per_job)
+  Job { span, task: :evaluate, expected_cases: Int(span.size()) }
+}
+
+fn Planner.filtering(edit self, span: Span, first: Answer) -> Job {
+  run = if @run is some(known) and span.first <= known.last {
+    known
+  } else {
+    @even_run(span, first)
+  }
+
+  @run = run
+  even = Span { ..span, last: run.last }
+  outlook = taylor.outlook(@query, @query.format.decode(span.first), run.ulp_exponent)
+  if outlook.block_size <= few_inputs { return evaluation(even) }
+
+  filtered = even.prefix(job_size(outlook))
+  Job {
+    span: filtered,
+    task: :filter(run.ulp_exponent, outlook.block_size),
+    expected_cases: (outlook.density * F64(Int(filtered.size()))).to_int_clamped(0),
+  }
+}
+
+fn Planner.even_run(self, span: Span, first: Answer) -> EvenRun {
+  format = @query.format
+  :finite(low) = first else panic("an answer that's out of range has its own job")
+  ulp_exponent = format.decode(low.truncated).exponent
+  binade = Span { ..span, last: min(span.last, format.end_of_binade(span.first)) }
+  even = binade.prefix_while(last => {
+    @answer(last) is :finite(high)
+      and high.is_negative == low.is_negative
+      and format.decode(high.truncated).exponent == ulp_exponent
+  })
+
+  EvenRun { last: even.last, ulp_exponent }
+}
+
+fn job_size(outlook: Outlook) -> Int {
+  // If a block seldom crosses a boundary, the job after it may well be clear.
+  is_flat = outlook.slope * F64(outlook.block_size) < 1.0
+  var size = min(outlook.block_size * if is_flat { 1 } else { max_blocks_per_job }, outlook.reach)
+  for limit in [F64(cases_per_job) / outlook.density, max_stretches_per_job / outlook.bend.cbrt()] {
+    size = limit.to_int_clamped(1, size)
+  }
+
+  size
+}
