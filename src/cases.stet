@@ -11,7 +11,7 @@ pub type MinBits = Int where it >= 1
 pub data Query { function: Function, format: Format, rounding: Rounding, min_bits: MinBits }
 
 pub type Kind = near(Boundary, extra_bits: Int) | exact | tie
-pub data Case { input: Ordinal, answer: Position, kind: Kind }
+pub data Case { input: Ordinal, answer: Position }
 
 // Says how an answer is listed, or returns none if it isn't.
 pub fn Query.classify(self, answer: Position) -> Kind? {

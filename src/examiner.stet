@@ -2,7 +2,9 @@
 import ./cases { Case, Query }
 import ./formats { Ordinal }
 import ./functions { Answer }
+import ./listing { Listing }
 import ./planner { Job, Method, cases_per_job, few_inputs }
+import ./rounding { Position }
 import ./sieve
 import ./span { Span }
 import ./taylor { Block }
@@ -11,17 +13,22 @@ import ./taylor { Block }
 pub const max_survivors = 2 * cases_per_job
 
 pub data Findings {
-  cases: List<Case> = [],
+  near_misses: Listing,
+  exact_answers: List<Case> = [],
+  ties: List<Case> = [],
   // How many inputs weren't skipped.
   evaluated: Int = 0,
   // How many inputs have an answer that's undefined, overflows or vanishes.
   out_of_range: i128 = 0,
 }
 
-pub fn Findings.add(edit self, later: Findings) {
-  @cases.extend(later.cases)
-  @evaluated += later.evaluated
-  @out_of_range += later.out_of_range
+inline fn Findings.add(edit self, query: Query, input: Ordinal, answer: Position) {
+  kind = query.classify(answer) else return
+  match kind {
+    :near(boundary, extra_bits) => @near_misses.add(input, answer, boundary, extra_bits)
+    :exact => @exact_answers.push(Case { input, answer })
+    :tie => @ties.push(Case { input, answer })
+  }
 }
 
 pub data Examiner { query: Query, method: Method }
@@ -29,8 +36,8 @@ pub data Examiner { query: Query, method: Method }
 // Returns none if the job has to be cut in two.
 pub fn Examiner.examine(self, job: Job) -> Findings? {
   match job.task {
-    :out_of_range => Findings { out_of_range: job.span.size() }
-    :clear => Findings {}
+    :out_of_range => Findings { ..@nothing(), out_of_range: job.span.size() }
+    :clear => @nothing()
     :filter(ulp_exponent, block_size) if job.span.size() > few_inputs =>
       @filter(job.span, ulp_exponent, block_size)
     :evaluate | :filter(_, _) =>
@@ -38,8 +45,10 @@ pub fn Examiner.examine(self, job: Job) -> Findings? {
   }
 }
 
+fn Examiner.nothing(self) -> Findings { Findings { near_misses: Listing.new(@query.format) } }
+
 fn Examiner.filter(self, span: Span, ulp_exponent: Int, block_size: Int) -> Findings? {
-  if @query.stays_clear(@answer(span.first), @answer(span.last)) { return Findings {} }
+  if @query.stays_clear(@answer(span.first), @answer(span.last)) { return @nothing() }
 
   size = Int(span.size())
   var survivors = List<Ordinal>(), done = 0
@@ -67,10 +76,11 @@ fn Examiner.answer(self, input: Ordinal) -> Answer {
 }
 
 fn Examiner.evaluate_each(self, inputs: [Ordinal]) -> Findings {
-  var findings = Findings { evaluated: inputs.size }
+  var findings = Findings { ..@nothing(), evaluated: inputs.size }
+  findings.near_misses.make_room(inputs.size)
   for input in inputs {
     if @answer(input) is :finite(answer) {
-      if @query.classify(answer) is some(kind) { findings.cases.push(Case { input, answer, kind }) }
+      findings.add(@query, input, answer)
     } else {
       findings.out_of_range += 1
     }

@@ -46,7 +46,8 @@ fn print_cases(query: Query, range: Span, method: Method) {
   var search = Search.new(query, method, range), report = Report.new(query, range)
   io.write_stdout(report.opening())
   while search.next() is some(findings) {
-    lines = report.add(findings)
+    report.add(findings)
+    lines = findings.near_misses.bytes()
     if not lines.is_empty() { io.write_stdout(lines) }
   }
 

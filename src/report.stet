@@ -26,23 +26,13 @@ pub fn Report.opening(self) -> Text {
     + "# Near misses: input nearest down up extra_bits boundary\n"
 }
 
-// Returns the lines that can be written now.
-pub fn Report.add(edit self, findings: Findings) -> Text {
+// Keeps all but the near misses' lines, which the caller writes.
+pub fn Report.add(edit self, findings: Findings) {
+  @near_count += findings.near_misses.line_count
+  @exact.extend(findings.exact_answers)
+  @ties.extend(findings.ties)
   @evaluated += findings.evaluated
   @out_of_range += findings.out_of_range
-  var lines = ""
-  for case in findings.cases {
-    match case.kind {
-      :near(boundary, extra_bits) => {
-        @near_count += 1
-        lines.add("near {roundings(@query.format, case)} {extra_bits} {boundary.name}\n")
-      }
-      :exact => @exact.push(case)
-      :tie => @ties.push(case)
-    }
-  }
-
-  lines
 }
 
 pub fn Report.closing(self) -> Text {

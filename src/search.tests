@@ -1,25 +1,41 @@
 import random
-import ./cases { Query, Rounding }
+import ./cases { Case, Query, Rounding }
 import ./formats { Format }
 import ./functions { Function }
 
-fn run(query: Query, range: Span, method: Method) -> Findings {
-  var search = Search.new(query, method, range), all = Findings {}
-  while search.next() is some(findings) { all.add(findings) }
+// All that a search finds.
+data Found {
+  near_misses: List<Text> = [],
+  exact_answers: List<Case> = [],
+  ties: List<Case> = [],
+  evaluated: Int = 0,
+  out_of_range: i128 = 0,
+}
+
+fn run(query: Query, range: Span, method: Method) -> Found {
+  var search = Search.new(query, method, range), all = Found {}
+  while search.next() is some(findings) {
+    for line in findings.near_misses.bytes().utf8_lossy().lines() { all.near_misses.push(line) }
+    all.exact_answers.extend(findings.exact_answers)
+    all.ties.extend(findings.ties)
+    all.evaluated += findings.evaluated
+    all.out_of_range += findings.out_of_range
+  }
+
   all
 }
 
 test "every input is visited once, in order" {
   query = Query { function: :log, format: :binary16, rounding: :any, min_bits: 1 }
   found = run(query, Span { first: -1500, last: 3000 }, each(Method.all))
-  expect found.cases.map(case => case.input) == List.filled_by(3000, i => i + 1)
+  expect found.near_misses.size == 3000
+  for i, line in found.near_misses { expect line.starts_with("near {query.format.hex(i + 1)} ") }
   expect found.out_of_range == 1501
 }
 
 fn expect_same_as_exhaustive(query: Query, range: Span) {
   (filtered, exhaustive) = (run(query, range, :filtered), run(query, range, :exhaustive))
-  expect filtered.cases == exhaustive.cases
-  expect filtered.out_of_range == exhaustive.out_of_range
+  expect Found { ..filtered, evaluated: 0 } == Found { ..exhaustive, evaluated: 0 }
 }
 
 test "filtering loses nothing on a random range" (
@@ -61,7 +77,10 @@ test "the hardest binary64 logarithm is found among ten billion inputs" {
     Span { first: hardest - 7_000_000_000, last: hardest + 3_000_000_000 },
     :filtered,
   )
-  expect found.cases.map(case => (case.input, case.kind)) == [(hardest, :near(:float, 66))]
+  expect found.near_misses is [line]
+    and line.starts_with("near 0x1.62a88613629b6p+678 ")
+    and line.ends_with(" 66 float")
+  expect found.exact_answers == [] and found.ties == []
   expect found.evaluated < 100
 }
 
@@ -71,5 +90,6 @@ test "where exp is flat, 2^62 inputs are skipped at once" {
     Span { first: binary64(-1e-18), last: binary64(1e-18) },
     :filtered,
   )
-  expect found.cases.map(case => (case.input, case.kind)) == [(0, :exact)]
+  expect found.exact_answers.map(case => case.input) == [0]
+  expect found.near_misses == [] and found.ties == []
 }
