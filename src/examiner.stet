@@ -1,5 +1,6 @@
 // Finds the cases in one job.
 import ./cases { Case, Query }
+import ./farey { Curve }
 import ./formats { Ordinal }
 import ./functions { Answer }
 import ./listing { Listing }
@@ -51,19 +52,40 @@ fn Examiner.filter(self, span: Span, ulp_exponent: Int, block_size: Int) -> Find
   if @query.stays_clear(@answer(span.first), @answer(span.last)) { return @nothing() }
 
   size = Int(span.size())
-  var survivors = List<Ordinal>(), done = 0
-  while done < size {
-    first = span.first + done
-    count = min(block_size, size - done)
-    block = Block { first_input: @query.format.decode(first), count, ulp_exponent }
-    approximation = try taylor.approximate(@query, block)
-    limit = max_survivors - survivors.size
-    steps = sieve.near_steps(approximation.cubic, count, approximation.tolerance, limit) catch _ {
-      return none
-    }
+  outlook = taylor.outlook(@query, @query.format.decode(span.first), ulp_exponent)
+  is_in_lanes =
+    farey.suits(outlook.bend, outlook.density) and F64(size) * outlook.bend.cbrt() > 1000.0
+  block_count = if is_in_lanes {
+    size.ceil_div(block_size).round_up(farey.batch_size)
+  } else {
+    size.ceil_div(block_size)
+  }
 
-    for step in steps { survivors.push(first + step) }
+  spacing = size.ceil_div(block_count)
+  var curves = List<Curve>(), done = 0
+  while done < size {
+    count = min(spacing, size - done)
+    block = Block { first_input: @query.format.decode(span.first + done), count, ulp_exponent }
+    approximation = try taylor.approximate(@query, block)
+    curves.push(Curve { cubic: approximation.cubic, count, tolerance: approximation.tolerance })
     done += count
+  }
+
+  var survivors = List<Ordinal>()
+  if is_in_lanes {
+    found = farey.near_steps(curves, max_survivors) catch _ { return none }
+    for i, steps in found {
+      for step in steps { survivors.push(span.first + i * spacing + step) }
+    }
+  } else {
+    for i, curve in curves {
+      limit = max_survivors - survivors.size
+      steps = sieve.near_steps(curve.cubic, curve.count, curve.tolerance, limit) catch _ {
+        return none
+      }
+
+      for step in steps { survivors.push(span.first + i * spacing + step) }
+    }
   }
 
   @evaluate_each(survivors)

@@ -14,7 +14,7 @@ pub type StepCount = Int where 1 <= it <= max_steps
 pub data Cubic { c0: i128, c1: i128, c2: i128, c3: i128 }
 
 // There were more steps to report than the caller allowed.
-pub type TooMany {}
+pub data TooMany {}
 
 // A stretch of this many steps is quicker to try step by step.
 const few_steps = 8

@@ -1,7 +1,7 @@
 import random { Rng }
 
 // The plain version tries every step, and adds up the terms one by one.
-fn plain_near_steps(cubic: Cubic, count: StepCount, tolerance: Width) -> List<Int> {
+pub fn plain_near_steps(cubic: Cubic, count: StepCount, tolerance: Width) -> List<Int> {
   var steps = List<Int>()
   for step in 0..count {
     t = i128(step)
@@ -17,12 +17,12 @@ fn check(cubic: Cubic, count: StepCount, tolerance: Width) {
 }
 
 // Returns a number of either sign, with up to this many bits.
-fn draw(edit rng: Rng, bits: Int) -> i128 {
+pub fn draw(edit rng: Rng, bits: Int) -> i128 {
   ((i128(rng.below(1 << 62)) <<% 66) ^ (i128(rng.below(1 << 62)) << 4)) >> (127 - bits)
 }
 
 // Moves a cubic up or down, so that at this step it's just inside the tolerance.
-fn planted(edit rng: Rng, cubic: Cubic, step: Int, tolerance: Width) -> Cubic {
+pub fn planted(edit rng: Rng, cubic: Cubic, step: Int, tolerance: Width) -> Cubic {
   edge = if rng.below(2) == 0 { i128(-tolerance) << 64 } else { (i128(tolerance + 1) << 64) - 1 }
   Cubic { ..cubic, c0: cubic.c0 -% cubic.at(step) +% edge }
 }

@@ -1,0 +1,223 @@
+// Sets up a lane for each cubic, and keeps its numbers small enough for single precision.
+part of farey
+
+// Two groups take turns, since each move waits a long time for its divisions and square roots.
+const groups = 2
+const lanes = 32
+type Lane = Int where 0 <= it < lanes
+type Row = [F32; lanes]
+type LongRow = [F64; lanes]
+
+// How many moves the lanes make in one frame.
+const max_moves = 20
+type Moves = Int where 1 <= it <= max_moves
+
+// Strides and indexes are whole numbers of up to max_order * max_moves, so an F32 holds them
+// exactly.
+const max_order = 524_288.0
+const min_bend = F64(1).ldexp(-66)
+const max_bend = 0.01
+
+// A lane is in doubt, and leaves its stretch to the plain sieve, if its error is more than this
+// share of the least gap between levels.
+const max_error_times_order = 0.0625
+
+// The relative error of one operation on F32s.
+const unit_error = F32(1).ldexp(-24)
+
+const two_to_32 = F64(1).ldexp(32)
+const two_to_minus_64 = F64(1).ldexp(-64)
+
+// A higher order makes more stretches, and more of them are ruled out by their lines. The error
+// bounds need bend * order^3 to be at most 1.
+fn order_for(bend: F64) -> F64 { (0.98 / bend.cbrt()).floor().min_ignoring_nan(max_order) }
+
+// A cubic in floats, turned over if need be so that it curves upward.
+data Shape {
+  value: F64,
+  // The slope is from 0 to 1, and has two parts.
+  slope_high: F64,
+  slope_low: F64,
+  bend: F64,
+  twist: F64,
+  count: F64,
+  order: F64,
+  // The tolerance, and what the F64s can lose.
+  error: F64,
+  // The last fraction that's at most the slope at step 0, and the denominator of one before it.
+  numerator: Int,
+  stride: Int,
+  stride_before: Int,
+}
+
+// Returns none if the error bounds don't hold for this curve, or would leave all of it in doubt.
+fn Shape.of(curve: Curve) -> Shape? {
+  sign: i128 = if curve.cubic.c2 < 0 { -1 } else { 1 }
+  slope = sign *% curve.cubic.c1
+  (bend, twist) = (to_float(sign *% curve.cubic.c2), to_float(sign *% curve.cubic.c3))
+  count = F64(curve.count)
+
+  // The coefficient of t^2 changes by at most 1/40 along the curve.
+  if not min_bend <= bend <= max_bend or 120.0 * twist.abs() * count > bend { return none }
+  order = order_for(bend)
+  error = (F64(curve.tolerance) + 1.0 + 65_536.0 * (1.0 + bend * count * count)) * two_to_minus_64
+  if error * order > max_error_times_order / 2.0 { return none }
+
+  (numerator, stride, stride_before) =
+    fraction_below(u64.wrap(slope >> 64), order.to_int_clamped(1))
+  Shape {
+    value: to_float(sign *% curve.cubic.c0),
+    slope_high: F64(Int(u64.wrap(slope >> 64) >> 12)) * (4096.0 * two_to_minus_64),
+    slope_low: to_float(slope & ((1 << 76) - 1)),
+    bend,
+    twist,
+    count,
+    order,
+    error,
+    numerator,
+    stride,
+    stride_before,
+  }
+}
+
+// Returns n / 2^128, with a relative error below 2^-52.
+inline fn to_float(n: i128) -> F64 {
+  magnitude = if n < 0 { 0 -% n } else { n }
+  sum = F64(u64.wrap(magnitude >> 64)) + F64(u64.wrap(magnitude)) * two_to_minus_64
+  if n < 0 { -sum * two_to_minus_64 } else { sum * two_to_minus_64 }
+}
+
+// Returns (p, q, r), where p / q is the last fraction of this order that's at most slope / 2^64,
+// and p r is 1 modulo q.
+fn fraction_below(slope: u64, order: Int) -> (Int, Int, Int) {
+  // Euclid's algorithm closes in from both sides. Each gap is |q slope - p|, less one from above.
+  var low = (0, 1), high = (1, 1), low_gap = slope, high_gap = ~slope
+  while low.1 + high.1 <= order {
+    if low_gap > high_gap {
+      n = min(low_gap / (high_gap + 1), u64((order - low.1) / high.1))
+      low = (low.0 + Int(n) * high.0, low.1 + Int(n) * high.1)
+      low_gap -= n * (high_gap + 1)
+    } else {
+      n = min(high_gap.checked_div(low_gap) else u64.max_value(), u64((order - high.1) / low.1))
+      high = (high.0 + Int(n) * low.0, high.1 + Int(n) * low.1)
+      high_gap -= n * low_gap
+    }
+  }
+
+  (low.0, low.1, (-high.1).floor_mod(low.1))
+}
+
+// A longer frame is set up less often, but its far ends have more error, mostly from the twist.
+fn Shape.best_moves(self) -> Moves {
+  twist_per_stretch = @twist.abs() * @order / @bend
+  (0.01 / twist_per_stretch).sqrt().sqrt().to_int_clamped(2, max_moves)
+}
+
+// Each lane's shape, and the fraction at which its frame began. A spare lane has the defaults.
+data Shapes {
+  value: LongRow = [0.0; lanes],
+  slope_high: LongRow = [0.0; lanes],
+  slope_low: LongRow = [0.0; lanes],
+  bend: LongRow = [1.0; lanes],
+  twist: LongRow = [0.0; lanes],
+  count: LongRow = [1.0; lanes],
+  // 1 / sqrt(bend)
+  scale: LongRow = [1.0; lanes],
+  inverse_order: LongRow = [1.0; lanes],
+  // How many steps half a move covers, on average.
+  half_move: LongRow = [0.0; lanes],
+  numerator: LongRow = [0.0; lanes],
+  inverse_stride: LongRow = [1.0; lanes],
+}
+
+inline fn Shapes.put(
+  edit self,
+  k: Lane,
+  shape: Shape,
+  edit frames: Frames,
+  edit fractions: Fractions,
+) {
+  scale = 1.0 / shape.bend.sqrt()
+  (@value[k], @slope_high[k], @slope_low[k]) = (shape.value, shape.slope_high, shape.slope_low)
+  (@bend[k], @twist[k], @count[k], @scale[k]) = (shape.bend, shape.twist, shape.count, scale)
+  @inverse_order[k] = 1.0 / shape.order
+  stretches_per_step = 0.61 * shape.bend * shape.order * shape.order
+  @half_move[k] =
+    0.5 / (stretches_per_step + 0.04 / shape.order).max_ignoring_nan(0.42 / shape.order)
+  (@numerator[k], @inverse_stride[k]) = (F64(shape.numerator), 1.0 / F64(shape.stride))
+
+  // These bounds hold in every frame, since the scale changes by under 1.3%.
+  frames.order[k] = F32(shape.order + 0.5)
+  frames.max_error[k] = F32(max_error_times_order / shape.order)
+  frames.constant_error[k] = F32(1.01 * shape.error)
+  frames.cubic_error[k] = F32(1.2 * shape.twist.abs() * scale * scale * scale)
+  frames.least_linear_error[k] =
+    F32((16.0 * F64(unit_error) * shape.order + shape.count / (32_768.0 * two_to_32)) / scale)
+  (fractions.stride[k], fractions.stride_before[k]) = (F32(shape.stride), F32(shape.stride_before))
+}
+
+// Gives each lane a new frame, whose origin is where it should be halfway through these moves.
+// Returns a mask of the lanes that have passed their curves' ends.
+inline fn Shapes.reframe(
+  edit self,
+  moves: Moves,
+  edit fractions: Fractions,
+  edit frames: Frames,
+) -> u32 {
+  var past_end = [F32(0); lanes]
+  ahead = F64(moves)
+  for k in 0..lanes {
+    (bend, twist, count, stride) = (@bend[k], @twist[k], @count[k], F64(fractions.stride[k]))
+    numerator = (
+      @numerator[k].mul_add(stride, F64(fractions.index[k])) * @inverse_stride[k]
+    ).round_half_even()
+    inverse = 1.0 / stride
+    (@numerator[k], @inverse_stride[k]) = (numerator, inverse)
+
+    // How far the slope has risen since step 0, where it's this fraction.
+    rise = (-stride).mul_add(@slope_low[k], (-stride).mul_add(@slope_high[k], numerator)) * inverse
+    (bend_2, twist_3) = (bend + bend, 3.0 * twist)
+    start_rise = (-inverse).mul_add(@inverse_order[k], rise)
+    past_end[k] = F32((-count).mul_add(twist_3.mul_add(count, bend_2), start_rise))
+
+    // Any step will do as the origin.
+    inverse_bend = @scale[k] * @scale[k]
+    change_per_step = twist_3 * inverse_bend
+    rough = 0.5 * rise * inverse_bend
+    touch = (-0.5 * change_per_step * rough).mul_add(rough, rough)
+    wanted = @half_move[k].mul_add(ahead, touch).round_half_even()
+    origin = if wanted < 0.0 { 0.0 } else if wanted > count { count } else { wanted }
+
+    whole_rise = (@slope_high[k] * origin).round_half_even()
+    straight = @slope_high[k].mul_add(origin, -whole_rise) + @value[k]
+    sum = twist.mul_add(origin, bend).mul_add(origin, @slope_low[k]).mul_add(origin, straight)
+    value = sum - sum.round_half_even()
+
+    // The series for (1 + change)^(-1/2) is off by under 2^-28.
+    change = change_per_step * origin
+    scale = @scale[k]
+      * change
+        .mul_add(0.273_437_5, -0.3125)
+        .mul_add(change, 0.375)
+        .mul_add(change, -0.5)
+        .mul_add(change, 1.0)
+
+    half_scale = 0.5 * scale
+    frames.origin[k] = origin
+    frames.scale[k] = F32(scale)
+    frames.value_high[k] = F32(value)
+    frames.value_low[k] = F32(value - F64(F32(value)))
+    frames.touch[k] = F32((-origin).mul_add(twist_3.mul_add(origin, bend_2), rise) * half_scale)
+    frames.touch_per_index[k] = F32(half_scale * inverse)
+    frames.radius[k] = F32(half_scale * @inverse_order[k])
+  }
+
+  for k in 0..lanes {
+    frames.linear_error[k] =
+      frames.touch[k].abs().mul_add(7.0 * unit_error, frames.least_linear_error[k])
+    (fractions.index_before[k], fractions.index[k]) = (-1.0, 0.0)
+    fractions.value_before[k] = frames.value_times(k, fractions.stride_before[k])
+  }
+
+  masks.bitmask_x32(k => past_end[k] > 0.0)
+}

@@ -1,0 +1,179 @@
+// One move of each lane: it tests one level of its stretch, and takes Euclid's step to the next
+// stretch if no other level is within the line's error bound.
+part of farey
+
+// Each lane's curve near a step that's called its origin. A *place* is a distance from there, in
+// units of `scale` steps, so that the curve is d^2 above any tangent at a distance of d.
+data Frames {
+  origin: LongRow = [0.0; lanes],
+  scale: Row = [0.0; lanes],
+  // The order, and a half to keep a quotient away from whole numbers.
+  order: Row = [1.5; lanes],
+  // The curve's height at the origin, in fixed point, as the sum of two parts.
+  value_high: Row = [0.0; lanes],
+  value_low: Row = [0.0; lanes],
+  // A fraction's line touches the curve at the place touch + index * touch_per_index / stride.
+  touch: Row = [0.0; lanes],
+  touch_per_index: Row = [0.0; lanes],
+  // Its stretch reaches radius / stride from there.
+  radius: Row = [0.0; lanes],
+  // See `Bound`.
+  constant_error: Row = [0.0; lanes],
+  least_linear_error: Row = [0.0; lanes],
+  linear_error: Row = [0.0; lanes],
+  cubic_error: Row = [0.0; lanes],
+  max_error: Row = [0.0; lanes],
+}
+
+// Returns the origin's height times a stride, less the nearest whole number.
+inline fn Frames.value_times(self, k: Lane, stride: F32) -> F32 {
+  whole_part = (stride * @value_high[k]).round_half_even()
+  stride.mul_add(@value_low[k], stride.mul_add(@value_high[k], -whole_part))
+}
+
+// Rounding can put a level a little below its line, by at most max_error_times_order.
+const lowest_height: F32 = -0.07
+
+// Each lane's fraction p / q, and the one before. If its frame began at a / b, the *index* p b - a
+// q stands for the numerator, and is much smaller.
+data Fractions {
+  stride: Row = [1.0; lanes],
+  stride_before: Row = [0.0; lanes],
+  index: Row = [0.0; lanes],
+  index_before: Row = [0.0; lanes],
+  value_before: Row = [0.0; lanes],
+  // The levels below this height have been tested.
+  tested_to: Row = [lowest_height; lanes],
+}
+
+// The next level that a lane has to test. Heights here are multiplied by the stride, so that the
+// levels are at whole numbers.
+data Level {
+  inverse: F32,  // 1 / stride
+  touch: F32,    // the place at which the line touches the curve
+  value: F32,    // the curve's height at the origin
+  number: F32,   // the level's height
+  height: F32,   // how far that is above the line
+}
+
+inline fn Level.of(frames: Frames, fractions: Fractions, k: Lane) -> Level {
+  stride = fractions.stride[k]
+  inverse = 1.0 / stride
+  long_touch = stride.mul_add(frames.touch[k], fractions.index[k] * frames.touch_per_index[k])
+  touch = long_touch * inverse
+  value = frames.value_times(k, stride)
+  line = (-long_touch).mul_add(touch, value)
+  number = (line + fractions.tested_to[k]).ceil()
+  Level { inverse, touch, value, number, height: number - line }
+}
+
+// No place in the stretch is much farther from the origin than `reach`. If a step at a distance d
+// from the touch is near a level whose height is y, then |y - d^2| is at most `error`, with enough
+// left over for the rounding of `misses`. With u for unit_error, and t for the frame's touch:
+// - The tolerance, and the F64s' rounding of the origin's height, are the constant term.
+// - The touch is off by under u (3 |t| + 5 reach), and the line by u (6 |t| + 9 reach) reach.
+// - The stride's steps are off by as much as would move the curve by 4 u reach^2.
+// - Numbers below 1 lose under 8 u / stride in all. That and the F64s' rounding of the touch are in
+//   `least_linear_error`.
+// - The cubic term is left out of the frame, and is at most `cubic_error` reach^3.
+data Bound { radius: F32, reach: F32, error: F32 }
+
+inline fn Bound.of(frames: Frames, k: Lane, inverse: F32, touch: F32) -> Bound {
+  radius = frames.radius[k] * inverse
+  reach = touch.abs() + radius
+  error = reach
+    .mul_add(frames.cubic_error[k], 14.0 * unit_error)
+    .mul_add(reach, frames.linear_error[k])
+    .mul_add(reach, frames.constant_error[k])
+  Bound { radius, reach, error }
+}
+
+// What one pass of a move leaves for the next.
+data Scratch {
+  inverse: Row = [0.0; lanes],
+  touch: Row = [0.0; lanes],
+  value: Row = [0.0; lanes],
+  number: Row = [0.0; lanes],
+  height: Row = [0.0; lanes],
+  phase: Row = [0.0; lanes],
+  distance: Row = [0.0; lanes],
+  strides_per_place: Row = [0.0; lanes],
+  allowed_miss: Row = [0.0; lanes],
+}
+
+// Sets a lane's flag unless it rules out its level. Each pass is short, so that the processor can
+// overlap the groups.
+inline fn move(
+  all_frames: [Frames; groups],
+  all_fractions: [Fractions; groups],
+  edit all_next: [Fractions; groups],
+  edit all_scratch: [Scratch; groups],
+  edit flags: [u32; groups],
+) {
+  for g in 0..groups {
+    edit scratch = all_scratch[g]
+    for k in 0..lanes {
+      level = Level.of(all_frames[g], all_fractions[g], k)
+      (scratch.inverse[k], scratch.touch[k]) = (level.inverse, level.touch)
+      (scratch.value[k], scratch.number[k]) = (level.value, level.number)
+      scratch.height[k] = level.height
+    }
+  }
+
+  for g in 0..groups {
+    test_lines(all_frames[g], all_fractions[g], edit all_next[g], edit all_scratch[g])
+  }
+
+  for g in 0..groups {
+    flags[g] = masks.bitmask_x32(k => not all_scratch[g].misses(k))
+  }
+}
+
+inline fn test_lines(frames: Frames, now: Fractions, edit next: Fractions, edit scratch: Scratch) {
+  for k in 0..lanes {
+    (inverse, stride, index) = (scratch.inverse[k], now.stride[k], now.index[k])
+    bound = Bound.of(frames, k, inverse, scratch.touch[k])
+    is_in_doubt = bound.error > frames.max_error[k]
+
+    // The curve is at most this far above the line. The cubic term can lengthen the stretch by as
+    // much as adds three times the error.
+    line_error = bound.radius.mul_add(bound.radius, 5.0 * bound.error)
+    height = scratch.height[k] * inverse
+    is_ruled_out = height > line_error
+
+    // Counted in strides, this level's steps are `phase` before the touch, plus whole numbers.
+    ratio = now.stride_before[k] * inverse
+    strides_per_place = inverse * frames.scale[k]
+    at_origin = ratio.mul_add(scratch.number[k] - scratch.value[k], now.value_before[k])
+    scratch.phase[k] = scratch.touch[k].mul_add(strides_per_place, at_origin)
+    scratch.distance[k] = height.abs().sqrt()
+    scratch.strides_per_place[k] = strides_per_place
+    scratch.allowed_miss[k] = if is_in_doubt {
+      F32.infinity()
+    } else if is_ruled_out {
+      -1.0
+    } else {
+      bound.error * strides_per_place
+    }
+
+    // The next stride is the order less the remainder of dividing order + stride_before by this
+    // one.
+    quotient = frames.order[k].mul_add(inverse, ratio).floor()
+    is_done = is_in_doubt | (height + inverse > line_error)
+    next.stride[k] = if is_done { quotient.mul_add(stride, -now.stride_before[k]) } else { stride }
+    next.index[k] = if is_done { quotient.mul_add(index, -now.index_before[k]) } else { index }
+    next.stride_before[k] = if is_done { stride } else { now.stride_before[k] }
+    next.index_before[k] = if is_done { index } else { now.index_before[k] }
+    next.value_before[k] = if is_done { scratch.value[k] } else { now.value_before[k] }
+    next.tested_to[k] = if is_done { lowest_height } else { scratch.height[k] + 0.5 }
+  }
+}
+
+// Returns true if the curve is at the level only between the level's steps. An error of e in its
+// height moves its distance by at most e / distance.
+inline fn Scratch.misses(self, k: Lane) -> Bool {
+  miss = from_whole(@phase[k]) - from_whole(@distance[k] * @strides_per_place[k])
+  (miss * @distance[k]).abs() > @allowed_miss[k]
+}
+
+inline fn from_whole(x: F32) -> F32 { (x - x.round_half_even()).abs() }
