@@ -17,9 +17,15 @@ import masks
 import ./euclid { Width }
 import ./sieve { Cubic, StepCount, TooMany }
 
-part farey/lanes, farey/walk
+part farey/lanes, farey/stretch, farey/walk
 
 pub data Curve { cubic: Cubic, count: StepCount, tolerance: Width }
+
+// Returns the cubic, or its negative, whichever curves upward. Either is as near to a boundary.
+fn Curve.upward(self) -> Cubic {
+  if @cubic.c2 >= 0 { return @cubic }
+  Cubic { c0: 0 -% @cubic.c0, c1: 0 -% @cubic.c1, c2: 0 -% @cubic.c2, c3: 0 -% @cubic.c3 }
+}
 
 // Curves are taken this many at a time.
 pub const batch_size = groups * lanes
@@ -66,53 +72,92 @@ simd fn search_batch(curves: [Curve], first_index: Size, edit found: Found) {
 
   // These are locals so that their rows are aligned.
   var shapes = [Shapes {}; groups], frames = [Frames {}; groups], scratch = [Scratch {}; groups]
-  var trail = [[Fractions {}; groups]; max_moves + 1], flags = [[u32(0); groups]; max_moves]
-  var live = [u32(0); groups], moves: Moves = max_moves
+  var trail = [[Fractions {}; groups]; max_moves + 1], flags = [u64(0); max_moves]
+  var live: u64 = 0, moves: Moves = max_moves
   for i, curve in curves {
     if Shape.of(curve) is some(shape) {
-      shapes[i / lanes].put(i % lanes, shape, edit frames[i / lanes], edit trail[0][i / lanes])
-      live[i / lanes] |= u32(1) << (i % lanes)
-      moves = min(moves, shape.best_moves())
+      if live == 0 { moves = shape.best_moves() }
+      shapes[i / lanes].put(
+        i % lanes,
+        shape,
+        moves,
+        edit frames[i / lanes],
+        edit trail[0][i / lanes],
+      )
+      live |= u64(1) << i
     } else {
       found.search_plainly(first_index + i, curve, 0, curve.count)
     }
   }
 
   loop {
-    for g in 0..groups {
-      live[g] &= ~shapes[g].reframe(moves, edit trail[0][g], edit frames[g])
-    }
-
-    if live.all(mask => mask == 0) { return }
-    for at in 0..moves {
-      move(frames, trail[at], edit trail[at + 1], edit scratch, edit flags[at])
-    }
-
-    var flagged: u64 = 0
-    for at in 0..moves {
-      for g in 0..groups {
-        flagged |= u64(Int(flags[at][g] & live[g] != 0)) << (groups * at + g)
-      }
-    }
-
-    while flagged != 0 {
-      place = masks.first_set_bit(flagged)
-      flagged = masks.clear_first_set_bit(flagged)
-      (at, g) = (place / groups, place % groups)
-      var mask = u64(flags[at][g] & live[g])
-      while mask != 0 {
-        k = masks.first_set_bit(mask)
-        mask = masks.clear_first_set_bit(mask)
+    for g in 0..curves.size.ceil_div(lanes) {
+      (finished, in_doubt) = shapes[g].reframe(edit trail[0][g], edit frames[g])
+      live &= ~(u64(finished) << (g * lanes))
+      var waiting = u64(in_doubt) & (live >> (g * lanes))
+      while waiting != 0 {
+        k = masks.first_set_bit(waiting)
+        waiting = masks.clear_first_set_bit(waiting)
         i = g * lanes + k
-        look_closer(frames[g], trail[at][g], k, curves[i], first_index + i, edit found)
+        settle_doubt(edit frames[g], edit trail[0][g], k, curves[i], first_index + i, edit found)
       }
+    }
+
+    if live == 0 { return }
+    var flagged_moves: u64 = 0
+    for at in 0..moves {
+      flags[at] = move(frames, trail[at], edit trail[at + 1], edit scratch) & live
+      flagged_moves |= u64(Int(flags[at] != 0)) << at
+    }
+
+    while flagged_moves != 0 {
+      at = masks.first_set_bit(flagged_moves)
+      i = masks.first_set_bit(flags[at])
+      flags[at] = masks.clear_first_set_bit(flags[at])
+      flagged_moves ^= u64(Int(flags[at] == 0)) << at
+      (g, k) = (i / lanes, i % lanes)
+      look_closer(frames[g], trail[at][g], k, curves[i], first_index + i, edit found)
     }
 
     trail[0] = trail[moves]
   }
 }
 
-// Searches the part of a lane's stretch that the lane couldn't rule out.
+// Searches the first stretch of a lane's frame for it, and has it wait at the next one.
+fn settle_doubt(
+  edit frames: Frames,
+  edit fractions: Fractions,
+  k: Lane,
+  curve: Curve,
+  index: Size,
+  edit found: Found,
+) {
+  (stride, stride_before) = (whole_of(fractions.stride[k]), whole_of(fractions.stride_before[k]))
+  bound = Bound.of(frames, k, 1.0 / fractions.stride[k], frames.touch[k])
+
+  // The cubic term moves the stretch's ends.
+  (scale, reach) = (F64(frames.scale[k]), F64(bound.reach))
+  drift = (1.5 * F64(frames.cubic_error[k]) * reach).min_ignoring_nan(0.04) * reach
+  radius = (F64(bound.radius) + drift) * scale + frames.slack(k, bound)
+  center = frames.origin[k] + F64(frames.touch[k]) * scale
+  start = (center - radius).to_int_clamped(0, curve.count)
+  end = (center + radius + 1.0).to_int_clamped(0, curve.count)
+  found.search_stretch(index, curve, stride, stride_before, start, end)
+
+  order = whole_of(frames.order[k].floor())
+  fractions.stride[k] = F32(order - (order + stride_before) % stride)
+  fractions.stride_before[k] = F32(stride)
+  (fractions.index_before[k], fractions.index[k]) = (0.0, 1.0)
+  fractions.tested_to[k] = lowest_height
+  frames.max_reach[k] = -1.0
+}
+
+// Bounds how many steps a place in the stretch is off by, for rounding.
+inline fn Frames.slack(self, k: Lane, bound: Bound) -> F64 {
+  F64(10.0 * unit_error * (@touch[k].abs() + bound.reach) * @scale[k]) + 0.001
+}
+
+// Tries the steps at a level that a lane couldn't rule out.
 fn look_closer(
   frames: Frames,
   fractions: Fractions,
@@ -123,39 +168,22 @@ fn look_closer(
 ) {
   level = Level.of(frames, fractions, k)
   bound = Bound.of(frames, k, level.inverse, level.touch)
-  (scale, reach, error) = (F64(frames.scale[k]), F64(bound.reach), F64(bound.error))
-  touch = frames.origin[k] + F64(level.touch) * scale
-  slack = 8.0 * F64(unit_error) * (F64(frames.touch[k].abs()) + reach) * scale + 1.0
-  if bound.error > frames.max_error[k] {
-    // The cubic term moves the stretch's ends.
-    drift = (1.5 * F64(frames.cubic_error[k]) * reach).min_ignoring_nan(0.04) * reach
-    radius = (F64(bound.radius) + drift) * scale + slack
-    (start, end) = curve.steps_between(touch - radius, touch + radius)
-    return found.search_plainly(index, curve, start, end)
-  }
+  (scale, error, slack) = (F64(frames.scale[k]), F64(bound.error), frames.slack(k, bound))
 
   // The curve is at this level once on each side of where the line touches it.
   height = F64(level.height * level.inverse)
   inner = (height - error).max_ignoring_nan(0.0).sqrt() * scale - slack
   outer = (height + error).max_ignoring_nan(0.0).sqrt() * scale + slack
-  stride = whole(fractions.stride[k])
-  number = whole(level.number + (fractions.stride[k] * frames.value_high[k]).round_half_even())
-  on_level = frames.origin[k].to_int_clamped() - whole(fractions.stride_before[k]) * number
-  for (low, high) in [(touch - outer, touch - inner), (touch + inner, touch + outer)] {
-    (start, end) = curve.steps_between(low, high)
-    var step = start + (on_level - start).floor_mod(stride)
-    while step < end {
-      if -curve.tolerance <= curve.cubic.height(step) <= curve.tolerance { found.add(index, step) }
-      step += stride
-    }
+  stride = fractions.stride[k]
+  dropped = (stride * frames.value_high[k]).round_half_even()
+  on_level = -F64(fractions.stride_before[k]) * F64(level.number + dropped)
+  steps = Steps {
+    first: whole_of(frames.origin[k] + on_level),
+    stride: whole_of(stride),
+    inverse_stride: 1.0 / F64(stride),
   }
-}
 
-// Returns the first step from `low` on, and the first after `high`.
-inline fn Curve.steps_between(self, low: F64, high: F64) -> (Int, Int) {
-  (low.ceil().to_int_clamped(0, @count), (high + 1.0).to_int_clamped(0, @count))
-}
-
-inline fn whole(x: F32) -> Int {
-  F64(x).to_int() else panic("a lane's whole numbers are small")
+  center = F64(level.touch) * scale - on_level
+  found.try_between(index, curve, steps, center - outer, center - inner)
+  found.try_between(index, curve, steps, center + inner, center + outer)
 }

@@ -18,14 +18,14 @@ const max_order = 524_288.0
 const min_bend = F64(1).ldexp(-66)
 const max_bend = 0.01
 
-// A lane is in doubt, and leaves its stretch to the plain sieve, if its error is more than this
+// A lane is in doubt, and leaves its stretch to double precision, if its error is more than this
 // share of the least gap between levels.
 const max_error_times_order = 0.0625
 
 // The relative error of one operation on F32s.
 const unit_error = F32(1).ldexp(-24)
 
-const two_to_32 = F64(1).ldexp(32)
+const two_to_minus_47 = F64(1).ldexp(-47)
 const two_to_minus_64 = F64(1).ldexp(-64)
 
 // A higher order makes more stretches, and more of them are ruled out by their lines. The error
@@ -52,9 +52,8 @@ data Shape {
 
 // Returns none if the error bounds don't hold for this curve, or would leave all of it in doubt.
 fn Shape.of(curve: Curve) -> Shape? {
-  sign: i128 = if curve.cubic.c2 < 0 { -1 } else { 1 }
-  slope = sign *% curve.cubic.c1
-  (bend, twist) = (to_float(sign *% curve.cubic.c2), to_float(sign *% curve.cubic.c3))
+  cubic = curve.upward()
+  (slope, bend, twist) = (cubic.c1, to_float(cubic.c2), to_float(cubic.c3))
   count = F64(curve.count)
 
   // The coefficient of t^2 changes by at most 1/40 along the curve.
@@ -66,7 +65,7 @@ fn Shape.of(curve: Curve) -> Shape? {
   (numerator, stride, stride_before) =
     fraction_below(u64.wrap(slope >> 64), order.to_int_clamped(1))
   Shape {
-    value: to_float(sign *% curve.cubic.c0),
+    value: to_float(cubic.c0),
     slope_high: F64(Int(u64.wrap(slope >> 64) >> 12)) * (4096.0 * two_to_minus_64),
     slope_low: to_float(slope & ((1 << 76) - 1)),
     bend,
@@ -124,8 +123,9 @@ data Shapes {
   // 1 / sqrt(bend)
   scale: LongRow = [1.0; lanes],
   inverse_order: LongRow = [1.0; lanes],
-  // How many steps half a move covers, on average.
-  half_move: LongRow = [0.0; lanes],
+  // How many steps a lane usually covers in half a frame, and how far its stretches then reach.
+  half_frame: LongRow = [0.0; lanes],
+  usual_reach: Row = [0.0; lanes],
   numerator: LongRow = [0.0; lanes],
   inverse_stride: LongRow = [1.0; lanes],
 }
@@ -134,6 +134,7 @@ inline fn Shapes.put(
   edit self,
   k: Lane,
   shape: Shape,
+  moves: Moves,
   edit frames: Frames,
   edit fractions: Fractions,
 ) {
@@ -141,31 +142,35 @@ inline fn Shapes.put(
   (@value[k], @slope_high[k], @slope_low[k]) = (shape.value, shape.slope_high, shape.slope_low)
   (@bend[k], @twist[k], @count[k], @scale[k]) = (shape.bend, shape.twist, shape.count, scale)
   @inverse_order[k] = 1.0 / shape.order
-  stretches_per_step = 0.61 * shape.bend * shape.order * shape.order
-  @half_move[k] =
-    0.5 / (stretches_per_step + 0.04 / shape.order).max_ignoring_nan(0.42 / shape.order)
   (@numerator[k], @inverse_stride[k]) = (F64(shape.numerator), 1.0 / F64(shape.stride))
+  (fractions.stride[k], fractions.stride_before[k]) = (F32(shape.stride), F32(shape.stride_before))
+  frames.order[k] = F32(shape.order + 0.5)
 
   // These bounds hold in every frame, since the scale changes by under 1.3%.
-  frames.order[k] = F32(shape.order + 0.5)
-  frames.max_error[k] = F32(max_error_times_order / shape.order)
   frames.constant_error[k] = F32(1.01 * shape.error)
   frames.cubic_error[k] = F32(1.2 * shape.twist.abs() * scale * scale * scale)
   frames.least_linear_error[k] =
-    F32((16.0 * F64(unit_error) * shape.order + shape.count / (32_768.0 * two_to_32)) / scale)
-  (fractions.stride[k], fractions.stride_before[k]) = (F32(shape.stride), F32(shape.stride_before))
+    F32((16.0 * F64(unit_error) * shape.order + shape.count * two_to_minus_47) / scale)
+  frames.linear_error[k] = frames.least_linear_error[k]
+
+  // The rest was found by timing, and has no effect on what's found.
+  shortest_stretch = scale * @inverse_order[k] * @inverse_order[k]
+  long_error = frames.error_at(k, F32(200.0 * shortest_stretch))
+  frames.max_error[k] = long_error.min_ignoring_nan(F32(max_error_times_order * @inverse_order[k]))
+  var half_move = (0.76 * shortest_stretch * scale).min_ignoring_nan(1.2 * shape.order)
+  loop {
+    @usual_reach[k] = F32(half_move / scale * (1.5 * F64(moves) + 4.0))
+    if frames.error_at(k, 1.1 * @usual_reach[k]) <= frames.max_error[k] { break }
+    half_move *= 0.8
+  }
+
+  @half_frame[k] = half_move * F64(moves)
 }
 
-// Gives each lane a new frame, whose origin is where it should be halfway through these moves.
-// Returns a mask of the lanes that have passed their curves' ends.
-inline fn Shapes.reframe(
-  edit self,
-  moves: Moves,
-  edit fractions: Fractions,
-  edit frames: Frames,
-) -> u32 {
-  var past_end = [F32(0); lanes]
-  ahead = F64(moves)
+// Gives each lane a new frame, whose origin is where it should be halfway through it.
+// Returns masks of the lanes that have passed their curves' ends, and of those that are in doubt.
+inline fn Shapes.reframe(edit self, edit fractions: Fractions, edit frames: Frames) -> (u32, u32) {
+  var past_end = [F32(0); lanes], excess_error = [F32(0); lanes]
   for k in 0..lanes {
     (bend, twist, count, stride) = (@bend[k], @twist[k], @count[k], F64(fractions.stride[k]))
     numerator = (
@@ -185,7 +190,7 @@ inline fn Shapes.reframe(
     change_per_step = twist_3 * inverse_bend
     rough = 0.5 * rise * inverse_bend
     touch = (-0.5 * change_per_step * rough).mul_add(rough, rough)
-    wanted = @half_move[k].mul_add(ahead, touch).round_half_even()
+    wanted = (touch + @half_frame[k]).round_half_even()
     origin = if wanted < 0.0 { 0.0 } else if wanted > count { count } else { wanted }
 
     whole_rise = (@slope_high[k] * origin).round_half_even()
@@ -215,9 +220,13 @@ inline fn Shapes.reframe(
   for k in 0..lanes {
     frames.linear_error[k] =
       frames.touch[k].abs().mul_add(7.0 * unit_error, frames.least_linear_error[k])
+    first = Bound.of(frames, k, 1.0 / fractions.stride[k], frames.touch[k])
+    usual = @usual_reach[k]
+    frames.max_reach[k] = if 1.001 * first.reach > usual { 1.001 * first.reach } else { usual }
+    excess_error[k] = frames.error_at(k, frames.max_reach[k]) - frames.max_error[k]
     (fractions.index_before[k], fractions.index[k]) = (-1.0, 0.0)
     fractions.value_before[k] = frames.value_times(k, fractions.stride_before[k])
   }
 
-  masks.bitmask_x32(k => past_end[k] > 0.0)
+  (masks.bitmask_x32(k => past_end[k] > 0.0), masks.bitmask_x32(k => excess_error[k] > 0.0))
 }

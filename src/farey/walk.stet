@@ -17,6 +17,9 @@ data Frames {
   touch_per_index: Row = [0.0; lanes],
   // Its stretch reaches radius / stride from there.
   radius: Row = [0.0; lanes],
+  // A lane whose stretch reaches farther than this waits for its next frame, so its error stays
+  // small.
+  max_reach: Row = [0.0; lanes],
   // See `Bound`.
   constant_error: Row = [0.0; lanes],
   least_linear_error: Row = [0.0; lanes],
@@ -81,11 +84,14 @@ data Bound { radius: F32, reach: F32, error: F32 }
 inline fn Bound.of(frames: Frames, k: Lane, inverse: F32, touch: F32) -> Bound {
   radius = frames.radius[k] * inverse
   reach = touch.abs() + radius
-  error = reach
-    .mul_add(frames.cubic_error[k], 14.0 * unit_error)
-    .mul_add(reach, frames.linear_error[k])
-    .mul_add(reach, frames.constant_error[k])
-  Bound { radius, reach, error }
+  Bound { radius, reach, error: frames.error_at(k, reach) }
+}
+
+inline fn Frames.error_at(self, k: Lane, reach: F32) -> F32 {
+  reach
+    .mul_add(@cubic_error[k], 14.0 * unit_error)
+    .mul_add(reach, @linear_error[k])
+    .mul_add(reach, @constant_error[k])
 }
 
 // What one pass of a move leaves for the next.
@@ -101,15 +107,14 @@ data Scratch {
   allowed_miss: Row = [0.0; lanes],
 }
 
-// Sets a lane's flag unless it rules out its level. Each pass is short, so that the processor can
-// overlap the groups.
+// Returns a mask of the lanes that couldn't rule out their levels. Each pass is short, so that the
+// processor can overlap the groups.
 inline fn move(
   all_frames: [Frames; groups],
   all_fractions: [Fractions; groups],
   edit all_next: [Fractions; groups],
   edit all_scratch: [Scratch; groups],
-  edit flags: [u32; groups],
-) {
+) -> u64 {
   for g in 0..groups {
     edit scratch = all_scratch[g]
     for k in 0..lanes {
@@ -124,22 +129,25 @@ inline fn move(
     test_lines(all_frames[g], all_fractions[g], edit all_next[g], edit all_scratch[g])
   }
 
+  var flags: u64 = 0
   for g in 0..groups {
-    flags[g] = masks.bitmask_x32(k => not all_scratch[g].misses(k))
+    flags |= u64(masks.bitmask_x32(k => not all_scratch[g].misses(k))) << (g * lanes)
   }
+
+  flags
 }
 
 inline fn test_lines(frames: Frames, now: Fractions, edit next: Fractions, edit scratch: Scratch) {
   for k in 0..lanes {
     (inverse, stride, index) = (scratch.inverse[k], now.stride[k], now.index[k])
     bound = Bound.of(frames, k, inverse, scratch.touch[k])
-    is_in_doubt = bound.error > frames.max_error[k]
+    is_active = bound.reach <= frames.max_reach[k]
 
     // The curve is at most this far above the line. The cubic term can lengthen the stretch by as
     // much as adds three times the error.
     line_error = bound.radius.mul_add(bound.radius, 5.0 * bound.error)
     height = scratch.height[k] * inverse
-    is_ruled_out = height > line_error
+    is_open = is_active & (height <= line_error)
 
     // Counted in strides, this level's steps are `phase` before the touch, plus whole numbers.
     ratio = now.stride_before[k] * inverse
@@ -148,24 +156,19 @@ inline fn test_lines(frames: Frames, now: Fractions, edit next: Fractions, edit 
     scratch.phase[k] = scratch.touch[k].mul_add(strides_per_place, at_origin)
     scratch.distance[k] = height.abs().sqrt()
     scratch.strides_per_place[k] = strides_per_place
-    scratch.allowed_miss[k] = if is_in_doubt {
-      F32.infinity()
-    } else if is_ruled_out {
-      -1.0
-    } else {
-      bound.error * strides_per_place
-    }
+    scratch.allowed_miss[k] = if is_open { bound.error * strides_per_place } else { 0.0 }
 
     // The next stride is the order less the remainder of dividing order + stride_before by this
     // one.
     quotient = frames.order[k].mul_add(inverse, ratio).floor()
-    is_done = is_in_doubt | (height + inverse > line_error)
+    has_more = is_active & (height + inverse <= line_error)
+    is_done = is_active != has_more
     next.stride[k] = if is_done { quotient.mul_add(stride, -now.stride_before[k]) } else { stride }
     next.index[k] = if is_done { quotient.mul_add(index, -now.index_before[k]) } else { index }
     next.stride_before[k] = if is_done { stride } else { now.stride_before[k] }
     next.index_before[k] = if is_done { index } else { now.index_before[k] }
     next.value_before[k] = if is_done { scratch.value[k] } else { now.value_before[k] }
-    next.tested_to[k] = if is_done { lowest_height } else { scratch.height[k] + 0.5 }
+    next.tested_to[k] = if has_more { scratch.height[k] + 0.5 } else { lowest_height }
   }
 }
 
@@ -173,7 +176,7 @@ inline fn test_lines(frames: Frames, now: Fractions, edit next: Fractions, edit 
 // height moves its distance by at most e / distance.
 inline fn Scratch.misses(self, k: Lane) -> Bool {
   miss = from_whole(@phase[k]) - from_whole(@distance[k] * @strides_per_place[k])
-  (miss * @distance[k]).abs() > @allowed_miss[k]
+  (miss * @distance[k]).abs() >= @allowed_miss[k]
 }
 
 inline fn from_whole(x: F32) -> F32 { (x - x.round_half_even()).abs() }

@@ -1,0 +1,102 @@
+// Tests a whole stretch's levels in double precision, for a lane that's in doubt. Such a stretch is
+// usually long, because its stride is short.
+part of farey
+
+// Searches the steps from `start` up to `end`, where the slope is near the fraction that has this
+// stride. The curve has to have a `Shape`.
+fn Found.search_stretch(
+  edit self,
+  index: Size,
+  curve: Curve,
+  stride: Int,
+  stride_before: Int,
+  start: Int,
+  end: Int,
+) {
+  // Over this many steps, the cubic term is below 1/32 of the gap between levels.
+  twist = to_float(curve.cubic.c3).abs()
+  longest = (0.25 / (twist * F64(stride))).cbrt().to_int_clamped(1, curve.count)
+  var at = start
+  while at < end {
+    next = min(at + longest, end)
+    @search_levels(index, curve, stride, stride_before, at, next)
+    at = next
+  }
+}
+
+fn Found.search_levels(
+  edit self,
+  index: Size,
+  curve: Curve,
+  stride: Int,
+  stride_before: Int,
+  start: Int,
+  end: Int,
+) {
+  origin = (start + end) / 2
+  local = curve.upward().from(origin)
+  (value, rise) = (local.c0 *% stride, local.c1 *% stride)
+
+  // Each stride's rise drops a whole number. This checks that those are the two fractions' own.
+  (before, q) = (F64(stride_before), F64(stride))
+  determinant = q * to_float(local.c1 *% stride_before) - before * to_float(rise)
+  if (determinant - 1.0).abs() > 0.5 { return @search_plainly(index, curve, start, end) }
+
+  // At t steps from the origin, stride * height is line + bend (t - touch)^2, within `error`.
+  bend = q * to_float(local.c2)
+  touch = -0.5 * to_float(rise) / bend
+  line = to_float(value) - bend * touch * touch
+  (low, high) = (F64(start - origin) - touch, F64(end - origin) - touch)
+  (radius, far) = (F64(end - origin), touch.abs() + F64(end - origin))
+  error = 1.01 * q * (F64(curve.tolerance) + 1.0) * two_to_minus_64
+    + 1.01 * q * to_float(local.c3).abs() * radius * radius * radius
+    + (1.0 + bend * far * far) * 65_536.0 * two_to_minus_64
+
+  // The level at 0 belongs to the steps that are `phase` strides from the origin, plus whole
+  // numbers.
+  nearest = if low > 0.0 { low } else if high < 0.0 { -high } else { 0.0 }
+  farthest = high.max_ignoring_nan(-low)
+  first = (line + bend * nearest * nearest - error).ceil().to_int_clamped()
+  last = (line + bend * farthest * farthest + error).floor().to_int_clamped()
+  dropped = whole_of(q * to_float(local.c0) - to_float(value))
+  var on_level = (-stride_before * (first + dropped)).floor_mod(stride)
+  (step_to_next, inverse_bend, inverse_stride) = (stride_before % stride, 1.0 / bend, 1.0 / q)
+  slack = 0.001 + far * 65_536.0 * two_to_minus_64
+  for number in first..=last {
+    height = F64(number) - line
+    inner = ((height - error).max_ignoring_nan(0.0) * inverse_bend).sqrt() - slack
+    outer = ((height + error).max_ignoring_nan(0.0) * inverse_bend).sqrt() + slack
+    level = Steps { first: origin + on_level, stride, inverse_stride }
+    center = touch - F64(on_level)
+    @try_between(index, curve, level, center - outer, center - inner)
+    @try_between(index, curve, level, center + inner, center + outer)
+    on_level -= step_to_next
+    on_level += stride & (on_level >> 63)
+  }
+}
+
+// The steps first + n stride, for every whole n.
+data Steps { first: Int, stride: Int, inverse_stride: F64 }
+
+// Tries those that are from `low` to `high` after the first. The caller allows for rounding.
+inline fn Found.try_between(
+  edit self,
+  index: Size,
+  curve: Curve,
+  steps: Steps,
+  low: F64,
+  high: F64,
+) {
+  (first, last) = ((low * steps.inverse_stride).ceil(), high * steps.inverse_stride)
+  if first > last { return }
+  for n in whole_of(first)..=whole_of(last.floor()) {
+    step = steps.first + n * steps.stride
+    if 0 <= step < curve.count and -curve.tolerance <= curve.cubic.height(step) <= curve.tolerance {
+      @add(index, step)
+    }
+  }
+}
+
+inline fn whole_of(x: F64) -> Int {
+  x.round_half_even().to_int() else panic("it's within a curve")
+}
