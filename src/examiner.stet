@@ -1,12 +1,13 @@
 // Finds the cases in one job.
 import ./cases { Case, Query }
-import ./farey { Curve }
+import ./curves { Curve }
+import ./farey
 import ./formats { Ordinal }
 import ./functions { Answer }
+import ./gaps { Survivors }
 import ./listing { Listing }
 import ./planner { Job, Method, cases_per_job, few_inputs }
 import ./rounding { Position }
-import ./sieve
 import ./span { Span }
 import ./taylor { Block }
 
@@ -78,13 +79,11 @@ fn Examiner.filter(self, span: Span, ulp_exponent: Int, block_size: Int) -> Find
       for step in steps { survivors.push(span.first + i * spacing + step) }
     }
   } else {
+    var found = Survivors.new(max_survivors)
     for i, curve in curves {
-      limit = max_survivors - survivors.size
-      steps = sieve.near_steps(curve.cubic, curve.count, curve.tolerance, limit) catch _ {
-        return none
-      }
-
-      for step in steps { survivors.push(span.first + i * spacing + step) }
+      found.search(curve) catch _ { return none }
+      for step in found.steps() { survivors.push(span.first + i * spacing + step) }
+      if survivors.size > max_survivors { return none }
     }
   }
 

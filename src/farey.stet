@@ -14,17 +14,15 @@
 // A lane works in single precision, with a bound on all that it loses. It only says where to look,
 // and each step that's reported has been checked against the exact cubic.
 import masks
-import ./euclid { Width }
-import ./sieve { Cubic, StepCount, TooMany }
+import ./curves { Curve, height_unit, to_float }
+import ./sieve { Cubic, TooMany }
 
 part farey/lanes, farey/stretch, farey/walk
 
-pub data Curve { cubic: Cubic, count: StepCount, tolerance: Width }
-
 // Returns the cubic, or its negative, whichever curves upward. Either is as near to a boundary.
-fn Curve.upward(self) -> Cubic {
-  if @cubic.c2 >= 0 { return @cubic }
-  Cubic { c0: 0 -% @cubic.c0, c1: 0 -% @cubic.c1, c2: 0 -% @cubic.c2, c3: 0 -% @cubic.c3 }
+fn upward(cubic: Cubic) -> Cubic {
+  if cubic.c2 >= 0 { return cubic }
+  Cubic { c0: 0 -% cubic.c0, c1: 0 -% cubic.c1, c2: 0 -% cubic.c2, c3: 0 -% cubic.c3 }
 }
 
 // Curves are taken this many at a time.
@@ -59,12 +57,8 @@ fn Found.add(edit self, index: Size, step: Int) {
   @steps[index].push(step)
 }
 
-// Leaves the steps from `start` up to `end` to the plain sieve.
 fn Found.search_plainly(edit self, index: Size, curve: Curve, start: Int, end: Int) {
-  if start >= end { return }
-  for step in sieve.near_steps(curve.cubic.from(start), end - start, curve.tolerance, @room) {
-    @add(index, start + step)
-  }
+  for step in curve.near_steps_between(start, end, @room) { @add(index, step) }
 }
 
 simd fn search_batch(curves: [Curve], first_index: Size, edit found: Found) {

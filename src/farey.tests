@@ -1,4 +1,5 @@
 import random { Rng }
+import ./euclid { Width }
 import ./sieve { draw, planted }
 
 // Returns a curve of up to 2^stretch_bits stretches, with one step just inside its tolerance.

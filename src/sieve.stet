@@ -98,10 +98,10 @@ pub fn near_steps(cubic: Cubic, count: StepCount, tolerance: Width, limit: Size)
 }
 
 // At d steps from where a tangent touches, the cubic is from low * d^2 to high * d^2 above it.
-data Bend { low: i128, high: i128 } where -(1 << 120) <= low <= 0, 0 <= high <= 1 << 120
+pub data Bend { low: i128, high: i128 } where -(1 << 120) <= low <= 0, 0 <= high <= 1 << 120
 
 // Returns none if the cubic bends too sharply for any line to follow it.
-fn Bend.of(cubic: Cubic, count: StepCount) -> Bend? {
+pub fn Bend.of(cubic: Cubic, count: StepCount) -> Bend? {
   claim if result is some(bend) { is_bend_of(bend, cubic, count) }
 
   // For a tangent at c, the factor is just c2 + c3 (3c + d), and 3c + d is from 0 to 3 * count.
@@ -119,9 +119,9 @@ fn Bend.best_radius(self, tolerance: Width) -> Radius? {
 }
 
 // Raising a tangent by `lift` puts it in the middle of the band that holds the cubic.
-data Fit { lift: i128, window: Window }
+pub data Fit { lift: i128, window: Window }
 
-fn Bend.fit(self, radius: Radius, tolerance: Width) -> Fit {
+pub fn Bend.fit(self, radius: Radius, tolerance: Width) -> Fit {
   claim is_fit_for(result, self, tolerance), result.window.radius == radius
 
   (lowest, highest) = (@low * radius * radius, @high * radius * radius)

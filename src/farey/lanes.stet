@@ -26,7 +26,6 @@ const max_error_times_order = 0.0625
 const unit_error = F32(1).ldexp(-24)
 
 const two_to_minus_47 = F64(1).ldexp(-47)
-const two_to_minus_64 = F64(1).ldexp(-64)
 
 // A higher order makes more stretches, and more of them are ruled out by their lines. The error
 // bounds need bend * order^3 to be at most 1.
@@ -52,21 +51,21 @@ data Shape {
 
 // Returns none if the error bounds don't hold for this curve, or would leave all of it in doubt.
 fn Shape.of(curve: Curve) -> Shape? {
-  cubic = curve.upward()
+  cubic = upward(curve.cubic)
   (slope, bend, twist) = (cubic.c1, to_float(cubic.c2), to_float(cubic.c3))
   count = F64(curve.count)
 
   // The coefficient of t^2 changes by at most 1/40 along the curve.
   if not min_bend <= bend <= max_bend or 120.0 * twist.abs() * count > bend { return none }
   order = order_for(bend)
-  error = (F64(curve.tolerance) + 1.0 + 65_536.0 * (1.0 + bend * count * count)) * two_to_minus_64
+  error = (F64(curve.tolerance) + 1.0 + 65_536.0 * (1.0 + bend * count * count)) * height_unit
   if error * order > max_error_times_order / 2.0 { return none }
 
   (numerator, stride, stride_before) =
     fraction_below(u64.wrap(slope >> 64), order.to_int_clamped(1))
   Shape {
     value: to_float(cubic.c0),
-    slope_high: F64(Int(u64.wrap(slope >> 64) >> 12)) * (4096.0 * two_to_minus_64),
+    slope_high: F64(Int(u64.wrap(slope >> 64) >> 12)) * (4096.0 * height_unit),
     slope_low: to_float(slope & ((1 << 76) - 1)),
     bend,
     twist,
@@ -77,13 +76,6 @@ fn Shape.of(curve: Curve) -> Shape? {
     stride,
     stride_before,
   }
-}
-
-// Returns n / 2^128, with a relative error below 2^-52.
-inline fn to_float(n: i128) -> F64 {
-  magnitude = if n < 0 { 0 -% n } else { n }
-  sum = F64(u64.wrap(magnitude >> 64)) + F64(u64.wrap(magnitude)) * two_to_minus_64
-  if n < 0 { -sum * two_to_minus_64 } else { sum * two_to_minus_64 }
 }
 
 // Returns (p, q, r), where p / q is the last fraction of this order that's at most slope / 2^64,

@@ -34,7 +34,7 @@ fn Found.search_levels(
   end: Int,
 ) {
   origin = (start + end) / 2
-  local = curve.upward().from(origin)
+  local = upward(curve.cubic).from(origin)
   (value, rise) = (local.c0 *% stride, local.c1 *% stride)
 
   // Each stride's rise drops a whole number. This checks that those are the two fractions' own.
@@ -48,9 +48,9 @@ fn Found.search_levels(
   line = to_float(value) - bend * touch * touch
   (low, high) = (F64(start - origin) - touch, F64(end - origin) - touch)
   (radius, far) = (F64(end - origin), touch.abs() + F64(end - origin))
-  error = 1.01 * q * (F64(curve.tolerance) + 1.0) * two_to_minus_64
+  error = 1.01 * q * (F64(curve.tolerance) + 1.0) * height_unit
     + 1.01 * q * to_float(local.c3).abs() * radius * radius * radius
-    + (1.0 + bend * far * far) * 65_536.0 * two_to_minus_64
+    + (1.0 + bend * far * far) * 65_536.0 * height_unit
 
   // The level at 0 belongs to the steps that are `phase` strides from the origin, plus whole
   // numbers.
@@ -61,7 +61,7 @@ fn Found.search_levels(
   dropped = whole_of(q * to_float(local.c0) - to_float(value))
   var on_level = (-stride_before * (first + dropped)).floor_mod(stride)
   (step_to_next, inverse_bend, inverse_stride) = (stride_before % stride, 1.0 / bend, 1.0 / q)
-  slack = 0.001 + far * 65_536.0 * two_to_minus_64
+  slack = 0.001 + far * 65_536.0 * height_unit
   for number in first..=last {
     height = F64(number) - line
     inner = ((height - error).max_ignoring_nan(0.0) * inverse_bend).sqrt() - slack
@@ -91,9 +91,7 @@ inline fn Found.try_between(
   if first > last { return }
   for n in whole_of(first)..=whole_of(last.floor()) {
     step = steps.first + n * steps.stride
-    if 0 <= step < curve.count and -curve.tolerance <= curve.cubic.height(step) <= curve.tolerance {
-      @add(index, step)
-    }
+    if 0 <= step < curve.count and curve.is_near(step) { @add(index, step) }
   }
 }
 
