@@ -1,6 +1,5 @@
 // Finds the cases in one job.
 import ./cases { Case, Query }
-import ./curves { Curve }
 import ./farey
 import ./formats { Ordinal }
 import ./functions { Answer }
@@ -9,7 +8,7 @@ import ./listing { Listing }
 import ./planner { Job, Method, cases_per_job, few_inputs }
 import ./rounding { Position }
 import ./span { Span }
-import ./taylor { Block }
+import ./taylor { Approximation, Block }
 
 // This bounds the cases that a job can hold in memory.
 pub const max_survivors = 2 * cases_per_job
@@ -52,42 +51,59 @@ fn Examiner.nothing(self) -> Findings { Findings { near_misses: Listing.new(@que
 fn Examiner.filter(self, span: Span, ulp_exponent: Int, block_size: Int) -> Findings? {
   if @query.stays_clear(@answer(span.first), @answer(span.last)) { return @nothing() }
 
+  // Each lane needs a block of its own.
   size = Int(span.size())
   outlook = taylor.outlook(@query, @query.format.decode(span.first), ulp_exponent)
-  is_in_lanes =
-    farey.suits(outlook.bend, outlook.density) and F64(size) * outlook.bend.cbrt() > 1000.0
-  block_count = if is_in_lanes {
-    size.ceil_div(block_size).round_up(farey.batch_size)
-  } else {
-    size.ceil_div(block_size)
-  }
-
+  is_in_lanes = farey.suits(outlook.bend, outlook.density, size)
+  block_count = size.ceil_div(block_size).round_up(if is_in_lanes { farey.batch_size } else { 1 })
   spacing = size.ceil_div(block_count)
-  var curves = List<Curve>(), done = 0
-  while done < size {
-    count = min(spacing, size - done)
-    block = Block { first_input: @query.format.decode(span.first + done), count, ulp_exponent }
-    approximation = try taylor.approximate(@query, block)
-    curves.push(Curve { cubic: approximation.cubic, count, tolerance: approximation.tolerance })
-    done += count
+  var approximations = List<Approximation>()
+  for done in 0..size by spacing {
+    first_input = @query.format.decode(span.first + done)
+    block = Block { first_input, count: min(spacing, size - done), ulp_exponent }
+    approximations.push(try taylor.approximate(@query, block))
   }
 
-  var survivors = List<Ordinal>()
+  var findings = @nothing()
   if is_in_lanes {
-    found = farey.near_steps(curves, max_survivors) catch _ { return none }
+    found = farey.near_steps(approximations.map(block => block.curve), max_survivors) catch _ {
+      return none
+    }
+
     for i, steps in found {
-      for step in steps { survivors.push(span.first + i * spacing + step) }
+      @evaluate_steps(approximations[i], span.first + i * spacing, steps, edit findings)
     }
   } else {
-    var found = Survivors.new(max_survivors)
-    for i, curve in curves {
-      found.search(curve) catch _ { return none }
-      for step in found.steps() { survivors.push(span.first + i * spacing + step) }
-      if survivors.size > max_survivors { return none }
+    var survivors = Survivors.new(min(spacing, max_survivors))
+    for i, approximation in approximations {
+      survivors.search(approximation.curve) catch _ { return none }
+      if findings.evaluated + survivors.steps().size > max_survivors { return none }
+      findings.near_misses.make_room(survivors.steps().size)
+      @evaluate_steps(approximation, span.first + i * spacing, survivors.steps(), edit findings)
     }
   }
 
-  @evaluate_each(survivors)
+  findings
+}
+
+// The cubic is a series in two words, and is usually close enough to give the answer.
+simd fn Examiner.evaluate_steps(
+  self,
+  approximation: Approximation,
+  first: Ordinal,
+  steps: [Int],
+  edit findings: Findings,
+) {
+  findings.evaluated += steps.size
+  for step in steps {
+    answer = approximation.answer(step) else @answer_in_range(first + step)
+    findings.add(@query, first + step, answer)
+  }
+}
+
+fn Examiner.answer_in_range(self, input: Ordinal) -> Position {
+  :finite(answer) = @answer(input) else panic("a block's ends are in range, and so is all between")
+  answer
 }
 
 // An exhaustive search is a check on the filtered one, so it takes none of its shortcuts.

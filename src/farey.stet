@@ -28,10 +28,12 @@ fn upward(cubic: Cubic) -> Cubic {
 // Curves are taken this many at a time.
 pub const batch_size = groups * lanes
 
-// Returns true if this filter is the quickest for a cubic with this coefficient of t^2, where this
-// share of the steps is near a boundary.
-pub fn suits(bend: F64, density: F64) -> Bool {
-  min_bend <= bend <= max_bend and density * order_for(bend) <= max_error_times_order / 2.0
+// Returns true if this filter is the quickest for this many steps in all, given their coefficient
+// of t^2 and the share of them that are near a boundary.
+pub fn suits(bend: F64, density: F64, steps: Int) -> Bool {
+  if not min_bend <= bend <= max_bend { return false }
+  order = order_for(bend)
+  density * order <= max_error_times_order / 2.0 and F64(steps) >= 8.0 * F64(batch_size) * order
 }
 
 // Returns each curve's near steps, in order. It may fail if there are too many to hold.

@@ -1,7 +1,8 @@
 // Approximates a function over a span by a cubic, with a bound on the error.
 import ./cases { Query }
-import ./euclid { Width }
+import ./curves { Curve, turn }
 import ./formats { Float }
+import ./rounding { Position }
 import ./sieve { Cubic, StepCount, max_steps }
 import ./wide { Wide }
 
@@ -10,12 +11,44 @@ pub data Block { first_input: Float, count: StepCount, ulp_exponent: Int }
 
 // The cubic is a whole number at each boundary, and its height is within the tolerance for every
 // input that the query would list as a near miss or a tie.
-pub data Approximation { cubic: Cubic, tolerance: Width }
+pub type Approximation {
+  pub readonly curve: Curve,
+  // The cubic's height is within this of the true answer's.
+  error: Int,
+  // The answer is `whole` boundaries from zero, and about as many more as this other cubic gives at
+  // so many steps from `center`. It's none if F64s aren't precise enough for that.
+  rough: [F64; 4]?,
+  whole: Int,
+  center: Int,
+  // A height of 0 is this far above a float.
+  offset: Int,
+  boundaries_per_ulp_bits: Int where 0 <= it <= 1,
+  binade_start: Int,
+}
+
+// Returns the answer at a step, if the cubic is close enough to settle it.
+pub inline fn Approximation.answer(self, step: Int) -> Position? {
+  rough = try @rough
+  fraction = u64.wrap(@curve.cubic.height(step) +% @offset)
+  t = F64(step - @center)
+  sum = ((rough[3] * t + rough[2]) * t + rough[1]) * t + rough[0]
+  more = (sum - F64(Int(fraction >> 32)) * two_to_minus_32).round_half_even().to_int_clamped()
+  value = (i128(@whole + more) << 64) | fraction
+  rounding.position_of_estimate(
+    is_negative: value < 0,
+    ulps: value.abs() >> @boundaries_per_ulp_bits,
+    error: @error + 1,
+    binade_start: @binade_start,
+  )
+}
 
 // A block is worth cutting if the cubic's error would let through more inputs than this.
 const max_false_survivors = 4
 
 const max_threshold_bits = 62
+
+// Up to this many boundaries from its center, the rough cubic is off by under 1/16.
+const max_rough_rise = F64(1).ldexp(45)
 
 const third = Wide.reciprocal(3)
 
@@ -71,8 +104,8 @@ fn Series.error(self, radius: F64) -> F64? {
 }
 
 const two_to_minus_128 = F64(1).ldexp(-128)
+const two_to_minus_32 = F64(1).ldexp(-32)
 const two_to_minus_53 = F64(1).ldexp(-53)
-const turn = F64(1).ldexp(64)
 
 // A rough guide to the inputs from one on, for choosing the sizes of jobs. The slope and the bend
 // are the magnitudes of the coefficients of t and t^2.
@@ -120,16 +153,30 @@ pub fn approximate(query: Query, block: Block) -> Approximation? {
   height_error = (try (error * turn).to_int(0, 1 << 61)) + 2
   if threshold_bits(query) > max_threshold_bits { return none }
 
-  half_ulp = if query.rounding is :nearest { i128.min_value() } else { 0 }
+  offset = if query.rounding is :nearest { Int.min_value() } else { 0 }
+  terms = series.terms
   centered = Cubic {
-    c0: series.terms[0].fixed(128) +% half_ulp,
-    c1: series.terms[1].fixed(128),
-    c2: series.terms[2].fixed(128),
-    c3: series.terms[3].fixed(128),
+    c0: terms[0].fixed(128) +% (i128(offset) << 64),
+    c1: terms[1].fixed(128),
+    c2: terms[2].fixed(128),
+    c3: terms[3].fixed(128),
   }
 
+  first_fraction = F64(Int(u32.wrap(terms[0].fixed(32)))) * two_to_minus_32
+  rough = [first_fraction, terms[1].to_float(), terms[2].to_float(), terms[3].to_float()]
   Approximation {
-    cubic: centered.from(-radius),
-    tolerance: height_error + (1 << threshold_bits(query)),
+    curve: Curve {
+      cubic: centered.from(-radius),
+      count: block.count,
+      tolerance: height_error + (1 << threshold_bits(query)),
+    },
+    error: height_error,
+    rough: if rough[1] * F64(radius) < max_rough_rise { rough } else { none },
+    whole: Int(terms[0].fixed(0)),
+    center: radius,
+    offset,
+    boundaries_per_ulp_bits: boundaries_per_ulp_bits(query),
+    binade_start: (block.ulp_exponent - query.format.min_ulp_exponent())
+      * query.format.binade_size(),
   }
 }

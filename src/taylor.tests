@@ -45,8 +45,11 @@ test "the cubic is within its error bound of the true answers" (
     found = approximate(query, block) else continue
     for step in [0, count - 1, rng.below(count)] {
       answer = function.approximate(format.decode(first + step), 200)
-      difference = found.cubic.height(step) -% true_height(answer, ulp_exponent, rounding)
-      expect difference.abs() <= found.tolerance
+      difference = found.curve.cubic.height(step) -% true_height(answer, ulp_exponent, rounding)
+      expect difference.abs() <= found.curve.tolerance
+      if found.answer(step) is some(position) {
+        expect function.plain_answer(format, first + step) == :finite(position)
+      }
     }
 
     return
@@ -58,5 +61,7 @@ test "a binary64 block of a billion inputs is followed to 32 bits" {
   first_input = Format.binary64.decode(first)
   block = Block { first_input, count: 1 << 30, ulp_exponent: -50 }
   query = Query { function: :exp, format: :binary64, rounding: :any, min_bits: 60 }
-  expect approximate(query, block) is some(found) and found.tolerance < 1 << 32
+  expect approximate(query, block) is some(found)
+    and found.curve.tolerance < 1 << 32
+    and found.answer(12_345) is not none
 }
