@@ -13,6 +13,25 @@ pub data Query { function: Function, format: Format, rounding: Rounding, min_bit
 pub type Kind = near(Boundary, extra_bits: Int) | exact | tie
 pub data Case { input: Ordinal, answer: Position }
 
+// The answer is between the float `down` and the next.
+pub data NearMiss {
+  input: Ordinal,
+  down: Ordinal,
+  rounds_up: Bool,
+  extra_bits: Int,
+  boundary: Boundary,
+}
+
+pub fn NearMiss.of(
+  input: Ordinal,
+  answer: Position,
+  boundary: Boundary,
+  extra_bits: Int,
+) -> NearMiss {
+  down = answer.down()
+  NearMiss { input, down, rounds_up: answer.nearest() != down, extra_bits, boundary }
+}
+
 // Says how an answer is listed, or returns none if it isn't.
 pub fn Query.classify(self, answer: Position) -> Kind? {
   claim (result is some(:exact)) == answer.is_float()

@@ -1,5 +1,5 @@
 // Finds the cases in one job.
-import ./cases { Case, Query }
+import ./cases { Case, NearMiss, Query }
 import ./farey
 import ./formats { Ordinal }
 import ./functions { Answer }
@@ -23,10 +23,11 @@ pub data Findings {
   out_of_range: i128 = 0,
 }
 
-inline fn Findings.add(edit self, query: Query, input: Ordinal, answer: Position) {
+fn Findings.add(edit self, query: Query, input: Ordinal, answer: Position) {
   kind = query.classify(answer) else return
   match kind {
-    :near(boundary, extra_bits) => @near_misses.add(input, answer, boundary, extra_bits)
+    :near(boundary, extra_bits) =>
+      @near_misses.add(NearMiss.of(input, answer, boundary, extra_bits))
     :exact => @exact_answers.push(Case { input, answer })
     :tie => @ties.push(Case { input, answer })
   }
@@ -96,14 +97,12 @@ simd fn Examiner.evaluate_steps(
 ) {
   findings.evaluated += steps.size
   for step in steps {
-    answer = approximation.answer(step) else @answer_in_range(first + step)
-    findings.add(@query, first + step, answer)
+    if approximation.near_miss(first + step, step) is some(miss) {
+      if miss.extra_bits >= @query.min_bits { findings.near_misses.add(miss) }
+    } else {
+      @evaluate(first + step, edit findings)
+    }
   }
-}
-
-fn Examiner.answer_in_range(self, input: Ordinal) -> Position {
-  :finite(answer) = @answer(input) else panic("a block's ends are in range, and so is all between")
-  answer
 }
 
 // An exhaustive search is a check on the filtered one, so it takes none of its shortcuts.
@@ -115,13 +114,14 @@ fn Examiner.answer(self, input: Ordinal) -> Answer {
 fn Examiner.evaluate_each(self, inputs: [Ordinal]) -> Findings {
   var findings = Findings { ..@nothing(), evaluated: inputs.size }
   findings.near_misses.make_room(inputs.size)
-  for input in inputs {
-    if @answer(input) is :finite(answer) {
-      findings.add(@query, input, answer)
-    } else {
-      findings.out_of_range += 1
-    }
-  }
-
+  for input in inputs { @evaluate(input, edit findings) }
   findings
+}
+
+fn Examiner.evaluate(self, input: Ordinal, edit findings: Findings) {
+  if @answer(input) is :finite(answer) {
+    findings.add(@query, input, answer)
+  } else {
+    findings.out_of_range += 1
+  }
 }

@@ -1,46 +1,49 @@
 // Writes the lines for near misses straight into bytes, since a long list has millions.
 //
-// Neighboring floats differ only in their last digits. So a float's text is copied from that of an
-// earlier one, and just those digits are worked out.
-import ./cases { Boundary }
+// Neighboring floats differ only in their last digits. So a line is copied from an earlier one, and
+// just those digits are worked out.
+import ./cases { Boundary, NearMiss }
 import ./formats { Format, Ordinal }
-import ./rounding { Position }
 
-// A short text, padded so that it's quick to copy.
-const word_room = 32
-data Word { bytes: [u8; word_room], size: Int where 0 <= it <= word_room }
+// A line has "near ", four floats that each take up to 25 bytes with their spaces, and an ending.
+const floats_room = 112
+const ending_room = 16
+const line_room = floats_room + ending_room
 
-fn Word.of(text: Str) -> Word {
-  var bytes = [u8(0); word_room]
+// A line's last two columns, padded so that they're quick to copy.
+data Ending { bytes: [u8; ending_room], size: Int where 0 <= it <= ending_room }
+
+fn Ending.of(extra_bits: Int, boundary: Boundary) -> Ending {
+  text = "{extra_bits} {boundary.name}\n"
+  var bytes = [u8(0); ending_room]
   bytes[..text.size].copy_from(text.bytes)
-  Word { bytes, size: text.size }
+  Ending { bytes, size: text.size }
 }
 
-// A line has "near ", four floats and an ending.
-const line_room = 5 + 5 * word_room
-type Column = Int where 0 <= it <= line_room
+const common_endings: List<Ending> = List.filled_by(128, i => Ending.of(i / 2, Boundary.all[i % 2]))
 
-fn ending(extra_bits: Int, boundary: Boundary) -> Word { Word.of("{extra_bits} {boundary.name}\n") }
+// Where a float's last digits are, and the eight bytes from there on, with zeros for those digits.
+data Digits { at: Int where 0 <= it <= floats_room - 8 = 0, around: u64 = 0 }
 
-const common_endings: List<Word> = List.filled_by(128, i => ending(i / 2, Boundary.all[i % 2]))
-
-// The text of the floats that share all but their last 32 bits or fewer.
+// The start of the lines whose floats share all but their last bits with those of an earlier one.
 data Template {
-  // What they share, or none if the word is only for one float.
-  key: Int? = none,
-  word: Word = Word.of(""),
-  // Where their last digits begin, and the eight bytes from there on, with zeros for those digits.
-  digits_at: Int where 0 <= it <= word_room - 8 = 0,
-  around_digits: u64 = 0,
+  // What the inputs share, and what the answers do.
+  keys: (Int, Int),
+  bytes: [u8; floats_room] = [0; floats_room],
+  size: Int where 0 <= it <= floats_room = 0,
+  digits: [Digits; 4] = [Digits {}; 4],
 }
+
+// No float has this key.
+const no_key = Int.min_value()
 
 // Lines, followed by room for more.
 pub type Listing {
   format: Format,
+  // How many of a float's bits are in its last digits, and which of eight bytes those take.
   last_bits: Int where 1 <= it <= 32,
   digit_mask: u64,
-  inputs: Template = Template {},
-  answers: Template = Template {},
+  template: Template = Template { keys: (no_key, no_key) },
   buffer: List<u8> = [],
   size: Size = 0,
   pub readonly line_count: Int = 0,
@@ -56,78 +59,76 @@ pub fn Listing.bytes(self) -> [u8] { @buffer[..@size] }
 // Makes room for this many more lines of the usual length.
 pub fn Listing.make_room(edit self, lines: Size) {
   if lines > 0 {
-    @buffer.grow_to(@size + lines * (50 + @format.precision) + line_room, 0)
+    @buffer.grow_to(@size + lines * (48 + @format.precision) + line_room, 0)
   }
 }
 
-pub inline fn Listing.add(
-  edit self,
-  input: Ordinal,
-  answer: Position,
-  boundary: Boundary,
-  extra_bits: Int,
-) {
+pub inline fn Listing.add(edit self, miss: NearMiss) {
   if @buffer.size - @size < line_room { @make_room(1 + @line_count / 8) }
-  (format, last_bits, digit_mask) = (@format, @last_bits, @digit_mask)
+  (down, up) = (miss.down, miss.down + 1)
+  is_like_last = (@key(miss.input) == @template.keys.0)
+    & (@key(down) == @template.keys.1)
+    & (@key(up) == @template.keys.1)
+  if not is_like_last { return @add_afresh(miss) }
+
+  (down_digits, up_digits) = (@last_digits(down), @last_digits(up))
+  if_up = u64.wrap(-Int(miss.rounds_up))
+  nearest_digits = (up_digits & if_up) | (down_digits & ~if_up)
+  columns = [@last_digits(miss.input), nearest_digits, down_digits, up_digits]
   edit line = @buffer[@size..@size + line_room]
-  line[..5].copy_from("near ")
-  var at: Column = 5
-  at = @inputs.write(format, last_bits, digit_mask, input, edit line, at)
-  at = @answers.write(format, last_bits, digit_mask, answer.nearest(), edit line, at)
-  at = @answers.write(format, last_bits, digit_mask, answer.down(), edit line, at)
-  at = @answers.write(format, last_bits, digit_mask, answer.up(), edit line, at)
-  if 0 <= extra_bits < 64 {
-    @size += common_endings[2 * extra_bits + Int(boundary)].write(edit line, at)
-  } else {
-    @size += ending(extra_bits, boundary).write(edit line, at)
+  line[..floats_room].copy_from(@template.bytes)
+  for i in 0..4 {
+    line.store_le64(@template.digits[i].at, @template.digits[i].around | columns[i])
   }
 
+  @finish_line(miss)
+}
+
+inline fn Listing.key(self, float: Ordinal) -> Int { (float.abs() >> @last_bits) ^ (float >> 63) }
+
+// Spells out each float, and keeps the result as the template.
+fn Listing.add_afresh(edit self, miss: NearMiss) {
+  floats = [miss.input, miss.down + Int(miss.rounds_up), miss.down, miss.down + 1]
+  var text = "near ", template = Template { keys: (@key(miss.input), @key(miss.down)) }
+  for i, float in floats {
+    first_digits = (@format.precision - 1 - @last_bits) / 4
+    template.digits[i].at = text.size + Int(float < 0) + "0x1.".size + first_digits
+    text.add("{@format.hex(float)} ")
+  }
+
+  template.bytes[..text.size].copy_from(text.bytes)
+  template.size = text.size
+  for edit digits in template.digits {
+    digits.around = template.bytes.load_le64(digits.at) & ~@digit_mask
+  }
+
+  // A subnormal's digits are shifted, and zero and infinity have none.
+  are_normal = floats.all(float => @format.binade_size() <= float.abs() < @format.infinity())
+  if not are_normal or @key(miss.down + 1) != template.keys.1 { template.keys = (no_key, no_key) }
+  @template = template
+  @buffer[@size..@size + floats_room].copy_from(template.bytes)
+  @finish_line(miss)
+}
+
+inline fn Listing.finish_line(edit self, miss: NearMiss) {
+  ending = if 0 <= miss.extra_bits < 64 {
+    common_endings[2 * miss.extra_bits + Int(miss.boundary)]
+  } else {
+    Ending.of(miss.extra_bits, miss.boundary)
+  }
+
+  at = @size + @template.size
+  @buffer[at..at + ending_room].copy_from(ending.bytes)
+  @size = at + ending.size
   @line_count += 1
 }
 
-// Returns where the word ends.
-inline fn Word.write(self, edit line: [u8], at: Column) -> Column {
-  line[at..at + word_room].copy_from(@bytes)
-  at + @size
-}
-
-// Writes a float and a space, and returns where they end.
-inline fn Template.write(
-  edit self,
-  format: Format,
-  last_bits: Int,
-  digit_mask: u64,
-  float: Ordinal,
-  edit line: [u8],
-  at: Column,
-) -> Column {
-  magnitude = float.abs()
-  key = (magnitude >> last_bits) ^ (float >> 63)
-  if @key != key {
-    @word = Word.of("{format.hex(float)} ")
-
-    // A subnormal's digits are shifted, and zero and infinity have none.
-    if not format.binade_size() <= magnitude < format.infinity() {
-      @key = none
-      return @word.write(edit line, at)
-    }
-
-    @key = key
-    @digits_at = "0x1.".size + Int(float < 0) + (format.precision - 1 - last_bits) / 4
-    @around_digits = @word.bytes.load_le64(@digits_at) & ~digit_mask
-  }
-
-  end = @word.write(edit line, at)
-  digits = hex_digits(u32.wrap(magnitude <<% (32 - last_bits)))
-  line.store_le64(at + @digits_at, @around_digits | (digits & digit_mask))
-  end
-}
-
-// Returns eight digits, with the first in the lowest byte.
-inline fn hex_digits(n: u32) -> u64 {
-  halves = (u64(n) | (u64(n) << 16)) & 0x0000_ffff_0000_ffff
+// Returns up to eight digits, with the first in the lowest byte.
+inline fn Listing.last_digits(self, float: Ordinal) -> u64 {
+  bits = u64(u32.wrap(float.abs() <<% (32 - @last_bits)))
+  halves = (bits | (bits << 16)) & 0x0000_ffff_0000_ffff
   bytes = (halves | (halves <<% 8)) & 0x00ff_00ff_00ff_00ff
   nibbles = ((bytes | (bytes <<% 4)) & 0x0f0f_0f0f_0f0f_0f0f).swap_bytes()
   is_letter = ((nibbles + 0x0606_0606_0606_0606) >> 4) & 0x0101_0101_0101_0101
-  nibbles + 0x3030_3030_3030_3030 + is_letter * u64('a' - '9' - 1)
+  (nibbles + 0x3030_3030_3030_3030 + is_letter * u64('a' - '9' - 1)) & @digit_mask
 }

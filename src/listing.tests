@@ -1,4 +1,5 @@
 import random
+import ./rounding { Position }
 
 // The plain version spells out each float afresh.
 pub fn plain_line(
@@ -24,10 +25,10 @@ test "it writes the plain version's lines" (format: Format, seed: u64) {
     }
 
     steps = [0, 1].map(_ => rng.below(1 << rng.below(format.precision)) * (1 - 2 * rng.below(2)))
-    input = Int((i128(input) * (1 - 2 * Int(rng.below(6) == 0)) + steps[0]).clamp(-last, last))
+    input = Int((i128(input) * (1 - 2 * Int(rng.below(12) == 0)) + steps[0]).clamp(-last, last))
     truncated = Int((i128(truncated) + steps[1]).clamp(0, last))
     answer = Position {
-      is_negative: rng.below(4) == 0,
+      is_negative: (seed % 2 == 0) != (rng.below(8) == 0),
       truncated,
       quarter: rng.below(4),
       bits_for_float: 2,
@@ -35,7 +36,7 @@ test "it writes the plain version's lines" (format: Format, seed: u64) {
     }
 
     (boundary, extra_bits) = (Boundary.all[rng.below(2)], 1 + rng.below(1 << rng.below(12)))
-    listing.add(input, answer, boundary, extra_bits)
+    listing.add(NearMiss.of(input, answer, boundary, extra_bits))
     expected.add(plain_line(format, input, answer, boundary, extra_bits))
   }
 

@@ -77,40 +77,24 @@ pub fn place_of_estimate(format: Format, estimate: Wide) -> Place? {
   if binade < format.min_ulp_exponent() - 2 { return :vanishing }
 
   ulp_exponent = max(binade - format.precision + 1, format.min_ulp_exponent())
-  shift = ulp_exponent - estimate.exponent - 64
-  :among_floats(
-    try position_of_estimate(
-      is_negative: estimate.mantissa < 0,
-      ulps: magnitude >> shift,
-      error: Int(error >> shift) + 2,
-      binade_start: (ulp_exponent - format.min_ulp_exponent()) * format.binade_size(),
-    )
-  )
-}
+  doublings = ulp_exponent - format.min_ulp_exponent()
 
-// `ulps` is a magnitude with 64 bits after the point, and counts from the ordinal `binade_start`.
-// Returns none unless every number within `error` of it has the same position.
-pub inline fn position_of_estimate(
-  is_negative: Bool,
-  ulps: i128,
-  error: Int,
-  binade_start: Int,
-) -> Position? {
-  quarter = Int(u64.wrap(ulps) >> 62)
+  // From here on, the unit is 2^-64 ulp. The distance is from the nearest float or midpoint.
+  shift = ulp_exponent - estimate.exponent - 64
+  (ulps, margin) = (magnitude >> shift, Int(error >> shift) + 2)
   distance = (Int.wrap(ulps <<% 1) >> 1).abs()
-  if distance <= error { return none }
-  width = u64(distance + error).bit_width()
-  if u64(distance - error).bit_width() != width { return none }
+  width = u64(distance + margin).bit_width()
+  if distance <= margin or u64(distance - margin).bit_width() != width { return none }
 
   // The other kind of boundary is from a quarter to half of an ulp away.
-  is_near_midpoint = (quarter + 1) & 2 != 0
-  Position {
-    is_negative,
-    truncated: binade_start + Int(ulps >> 64),
+  quarter = Int(u64.wrap(ulps) >> 62)
+  :among_floats(Position {
+    is_negative: estimate.mantissa < 0,
+    truncated: doublings * format.binade_size() + Int(ulps >> 64),
     quarter,
-    bits_for_float: if is_near_midpoint { 2 } else { 65 - width },
-    bits_for_midpoint: if is_near_midpoint { 65 - width } else { 2 },
-  }
+    bits_for_float: if quarter is 1 | 2 { 2 } else { 65 - width },
+    bits_for_midpoint: if quarter is 1 | 2 { 65 - width } else { 2 },
+  })
 }
 
 pub fn Position.is_float(self) -> Bool { @bits_for_float is none }

@@ -1,8 +1,7 @@
 // Approximates a function over a span by a cubic, with a bound on the error.
-import ./cases { Query }
+import ./cases { Boundary, NearMiss, Query }
 import ./curves { Curve, turn }
-import ./formats { Float }
-import ./rounding { Position }
+import ./formats { Float, Ordinal }
 import ./sieve { Cubic, StepCount, max_steps }
 import ./wide { Wide }
 
@@ -15,31 +14,37 @@ pub type Approximation {
   pub readonly curve: Curve,
   // The cubic's height is within this of the true answer's.
   error: Int,
-  // The answer is `whole` boundaries from zero, and about as many more as this other cubic gives at
-  // so many steps from `center`. It's none if F64s aren't precise enough for that.
+  // The cubic's whole part is `whole`, and about as much more as `rough` gives at so many steps
+  // from `center`. That's none if F64s aren't precise enough.
   rough: [F64; 4]?,
   whole: Int,
   center: Int,
-  // A height of 0 is this far above a float.
-  offset: Int,
   boundaries_per_ulp_bits: Int where 0 <= it <= 1,
-  binade_start: Int,
+  // Counted in floats and midpoints, the ordinal of the boundary at which the cubic is 0.
+  first_boundary: i128,
 }
 
-// Returns the answer at a step, if the cubic is close enough to settle it.
-pub inline fn Approximation.answer(self, step: Int) -> Position? {
+// Describes the answer at a step that's near a boundary, if the cubic is close enough to settle it.
+// It may have fewer extra bits than the query asks for.
+pub inline fn Approximation.near_miss(self, input: Ordinal, step: Int) -> NearMiss? {
   rough = try @rough
-  fraction = u64.wrap(@curve.cubic.height(step) +% @offset)
+  height = @curve.cubic.height(step)
+  (nearest, farthest) = (height.abs() - @error, height.abs() + @error)
+  width = u64(farthest).bit_width()
+  if nearest <= 0 or u64(nearest).bit_width() != width { return none }
+
   t = F64(step - @center)
-  sum = ((rough[3] * t + rough[2]) * t + rough[1]) * t + rough[0]
-  more = (sum - F64(Int(fraction >> 32)) * two_to_minus_32).round_half_even().to_int_clamped()
-  value = (i128(@whole + more) << 64) | fraction
-  rounding.position_of_estimate(
-    is_negative: value < 0,
-    ulps: value.abs() >> @boundaries_per_ulp_bits,
-    error: @error + 1,
-    binade_start: @binade_start,
-  )
+  more =
+    (((rough[3] * t + rough[2]) * t + rough[1]) * t + rough[0]).round_half_even().to_int_clamped()
+  boundary = @first_boundary + ((@whole + more) << (1 - @boundaries_per_ulp_bits))
+  below = boundary + (height >> 63)
+  NearMiss {
+    input,
+    down: Int(below >> 1),
+    rounds_up: below & 1 == 1,
+    extra_bits: 65 + @boundaries_per_ulp_bits - width,
+    boundary: Boundary.all[1 - Int(boundary & 1)],
+  }
 }
 
 // A block is worth cutting if the cubic's error would let through more inputs than this.
@@ -150,20 +155,23 @@ pub fn approximate(query: Query, block: Block) -> Approximation? {
   if 2.0 * error * F64(block.count) > F64(max_false_survivors) { return none }
 
   // From here on, the unit is 2^-64. The error and the height each lose under one.
-  height_error = (try (error * turn).to_int(0, 1 << 61)) + 2
+  height_error = (try (error * turn).to_int(0, 1 << 60)) + 2
   if threshold_bits(query) > max_threshold_bits { return none }
 
-  offset = if query.rounding is :nearest { Int.min_value() } else { 0 }
+  // Where only midpoints count, the cubic is half an ulp above the function.
+  is_raised = query.rounding is :nearest
   terms = series.terms
   centered = Cubic {
-    c0: terms[0].fixed(128) +% (i128(offset) << 64),
+    c0: terms[0].fixed(128) +% if is_raised { i128.min_value() } else { 0 },
     c1: terms[1].fixed(128),
     c2: terms[2].fixed(128),
     c3: terms[3].fixed(128),
   }
 
-  first_fraction = F64(Int(u32.wrap(terms[0].fixed(32)))) * two_to_minus_32
-  rough = [first_fraction, terms[1].to_float(), terms[2].to_float(), terms[3].to_float()]
+  fraction = F64(u32.wrap(terms[0].fixed(32))) * two_to_minus_32 + if is_raised { 0.5 } else { 0.0 }
+  rough = [fraction, terms[1].to_float(), terms[2].to_float(), terms[3].to_float()]
+  doublings = block.ulp_exponent - query.format.min_ulp_exponent()
+  first_float = terms[0].mantissa.sign() * doublings * query.format.binade_size()
   Approximation {
     curve: Curve {
       cubic: centered.from(-radius),
@@ -174,9 +182,7 @@ pub fn approximate(query: Query, block: Block) -> Approximation? {
     rough: if rough[1] * F64(radius) < max_rough_rise { rough } else { none },
     whole: Int(terms[0].fixed(0)),
     center: radius,
-    offset,
     boundaries_per_ulp_bits: boundaries_per_ulp_bits(query),
-    binade_start: (block.ulp_exponent - query.format.min_ulp_exponent())
-      * query.format.binade_size(),
+    first_boundary: 2 * first_float - Int(is_raised),
   }
 }

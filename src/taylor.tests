@@ -47,8 +47,12 @@ test "the cubic is within its error bound of the true answers" (
       answer = function.approximate(format.decode(first + step), 200)
       difference = found.curve.cubic.height(step) -% true_height(answer, ulp_exponent, rounding)
       expect difference.abs() <= found.curve.tolerance
-      if found.answer(step) is some(position) {
-        expect function.plain_answer(format, first + step) == :finite(position)
+      if found.curve.cubic.height(step).abs() <= 1 << 62
+          and found.near_miss(first + step, step) is some(miss) {
+        :finite(position) = function.plain_answer(format, first + step) else panic("it's in range")
+        expect Query { ..query, min_bits: 1 }.classify(position)
+            is some(:near(boundary, extra_bits))
+          and miss == NearMiss.of(first + step, position, boundary, extra_bits)
       }
     }
 
@@ -63,5 +67,5 @@ test "a binary64 block of a billion inputs is followed to 32 bits" {
   query = Query { function: :exp, format: :binary64, rounding: :any, min_bits: 60 }
   expect approximate(query, block) is some(found)
     and found.curve.tolerance < 1 << 32
-    and found.answer(12_345) is not none
+    and found.near_miss(first, 0) is not none
 }
