@@ -11,7 +11,7 @@ import ./span { Span }
 import ./taylor { Approximation, Block }
 
 // This bounds the cases that a job can hold in memory.
-pub const max_survivors = 2 * cases_per_job
+const max_survivors = 2 * cases_per_job
 
 pub data Findings {
   near_misses: Listing,
@@ -33,10 +33,44 @@ fn Findings.add(edit self, query: Query, input: Ordinal, answer: Position) {
   }
 }
 
+fn Findings.append(edit self, later: Findings) {
+  @near_misses.append(later.near_misses)
+  @exact_answers.extend(later.exact_answers)
+  @ties.extend(later.ties)
+  @evaluated += later.evaluated
+  @out_of_range += later.out_of_range
+}
+
 pub data Examiner { query: Query, method: Method }
 
+// The input at which a job stopped, and how many inputs a job can take on there.
+pub data Unfinished { first: Ordinal, size: Int }
+pub data Outcome { findings: Findings, unfinished: Unfinished? = none }
+
+// A job may have far more cases than was expected, as where a flat function runs along a boundary.
+// Then it's cut into halves, and stops once it has enough.
+pub fn Examiner.examine(self, job: Job) -> Outcome {
+  if @examine_whole(job) is some(findings) { return Outcome { findings } }
+  (lower, upper) = job.span.split()
+  var all = @nothing(), pending: List<Span> = [upper, lower]
+  while pending.pop() is some(span) {
+    if @examine_whole(Job { span, task: job.task }) is some(findings) {
+      all.append(findings)
+      if all.evaluated >= cases_per_job and span.last < job.span.last {
+        unfinished = Unfinished { first: span.last + 1, size: Int(span.size()) }
+        return Outcome { findings: all, unfinished }
+      }
+    } else {
+      halves = span.split()
+      pending.extend([halves.1, halves.0])
+    }
+  }
+
+  Outcome { findings: all }
+}
+
 // Returns none if the job has to be cut in two.
-pub fn Examiner.examine(self, job: Job) -> Findings? {
+fn Examiner.examine_whole(self, job: Job) -> Findings? {
   match job.task {
     :out_of_range => Findings { ..@nothing(), out_of_range: job.span.size() }
     :clear => @nothing()

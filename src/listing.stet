@@ -56,6 +56,13 @@ pub fn Listing.new(format: Format) -> Listing {
 
 pub fn Listing.bytes(self) -> [u8] { @buffer[..@size] }
 
+pub fn Listing.append(edit self, later: Listing) {
+  @buffer.truncate(@size)
+  @buffer.extend(later.bytes())
+  @size = @buffer.size
+  @line_count += later.line_count
+}
+
 // Makes room for this many more lines of the usual length.
 pub fn Listing.make_room(edit self, lines: Size) {
   if lines > 0 {

@@ -6,7 +6,7 @@ import ./functions { Function }
 import ./literal
 import ./planner { Method }
 import ./report { Report }
-import ./search { Search }
+import ./search
 import ./span { Span }
 
 // Lists the inputs whose exponential or logarithm is hardest to round.
@@ -43,13 +43,13 @@ fn Options.range(self) -> Span {
 }
 
 fn print_cases(query: Query, range: Span, method: Method) {
-  var search = Search.new(query, method, range), report = Report.new(query, range)
-  io.write_stdout(report.opening())
-  while search.next() is some(findings) {
-    report.add(findings)
+  empty = Report.new(query, range)
+  io.write_stdout(empty.opening())
+  report = search.fold(query, method, range, empty, (edit so_far, findings) => {
+    so_far.add(findings)
     lines = findings.near_misses.bytes()
     if not lines.is_empty() { io.write_stdout(lines) }
-  }
+  })
 
   io.write_stdout(report.closing())
   io.print_error("hardround: {report.summary()}")

@@ -6,7 +6,7 @@ import ./span { Span }
 import ./taylor { Outlook }
 
 // This bounds the cases that a job is expected to hold in memory.
-pub const cases_per_job = 1024
+pub const cases_per_job = 4096
 
 // These keep a job to about a millisecond. They have no effect on what's found.
 const max_blocks_per_job = 256
@@ -24,7 +24,7 @@ pub type Task =
   | filter(ulp_exponent: Int, block_size: Int)  // Inputs and boundaries are evenly spaced.
 
 // What's true of a job's span is true of any part of it.
-pub data Job { span: Span, task: Task, expected_cases: Int = 0 }
+pub data Job { span: Span, task: Task }
 
 // Where the inputs and the boundaries stop being evenly spaced.
 data EvenRun { last: Ordinal, ulp_exponent: Int }
@@ -35,6 +35,8 @@ pub type Planner {
   exact_candidates: List<Ordinal>,
   rest: Span?,
   run: EvenRun? = none,
+  // This is lowered when a job has too many cases, and then slowly rises again.
+  max_job_size: Int = Int.max_value(),
 }
 
 pub fn Planner.new(query: Query, method: Method, range: Span) -> Planner {
@@ -44,6 +46,11 @@ pub fn Planner.new(query: Query, method: Method, range: Span) -> Planner {
     exact_candidates: query.function.exact_candidates(query.format),
     rest: range,
   }
+}
+
+// Plans the rest of the range again, starting with jobs of at most this size.
+pub fn Planner.go_back(edit self, rest: Span, max_job_size: Int) {
+  (@rest, @run, @max_job_size) = (rest, none, max_job_size)
 }
 
 // Returns none at the end of the range.
@@ -75,10 +82,7 @@ fn Planner.first_job(edit self, rest: Span) -> Job {
 
 fn Planner.answer(self, input: Ordinal) -> Answer { @query.function.answer(@query.format, input) }
 
-fn evaluation(rest: Span) -> Job {
-  span = rest.prefix(cases_per_job)
-  Job { span, task: :evaluate, expected_cases: Int(span.size()) }
-}
+fn evaluation(rest: Span) -> Job { Job { span: rest.prefix(cases_per_job), task: :evaluate } }
 
 fn Planner.filtering(edit self, span: Span, first: Answer) -> Job {
   run = if @run is some(known) and span.first <= known.last {
@@ -92,12 +96,9 @@ fn Planner.filtering(edit self, span: Span, first: Answer) -> Job {
   outlook = taylor.outlook(@query, @query.format.decode(span.first), run.ulp_exponent)
   if outlook.block_size <= few_inputs { return evaluation(even) }
 
-  filtered = even.prefix(job_size(outlook))
-  Job {
-    span: filtered,
-    task: :filter(run.ulp_exponent, outlook.block_size),
-    expected_cases: (outlook.density * F64(Int(filtered.size()))).to_int_clamped(0),
-  }
+  size = min(job_size(outlook), @max_job_size)
+  @max_job_size = @max_job_size.saturating_add(@max_job_size / 32 + 1)
+  Job { span: even.prefix(size), task: :filter(run.ulp_exponent, outlook.block_size) }
 }
 
 fn Planner.even_run(self, span: Span, first: Answer) -> EvenRun {

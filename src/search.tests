@@ -13,16 +13,13 @@ data Found {
 }
 
 fn run(query: Query, range: Span, method: Method) -> Found {
-  var search = Search.new(query, method, range), all = Found {}
-  while search.next() is some(findings) {
+  fold(query, method, range, Found {}, (edit all, findings) => {
     for line in findings.near_misses.bytes().utf8_lossy().lines() { all.near_misses.push(line) }
     all.exact_answers.extend(findings.exact_answers)
     all.ties.extend(findings.ties)
     all.evaluated += findings.evaluated
     all.out_of_range += findings.out_of_range
-  }
-
-  all
+  })
 }
 
 test "every input is visited once, in order" {
@@ -92,4 +89,15 @@ test "where exp is flat, 2^62 inputs are skipped at once" {
   )
   expect found.exact_answers.map(case => case.input) == [0]
   expect found.near_misses == [] and found.ties == []
+}
+
+// Here exp moves by 2^-30 ulp a step, so 2^15 inputs in a row are within 2^-16 ulp of the float.
+test "a job with far more cases than expected is cut short, and loses none" {
+  set_time_limit(120s)
+  crossing = binary64(F64(3).ldexp(-31).log1p())
+  query = Query { function: :exp, format: :binary64, rounding: :any, min_bits: 17 }
+  found =
+    run(query, Span { first: crossing - 100_000_000, last: crossing + 100_000_000 }, :filtered)
+  plain = run(query, Span { first: crossing - 17_000, last: crossing + 17_000 }, :exhaustive)
+  expect found.near_misses == plain.near_misses and found.near_misses.size > 30_000
 }
