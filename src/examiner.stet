@@ -93,6 +93,7 @@ fn Examiner.filter(self, span: Span, ulp_exponent: Int, block_size: Int) -> Find
   block_count = size.ceil_div(block_size).round_up(if is_in_lanes { farey.batch_size } else { 1 })
   spacing = size.ceil_div(block_count)
   var approximations = List<Approximation>()
+  approximations.reserve(block_count)
   for done in 0..size by spacing {
     first_input = @query.format.decode(span.first + done)
     block = Block { first_input, count: min(spacing, size - done), ulp_exponent }
@@ -106,6 +107,7 @@ fn Examiner.filter(self, span: Span, ulp_exponent: Int, block_size: Int) -> Find
     }
 
     for i, steps in found {
+      if steps.is_empty() { continue }
       @evaluate_steps(approximations[i], span.first + i * spacing, steps, edit findings)
     }
   } else {

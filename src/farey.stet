@@ -45,6 +45,7 @@ pub fn near_steps(curves: [Curve], limit: Size) -> List<List<Int>> {
 
   // Neighboring stretches overlap.
   for edit steps in found.steps {
+    if steps.size < 2 { continue }
     steps.sort()
     steps.dedup()
   }

@@ -4,7 +4,7 @@
 import ./ball { Ball }
 import ./formats { Float }
 import ./series
-import ./wide { Wide, fixed_point, high_product }
+import ./wide { Wide, fixed_point, high_product, times_two_to }
 
 // The tables' entries have this many bits after the point, and are computed with more.
 const point = 125
@@ -58,7 +58,7 @@ fn inverse_factorials(count: Size) -> List<i128> {
 pub fn exp(rate: Rate, x: Float) -> Wide {
   // e^y = 2^(k / parts) e^(y - k ln 2 / parts) for any k, so a rough quotient will do.
   parts_per_unit = F64(Int(rate.high >> 64)) / F64(Int(ln_2.high >> 64)) * F64(parts)
-  rough_x = F64(x.significand).ldexp(x.exponent)
+  rough_x = times_two_to(F64(x.significand), x.exponent)
   k = (rough_x * parts_per_unit).round_half_even().to_int() else panic("x is below 2^11")
 
   // The whole parts cancel, since what's left is below 2^-8.5. So the first term that's left out of
@@ -103,9 +103,16 @@ pub fn ln(x: Float) -> Wide {
   Wide.of(binade * (ln_2.high >> dropped) + (within_binade >> dropped), dropped - point)
 }
 
-// Sums a series at a small x, which has 128 bits after the point. The sum is off by under 5 units.
+// Sums a series at an x of about 2^-8 at most, which has 128 bits after the point. The sum is off
+// by under 5 units.
 inline fn horner(terms: [i128], x: i128) -> i128 {
-  var sum: i128 = 0
-  for term in reverse terms { sum = term + high_product(sum, x) }
+  // The later terms need only one word. They're off by under 2^-59, and are multiplied by x^9.
+  var tail = 0
+  for term in reverse terms[9..] {
+    tail = Int(term >> 64) + Int((i128(tail) * Int(x >> 64)) >> 64)
+  }
+
+  var sum = i128(tail) << 64
+  for term in reverse terms[..9] { sum = term + high_product(sum, x) }
   sum
 }

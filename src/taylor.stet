@@ -62,7 +62,7 @@ const third = Wide.reciprocal(3)
 data Series {
   // The coefficients of t^0 to t^3, each with a relative error below 2^-109.
   terms: [Wide; 4],
-  // For each t up to 1 / growth, the remainder is at most fourth * (t / (1 - growth t))^4.
+  // That of t^4. Each later coefficient is at most `growth` times the one before, in magnitude.
   fourth: F64,
   growth: F64,
 }
@@ -79,7 +79,7 @@ fn Series.at(query: Query, x: Float, ulp_exponent: Int) -> Series {
     cube = square.mul(ratio)
     growth = ratio.to_float()
     terms = [value, slope, square.negated().shifted(-1), cube.mul(third)]
-    return Series { terms, fourth: cube.to_float() * growth / 4.0, growth }
+    return Series { terms, fourth: -cube.to_float() * growth / 4.0, growth }
   }
 
   rate = ln_base.value.shifted(x.exponent)
@@ -97,12 +97,14 @@ fn boundaries_per_ulp_bits(query: Query) -> Int {
 // Bounds the error of the fixed-point cubic, up to `radius` inputs from the series' own.
 fn Series.error(self, radius: F64) -> F64? {
   if @growth * radius > 0.25 { return none }
-  stretched = radius / (1.0 - @growth * radius)
-  remainder = @fourth * (stretched * stretched) * (stretched * stretched)
 
-  // Each coefficient loses under 2^-128 to fixed point. Within a binade, the terms add up to less
+  // Chebyshev's cubic is within radius^4 / 8 of t^4, and the later terms are a geometric series.
+  ratio = @growth * radius
+  remainder = @fourth.abs() * (radius * radius) * (radius * radius) * (0.125 + 4.0 / 3.0 * ratio)
+
+  // Each conversion to fixed point loses under 2^-128. Within a binade, the terms add up to less
   // than 2^56, so their own errors are below 2^-53 in all.
-  fixed_point_error = (radius + 1.0) * (radius + 1.0) * (radius + 1.0) * two_to_minus_128
+  fixed_point_error = (radius + 2.0) * (radius + 2.0) * (radius + 2.0) * two_to_minus_128
 
   // The last factor covers the rounding of these floats.
   (remainder + fixed_point_error + two_to_minus_53) * 1.000001
@@ -128,8 +130,8 @@ pub data Outlook {
 pub fn outlook(query: Query, x: Float, ulp_exponent: Int) -> Outlook {
   series = Series.at(query, x, ulp_exponent)
 
-  // The error lets through about half an input in a block, and the bend changes by under 1/64.
-  longest = (4.0 / series.fourth).pow(0.2).min_ignoring_nan(1.0 / (128.0 * series.growth))
+  // The error lets through about half an input in a block, and the bend changes by under 1/40.
+  longest = (32.0 / series.fourth.abs()).pow(0.2).min_ignoring_nan(1.0 / (84.0 * series.growth))
   bits = threshold_bits(query)
   Outlook {
     slope: series.terms[1].to_float(),
@@ -161,15 +163,26 @@ pub fn approximate(query: Query, block: Block) -> Approximation? {
   // Where only midpoints count, the cubic is half an ulp above the function.
   is_raised = query.rounding is :nearest
   terms = series.terms
+
+  // In place of t^4, the cubic has Chebyshev's radius^2 t^2 - radius^4 / 8.
+  square = F64(radius) * F64(radius)
+  (extra_bend, extra_value) = (series.fourth * square, -0.125 * series.fourth * square * square)
   centered = Cubic {
-    c0: terms[0].fixed(128) +% if is_raised { i128.min_value() } else { 0 },
+    c0: terms[0].fixed(128)
+      +% Wide.of_float(extra_value).fixed(128)
+      +% if is_raised { i128.min_value() } else { 0 },
     c1: terms[1].fixed(128),
-    c2: terms[2].fixed(128),
+    c2: terms[2].fixed(128) +% Wide.of_float(extra_bend).fixed(128),
     c3: terms[3].fixed(128),
   }
 
   fraction = F64(u32.wrap(terms[0].fixed(32))) * two_to_minus_32 + if is_raised { 0.5 } else { 0.0 }
-  rough = [fraction, terms[1].to_float(), terms[2].to_float(), terms[3].to_float()]
+  rough = [
+    fraction + extra_value,
+    terms[1].to_float(),
+    terms[2].to_float() + extra_bend,
+    terms[3].to_float(),
+  ]
   doublings = block.ulp_exponent - query.format.min_ulp_exponent()
   first_float = terms[0].mantissa.sign() * doublings * query.format.binade_size()
   Approximation {

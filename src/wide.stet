@@ -14,6 +14,14 @@ pub inline fn Wide.of(n: i128, exponent: Int) -> Wide {
   Wide { mantissa: n << (mantissa_bits - bits), exponent: exponent - (mantissa_bits - bits) }
 }
 
+// Returns a finite float exactly, or zero if it's subnormal.
+pub inline fn Wide.of_float(x: F64) -> Wide {
+  biased_exponent = Int((x.bits() >> 52) & 0x7ff)
+  if biased_exponent == 0 { return Wide { mantissa: 0, exponent: 0 } }
+  magnitude = i128((x.bits() & ((1 << 52) - 1)) | (1 << 52)) << 73
+  Wide { mantissa: if x < 0.0 { -magnitude } else { magnitude }, exponent: biased_exponent - 1148 }
+}
+
 // Keeps a ball's leading bits.
 pub fn Wide.of_ball(ball: Ball) -> Wide {
   bits = mantissa_bits - ball.center.magnitude.bit_length() - ball.exponent
@@ -55,11 +63,20 @@ pub inline fn Wide.fixed(self, bits: Int) -> i128 {
   if shift >= 0 { @mantissa <<% shift } else { @mantissa >> min(-shift, 127) }
 }
 
-pub fn Wide.to_float(self) -> F64 { F64(Int(@mantissa >> 64)).ldexp(@exponent + 64) }
+pub inline fn Wide.to_float(self) -> F64 { times_two_to(F64(Int(@mantissa >> 64)), @exponent + 64) }
+
+// This is `ldexp`, without a call in the usual case.
+pub inline fn times_two_to(x: F64, n: Int) -> F64 {
+  if -1022 <= n <= 1023 { x * F64.from_bits(u64(n + 1023) << 52) } else { x.ldexp(n) }
+}
 
 // Returns a * b / 2^128, which is low by less than 3.
 pub inline fn high_product(a: i128, b: i128) -> i128 {
-  (a_high, a_low) = (i128(Int(a >> 64)), i128(u64.wrap(a)))
-  (b_high, b_low) = (i128(Int(b >> 64)), i128(u64.wrap(b)))
-  a_high * b_high + ((a_high * b_low) >> 64) + ((b_high * a_low) >> 64)
+  (a_high, b_high) = (Int(a >> 64), Int(b >> 64))
+  i128(a_high) * b_high + high_word(a_high, u64.wrap(b)) + high_word(b_high, u64.wrap(a))
+}
+
+// Returns a * b / 2^64, rounded down. Read as a u64, a negative a is too high by 2^64.
+inline fn high_word(a: Int, b: u64) -> Int {
+  Int.wrap(u64.wrap(a).mul_high(b) -% (b & u64.wrap(a >> 63)))
 }

@@ -36,3 +36,7 @@ test "fixed point rounds down, and drops what's too high" {
   expect Wide.of(-5, -900).fixed(0) == -1 and Wide.of(5, -900).fixed(0) == 0
   expect Wide.of(5, -2).fixed(128) == 1 << 126 and Wide.of(5, 900).fixed(0) == 0
 }
+
+test "a float is kept exactly" (x: F64) {
+  if x.is_finite() and x.abs() >= F64.smallest_normal() { expect Wide.of_float(x).to_float() == x }
+}

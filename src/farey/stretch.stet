@@ -37,10 +37,10 @@ fn Found.search_levels(
   local = upward(curve.cubic).from(origin)
   (value, rise) = (local.c0 *% stride, local.c1 *% stride)
 
-  // Each stride's rise drops a whole number. This checks that those are the two fractions' own.
+  // Each stride's rise drops a whole number. This checks that this one's is its fraction's own.
   (before, q) = (F64(stride_before), F64(stride))
-  determinant = q * to_float(local.c1 *% stride_before) - before * to_float(rise)
-  if (determinant - 1.0).abs() > 0.5 { return @search_plainly(index, curve, start, end) }
+  determinant = whole_of(q * to_float(local.c1 *% stride_before) - before * to_float(rise))
+  if (determinant - 1) % stride != 0 { return @search_plainly(index, curve, start, end) }
 
   // At t steps from the origin, stride * height is line + bend (t - touch)^2, within `error`.
   bend = q * to_float(local.c2)
