@@ -87,17 +87,23 @@ simd fn search_batch(curves: [Curve], first_index: Size, edit found: Found) {
     }
   }
 
+  used_groups = curves.size.ceil_div(lanes)
   loop {
-    for g in 0..curves.size.ceil_div(lanes) {
-      (finished, in_doubt) = shapes[g].reframe(edit trail[0][g], edit frames[g])
-      live &= ~(u64(finished) << (g * lanes))
-      var waiting = u64(in_doubt) & (live >> (g * lanes))
-      while waiting != 0 {
-        k = masks.first_set_bit(waiting)
-        waiting = masks.clear_first_set_bit(waiting)
-        i = g * lanes + k
-        settle_doubt(edit frames[g], edit trail[0][g], k, curves[i], first_index + i, edit found)
-      }
+    for g in 0..used_groups { shapes[g].choose_origins(trail[0][g], edit frames[g]) }
+    for g in 0..used_groups {
+      live &= ~(u64(shapes[g].describe(edit frames[g])) << (g * lanes))
+    }
+
+    var in_doubt: u64 = 0
+    for g in 0..used_groups {
+      in_doubt |= live & (u64(shapes[g].start(edit trail[0][g], edit frames[g])) << (g * lanes))
+    }
+
+    while in_doubt != 0 {
+      i = masks.first_set_bit(in_doubt)
+      in_doubt = masks.clear_first_set_bit(in_doubt)
+      (g, k) = (i / lanes, i % lanes)
+      settle_doubt(edit frames[g], edit trail[0][g], k, curves[i], first_index + i, edit found)
     }
 
     if live == 0 { return }

@@ -112,6 +112,9 @@ data Shapes {
   bend: LongRow = [1.0; lanes],
   twist: LongRow = [0.0; lanes],
   count: LongRow = [1.0; lanes],
+  // How much the slope rises along the curve, and the bend's relative change in one step.
+  rise_to_end: LongRow = [0.0; lanes],
+  change_per_step: LongRow = [0.0; lanes],
   // 1 / sqrt(bend)
   scale: LongRow = [1.0; lanes],
   inverse_order: LongRow = [1.0; lanes],
@@ -120,6 +123,8 @@ data Shapes {
   usual_reach: Row = [0.0; lanes],
   numerator: LongRow = [0.0; lanes],
   inverse_stride: LongRow = [1.0; lanes],
+  // How far that fraction is above the slope at step 0.
+  rise: LongRow = [0.0; lanes],
 }
 
 inline fn Shapes.put(
@@ -133,6 +138,8 @@ inline fn Shapes.put(
   scale = 1.0 / shape.bend.sqrt()
   (@value[k], @slope_high[k], @slope_low[k]) = (shape.value, shape.slope_high, shape.slope_low)
   (@bend[k], @twist[k], @count[k], @scale[k]) = (shape.bend, shape.twist, shape.count, scale)
+  @rise_to_end[k] = shape.count * (2.0 * shape.bend + 3.0 * shape.twist * shape.count)
+  @change_per_step[k] = 3.0 * shape.twist * scale * scale
   @inverse_order[k] = 1.0 / shape.order
   (@numerator[k], @inverse_stride[k]) = (F64(shape.numerator), 1.0 / F64(shape.stride))
   (fractions.stride[k], fractions.stride_before[k]) = (F32(shape.stride), F32(shape.stride_before))
@@ -149,7 +156,7 @@ inline fn Shapes.put(
   shortest_stretch = scale * @inverse_order[k] * @inverse_order[k]
   long_error = frames.error_at(k, F32(200.0 * shortest_stretch))
   frames.max_error[k] = long_error.min_ignoring_nan(F32(max_error_times_order * @inverse_order[k]))
-  var half_move = (0.76 * shortest_stretch * scale).min_ignoring_nan(1.2 * shape.order)
+  var half_move = (0.7 * shortest_stretch * scale).min_ignoring_nan(1.2 * shape.order)
   loop {
     @usual_reach[k] = F32(half_move / scale * (1.5 * F64(moves) + 4.0))
     if frames.error_at(k, 1.1 * @usual_reach[k]) <= frames.max_error[k] { break }
@@ -159,66 +166,69 @@ inline fn Shapes.put(
   @half_frame[k] = half_move * F64(moves)
 }
 
-// Gives each lane a new frame, whose origin is where it should be halfway through it.
-// Returns masks of the lanes that have passed their curves' ends, and of those that are in doubt.
-inline fn Shapes.reframe(edit self, edit fractions: Fractions, edit frames: Frames) -> (u32, u32) {
-  var past_end = [F32(0); lanes], excess_error = [F32(0); lanes]
+// A new frame is made in three passes. This one puts each lane's origin where the lane should be
+// halfway through the frame. Any step would give true answers.
+inline fn Shapes.choose_origins(edit self, fractions: Fractions, edit frames: Frames) {
   for k in 0..lanes {
-    (bend, twist, count, stride) = (@bend[k], @twist[k], @count[k], F64(fractions.stride[k]))
-    numerator = (
-      @numerator[k].mul_add(stride, F64(fractions.index[k])) * @inverse_stride[k]
-    ).round_half_even()
-    inverse = 1.0 / stride
-    (@numerator[k], @inverse_stride[k]) = (numerator, inverse)
-
-    // How far the slope has risen since step 0, where it's this fraction.
+    stride = F64(fractions.stride[k])
+    rough_numerator = @numerator[k].mul_add(stride, F64(fractions.index[k])) * @inverse_stride[k]
+    (numerator, inverse) = (rough_numerator.round_half_even(), 1.0 / stride)
     rise = (-stride).mul_add(@slope_low[k], (-stride).mul_add(@slope_high[k], numerator)) * inverse
-    (bend_2, twist_3) = (bend + bend, 3.0 * twist)
-    start_rise = (-inverse).mul_add(@inverse_order[k], rise)
-    past_end[k] = F32((-count).mul_add(twist_3.mul_add(count, bend_2), start_rise))
+    (@numerator[k], @inverse_stride[k], @rise[k]) = (numerator, inverse, rise)
 
-    // Any step will do as the origin.
-    inverse_bend = @scale[k] * @scale[k]
-    change_per_step = twist_3 * inverse_bend
-    rough = 0.5 * rise * inverse_bend
-    touch = (-0.5 * change_per_step * rough).mul_add(rough, rough)
+    untwisted = rise * (0.5 * @scale[k] * @scale[k])
+    touch = (-0.5 * @change_per_step[k] * untwisted).mul_add(untwisted, untwisted)
     wanted = (touch + @half_frame[k]).round_half_even()
-    origin = if wanted < 0.0 { 0.0 } else if wanted > count { count } else { wanted }
+    frames.origin[k] = if wanted < 0.0 {
+      0.0
+    } else if wanted > @count[k] {
+      @count[k]
+    } else {
+      wanted
+    }
+  }
+}
 
+// Describes each curve at its origin. Returns a mask of the lanes that have passed their curves'
+// ends.
+inline fn Shapes.describe(self, edit frames: Frames) -> u32 {
+  var past_end = [F32(0); lanes]
+  for k in 0..lanes {
+    (bend, twist, origin) = (@bend[k], @twist[k], frames.origin[k])
     whole_rise = (@slope_high[k] * origin).round_half_even()
     straight = @slope_high[k].mul_add(origin, -whole_rise) + @value[k]
     sum = twist.mul_add(origin, bend).mul_add(origin, @slope_low[k]).mul_add(origin, straight)
     value = sum - sum.round_half_even()
-
-    // The series for (1 + change)^(-1/2) is off by under 2^-28.
-    change = change_per_step * origin
-    scale = @scale[k]
-      * change
-        .mul_add(0.273_437_5, -0.3125)
-        .mul_add(change, 0.375)
-        .mul_add(change, -0.5)
-        .mul_add(change, 1.0)
-
-    half_scale = 0.5 * scale
-    frames.origin[k] = origin
-    frames.scale[k] = F32(scale)
     frames.value_high[k] = F32(value)
     frames.value_low[k] = F32(value - F64(F32(value)))
-    frames.touch[k] = F32((-origin).mul_add(twist_3.mul_add(origin, bend_2), rise) * half_scale)
-    frames.touch_per_index[k] = F32(half_scale * inverse)
+
+    // This series for (1 + change)^(-1/2) is off by under 2^-28.
+    change = @change_per_step[k] * origin
+    series = change.mul_add(0.273_437_5, -0.3125).mul_add(change, 0.375).mul_add(change, -0.5)
+    half_scale = 0.5 * @scale[k] * series.mul_add(change, 1.0)
+    rise_to_origin = origin * (3.0 * twist).mul_add(origin, bend + bend)
+    frames.scale[k] = F32(half_scale + half_scale)
+    frames.touch[k] = F32((@rise[k] - rise_to_origin) * half_scale)
+    frames.touch_per_index[k] = F32(half_scale * @inverse_stride[k])
     frames.radius[k] = F32(half_scale * @inverse_order[k])
+
+    rise_to_stretch = (-@inverse_stride[k]).mul_add(@inverse_order[k], @rise[k])
+    past_end[k] = F32(rise_to_stretch - @rise_to_end[k])
   }
 
+  masks.bitmask_x32(k => past_end[k] > 0.0)
+}
+
+// Starts each lane at its frame's first stretch. Returns a mask of the lanes that are in doubt.
+inline fn Shapes.start(self, edit fractions: Fractions, edit frames: Frames) -> u32 {
   for k in 0..lanes {
     frames.linear_error[k] =
       frames.touch[k].abs().mul_add(7.0 * unit_error, frames.least_linear_error[k])
-    first = Bound.of(frames, k, 1.0 / fractions.stride[k], frames.touch[k])
-    usual = @usual_reach[k]
-    frames.max_reach[k] = if 1.001 * first.reach > usual { 1.001 * first.reach } else { usual }
-    excess_error[k] = frames.error_at(k, frames.max_reach[k]) - frames.max_error[k]
+    first_reach = 1.001 * Bound.of(frames, k, 1.0 / fractions.stride[k], frames.touch[k]).reach
+    frames.max_reach[k] = if first_reach > @usual_reach[k] { first_reach } else { @usual_reach[k] }
     (fractions.index_before[k], fractions.index[k]) = (-1.0, 0.0)
     fractions.value_before[k] = frames.value_times(k, fractions.stride_before[k])
   }
 
-  (masks.bitmask_x32(k => past_end[k] > 0.0), masks.bitmask_x32(k => excess_error[k] > 0.0))
+  masks.bitmask_x32(k => frames.error_at(k, frames.max_reach[k]) > frames.max_error[k])
 }
