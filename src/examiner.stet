@@ -57,7 +57,7 @@ pub fn Examiner.examine(self, job: Job) -> Outcome {
     if @examine_whole(Job { span, task: job.task }) is some(findings) {
       all.append(findings)
       if all.evaluated >= cases_per_job and span.last < job.span.last {
-        unfinished = Unfinished { first: span.last + 1, size: Int(span.size()) }
+        unfinished = Unfinished { first: span.last + 1, size: Int(span.size()).ceil_div(2) }
         return Outcome { findings: all, unfinished }
       }
     } else {
@@ -149,7 +149,6 @@ fn Examiner.answer(self, input: Ordinal) -> Answer {
 
 fn Examiner.evaluate_each(self, inputs: [Ordinal]) -> Findings {
   var findings = Findings { ..@nothing(), evaluated: inputs.size }
-  findings.near_misses.make_room(inputs.size)
   for input in inputs { @evaluate(input, edit findings) }
   findings
 }

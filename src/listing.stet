@@ -71,7 +71,7 @@ pub fn Listing.make_room(edit self, lines: Size) {
 }
 
 pub inline fn Listing.add(edit self, miss: NearMiss) {
-  if @buffer.size - @size < line_room { @make_room(1 + @line_count / 8) }
+  if @buffer.size - @size < line_room { @make_room(1 + @line_count / 2) }
   (down, up) = (miss.down, miss.down + 1)
   is_like_last = (@key(miss.input) == @template.keys.0)
     & (@key(down) == @template.keys.1)

@@ -97,7 +97,7 @@ fn Planner.filtering(edit self, span: Span, first: Answer) -> Job {
   if outlook.block_size <= few_inputs { return evaluation(even) }
 
   size = min(job_size(outlook), @max_job_size)
-  @max_job_size = @max_job_size.saturating_add(@max_job_size / 32 + 1)
+  @max_job_size = @max_job_size.saturating_add(@max_job_size / 128 + 1)
   Job { span: even.prefix(size), task: :filter(run.ulp_exponent, outlook.block_size) }
 }
 
