@@ -1,4 +1,5 @@
 import cli
+import cores
 import io
 import ./cases { MinBits, Query, Rounding }
 import ./formats { Format }
@@ -8,6 +9,9 @@ import ./planner { Method }
 import ./report { Report }
 import ./search
 import ./span { Span }
+
+// Starting the other cores takes longer than evaluating this many inputs.
+const inputs_for_one_core = 256
 
 // Lists the inputs whose exponential or logarithm is hardest to round.
 data Options {
@@ -43,6 +47,7 @@ fn Options.range(self) -> Span {
 }
 
 fn print_cases(query: Query, range: Span, method: Method) {
+  if range.size() <= inputs_for_one_core { cores.at_most(1) }
   empty = Report.new(query, range)
   io.write_stdout(empty.opening())
   report = search.fold(query, method, range, empty, (edit so_far, findings) => {

@@ -55,6 +55,16 @@ pub fn Planner.go_back(edit self, rest: Span, max_job_size: Int) {
 
 // Returns none at the end of the range.
 pub fn Planner.next(edit self) -> Job? {
+  claim (result is none) == (old @rest is none)
+  claim if result is some(job) and old @rest is some(before) {
+    job.span.is_prefix_of(before)
+      and if @rest is some(after) {
+        after.first == job.span.last + 1 and after.last == before.last
+      } else {
+        job.span.last == before.last
+      }
+  }
+
   rest = try @rest
   job = @first_job(rest)
   @rest = if job.span.last < rest.last { Span { ..rest, first: job.span.last + 1 } } else { none }
@@ -62,6 +72,8 @@ pub fn Planner.next(edit self) -> Job? {
 }
 
 fn Planner.first_job(edit self, rest: Span) -> Job {
+  claim result.span.is_prefix_of(rest)
+
   if @method is :exhaustive or rest.size() <= few_inputs { return evaluation(rest) }
 
   // An exact answer is listed even where floats aren't boundaries, so no filter may see one.
@@ -85,6 +97,8 @@ fn Planner.answer(self, input: Ordinal) -> Answer { @query.function.answer(@quer
 fn evaluation(rest: Span) -> Job { Job { span: rest.prefix(cases_per_job), task: :evaluate } }
 
 fn Planner.filtering(edit self, span: Span, first: Answer) -> Job {
+  claim result.span.is_prefix_of(span)
+
   run = if @run is some(known) and span.first <= known.last {
     known
   } else {
@@ -92,7 +106,7 @@ fn Planner.filtering(edit self, span: Span, first: Answer) -> Job {
   }
 
   @run = run
-  even = Span { ..span, last: run.last }
+  even = Span { ..span, last: min(span.last, run.last) }
   outlook = taylor.outlook(@query, @query.format.decode(span.first), run.ulp_exponent)
   if outlook.block_size <= few_inputs { return evaluation(even) }
 

@@ -8,9 +8,6 @@ import ./examiner { Examiner, Findings }
 import ./planner { Method, Planner }
 import ./span { Span }
 
-// Starting the other cores takes longer than evaluating this many inputs.
-const inputs_for_one_core = 256
-
 // A job had too many cases to finish, so the jobs that were planned after it can't be used.
 data CutShort<S> { total: S, rest: Span, job_size: Int }
 
@@ -21,7 +18,6 @@ pub fn fold<S: Owned + Copy, E: Copy>(
   take initial: S,
   add: concurrent fn(edit S, Findings) fails E,
 ) -> S fails E {
-  if range.size() <= inputs_for_one_core { cores.at_most(1) }
   examiner = Examiner { query, method }
   var total = initial, planner = Planner.new(query, method, range)
   loop {

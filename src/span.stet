@@ -8,9 +8,14 @@ pub fn Span.size(self) -> i128 { i128(@last) - @first + 1 }
 
 pub fn Span.has(self, input: Int) -> Bool { @first <= input <= @last }
 
+pub spec fn Span.is_prefix_of(self, whole: Span) -> Bool {
+  @first == whole.first and @last <= whole.last
+}
+
 // Returns the first `count` floats, or all of them.
 pub fn Span.prefix(self, count: Int) -> Span {
   require count > 0
+  claim result.is_prefix_of(self)
 
   if count < @size() { Span { first: @first, last: @first + count - 1 } } else { self }
 }
@@ -18,6 +23,8 @@ pub fn Span.prefix(self, count: Int) -> Span {
 // Returns the longest prefix whose last float passes a test that the first one passes, if the test
 // fails for all the floats after that.
 pub fn Span.prefix_while(self, passes: fn(Ordinal) -> Bool) -> Span {
+  claim result.is_prefix_of(self)
+
   if passes(@last) { return self }
   var good = @first, bad = @last
   while good + 1 < bad {

@@ -34,8 +34,8 @@ pub inline fn Approximation.near_miss(self, input: Ordinal, step: Int) -> NearMi
   if nearest <= 0 or u64(nearest).bit_width() != width { return none }
 
   t = F64(step - @center)
-  more =
-    (((rough[3] * t + rough[2]) * t + rough[1]) * t + rough[0]).round_half_even().to_int_clamped()
+  rise = ((rough[3] * t + rough[2]) * t + rough[1]) * t + rough[0]
+  more = rise.round_half_even().to_int() else panic("it's below max_rough_rise, or nearly")
   boundary = @first_boundary + ((@whole + more) << (1 - @boundaries_per_ulp_bits))
   below = boundary + (height >> 63)
   NearMiss {

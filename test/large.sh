@@ -39,3 +39,33 @@ test "$(grep -c '^exact' found)" = 277
 # when its reader does.
 "$PROGRAM" exp --from 0x1p-100 --to 1 --bits 30 | head -n 100000 > found
 test "$(grep -c '^near' found)" = 99998
+
+# These checksums are of the lists that the proved sieve made by itself, before there were faster
+# filters.
+same_as_sieve() {
+  checksum=$1
+  shift
+  test "$("$PROGRAM" "$@" | cksum | cut -d ' ' -f 1)" = "$checksum"
+}
+
+all_of_binary32="--format binary32 --from -1e39 --to 1e39 --bits 20 --rounding nearest"
+same_as_sieve 173429412 exp --from 1 --to 0x1.04p0 --bits 44
+same_as_sieve 774592876 log --from 1.5 --to 0x1.84p0 --bits 44
+same_as_sieve 572324361 exp --from 700 --to 700.125 --bits 44
+same_as_sieve 229791912 log --from 0x1.fffp-1 --to 0x1.001p0 --bits 44
+same_as_sieve 3488551989 exp2 --from 0.5 --to 0x1.0008p-1 --bits 20
+same_as_sieve 1356978790 exp $all_of_binary32
+same_as_sieve 1635049529 exp2 $all_of_binary32
+same_as_sieve 3571954766 exp10 $all_of_binary32
+same_as_sieve 3031965626 log $all_of_binary32
+same_as_sieve 864369070 log2 $all_of_binary32
+same_as_sieve 1446662150 log10 $all_of_binary32
+same_as_sieve 1385381918 exp --from 0x1p-30 --to 0x1.000002p-30 --bits 12
+same_as_sieve 3398405133 exp --from 0x1p-4 --to 0x1.1p-4 --bits 44
+same_as_sieve 3972537868 exp10 --from 2 --to 0x1.001p1 --bits 27
+same_as_sieve 875962180 log10 --from 0 --to 0x1p-1038 --bits 30
+
+# A reader that stops early gets the same exit code as a full disk.
+{ "$PROGRAM" exp --from 1 --to 2 --bits 10 2> message || echo $? > code; } | head -n 9 > found
+test "$(cat code)" = 1
+grep -q 'the list is incomplete' message

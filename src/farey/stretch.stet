@@ -52,12 +52,13 @@ fn Found.search_levels(
     + 1.01 * q * to_float(local.c3).abs() * radius * radius * radius
     + (1.0 + bend * far * far) * 65_536.0 * height_unit
 
-  // The level at 0 belongs to the steps that are `phase` strides from the origin, plus whole
-  // numbers.
+  // These are the levels that the curve can reach.
   nearest = if low > 0.0 { low } else if high < 0.0 { -high } else { 0.0 }
   farthest = high.max_ignoring_nan(-low)
-  first = (line + bend * nearest * nearest - error).ceil().to_int_clamped()
-  last = (line + bend * farthest * farthest + error).floor().to_int_clamped()
+  first = whole_of((line + bend * nearest * nearest - error).ceil())
+  last = whole_of((line + bend * farthest * farthest + error).floor())
+
+  // A level belongs to the steps that are `on_level` after the origin, give or take whole strides.
   dropped = whole_of(q * to_float(local.c0) - to_float(value))
   var on_level = (-stride_before * (first + dropped)).floor_mod(stride)
   (step_to_next, inverse_bend, inverse_stride) = (stride_before % stride, 1.0 / bend, 1.0 / q)
