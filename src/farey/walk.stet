@@ -9,7 +9,7 @@ data Frames {
   scale: Row = [0.0; lanes],
   // The order, and a half to keep a quotient away from whole numbers.
   order: Row = [1.5; lanes],
-  // The curve's height at the origin, in fixed point, as the sum of two parts.
+  // The curve's height at the origin, as the sum of two parts.
   value_high: Row = [0.0; lanes],
   value_low: Row = [0.0; lanes],
   // A fraction's line touches the curve at the place touch + index * touch_per_index / stride.
