@@ -11,9 +11,9 @@ SPEC.md is a short brief, so these were decided here.
   representable nor a miss, so it has a third list, of exact ties.
 - **Is an answer that vanishes "near" the boundary at zero?** No, or every large negative input of
   exp would be a hardest case. An answer below a quarter of the smallest subnormal isn't listed.
-- **How closely must the filter follow Lefèvre's published algorithm?** I took the method to be lines
-  on short stretches, ruled out by Euclid-like steps and an error bound. The vector filter lets
-  Euclid's steps choose each stretch, so that its line's slope is a fraction. It keeps a line's
+- **How closely must the filter follow Lefèvre's published algorithm?** I took the method to be
+  lines on short stretches, ruled out by Euclid-like steps and an error bound. The vector filter
+  lets Euclid's steps choose each stretch, so that its line's slope is a fraction. It keeps a line's
   height in floats, taken from the fixed-point cubic, with their rounding added to the error bound.
   The inputs that a line leaves are narrowed by the curve's quadratic term before they're evaluated.
 
