@@ -1,6 +1,6 @@
 // What the filters search: a cubic, and how near to a whole number it has to be.
 import ./euclid { Width }
-import ./sieve { Cubic, StepCount }
+import ./sieve { Cubic, StepCount, same_curve }
 
 // One, in the units of a height.
 pub const turn = F64(1).ldexp(64)
@@ -8,15 +8,45 @@ pub const height_unit = F64(1).ldexp(-64)
 
 pub data Curve { cubic: Cubic, count: StepCount, tolerance: Width }
 
+pub spec fn Curve.has_near(self, step: Int) -> Bool { sieve.is_near(@cubic, @tolerance, step) }
+
+// These are steps from `start` up to `end`, in rising order and once each.
+pub spec fn rise_within(steps: [Int], start: Int, end: Int) -> Bool {
+  (every step in steps { start <= step < end })
+    and (every i in 1..steps.size { steps[i - 1] < steps[i] })
+}
+
+// The list has each of the curve's near steps from `start` up to `end`.
+pub spec fn Curve.is_covered_by(self, steps: [Int], start: Int, end: Int) -> Bool {
+  every step in start..end {
+    if @has_near(step) { steps.has(step) }
+  }
+}
+
 pub inline fn Curve.is_near(self, step: Int) -> Bool {
+  claim result == @has_near(step)
+
   -@tolerance <= @cubic.height(step) <= @tolerance
 }
 
 // Leaves the steps from `start` up to `end` to the plain sieve.
 pub fn Curve.near_steps_between(self, start: Int, end: Int, limit: Size) -> List<Int> {
-  var steps = sieve.near_steps(@cubic.from(start), end - start, @tolerance, limit)
-  for edit step in steps { step += start }
-  steps
+  claim if succeeds {
+    rise_within(result, start, end) and @is_covered_by(result, start, end)
+  }
+
+  claim if succeeds {
+    every step in result { @has_near(step) }
+  }
+
+  local = @cubic.from(start)
+  prove every t in 0..end - start {
+    sieve.is_near(local, @tolerance, t) == @has_near(start + t)
+  } by {
+    same_curve(local, @cubic, start, t)
+  }
+
+  sieve.near_steps(local, end - start, @tolerance, limit).map(step => start + step)
 }
 
 // Returns a cubic's coefficient, with a relative error below 2^-52.

@@ -49,6 +49,9 @@ pub fn Cubic.height(self, step: Int) -> Int {
 
 // Returns the same curve with its steps counted from `start`.
 pub fn Cubic.from(self, start: Int) -> Cubic {
+  claim is_counted_from(result, self, start)
+
+  proof congruent_multiple(3 *% @c3, 3 * @c3, start)
   Cubic { c0: @at(start), c1: @slope_at(start), c2: horner_step(@c2, start, 3 *% @c3), c3: @c3 }
 }
 

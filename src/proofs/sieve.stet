@@ -16,6 +16,28 @@ spec fn exact_slope(cubic: Cubic, t: Int) -> Int {
   cubic.c1 + 2 * cubic.c2 * t + 3 * cubic.c3 * t * t
 }
 
+pub spec fn is_counted_from(local: Cubic, cubic: Cubic, start: Int) -> Bool {
+  is_congruent(local.c0, exact_value(cubic, start))
+    and is_congruent(local.c1, exact_slope(cubic, start))
+    and is_congruent(local.c2, cubic.c2 + 3 * cubic.c3 * start)
+    and local.c3 == cubic.c3
+}
+
+pub proof fn same_curve(local: Cubic, cubic: Cubic, start: Int, t: Int) {
+  require is_counted_from(local, cubic, start)
+  claim height_of(exact_value(local, t)) == height_of(exact_value(cubic, start + t))
+
+  spec bend = cubic.c2 + 3 * cubic.c3 * start
+  congruent_multiple(local.c1, exact_slope(cubic, start), t)
+  congruent_multiple(local.c2, bend, t * t)
+  prove exact_value(cubic, start + t)
+    == exact_value(cubic, start)
+      + t * exact_slope(cubic, start)
+      + t * t * bend
+      + cubic.c3 * t * t * t
+  same_height(exact_value(local, t), exact_value(cubic, start + t))
+}
+
 spec fn is_tangent(line: Line, cubic: Cubic, center: Int, lift: Int) -> Bool {
   line.value == height_of(exact_value(cubic, center) + lift)
     and line.slope == height_of(exact_slope(cubic, center))
