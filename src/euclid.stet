@@ -150,7 +150,7 @@ fn count_clear_with_two(first: Stride, second: Stride, lines: [Line], window: Wi
 inline fn turns(a: Int, b: Int) -> Int { Int((i128(a) * b) >> 64) }
 
 // This takes one comparison.
-inline fn is_within(n: Int, limit: Width) -> Bool {
+pub inline fn is_within(n: Int, limit: Width) -> Bool {
   claim result == (-limit <= n <= limit)
 
   u64.wrap(n +% limit) <= 2 * u64(limit)

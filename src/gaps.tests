@@ -1,6 +1,5 @@
 import random
-import ./euclid { Width }
-import ./sieve { Cubic, draw, plain_near_steps, planted }
+import ./sieve { draw, plain_near_steps, planted }
 
 // Returns how many steps survive that aren't near.
 fn check(curve: Curve, near_steps: [Int]) -> Int {
@@ -45,7 +44,8 @@ test "it matches the plain sieve on a long curve, and keeps few other steps" (se
 }
 
 test "it gives up past the limit" {
-  slope = i128(each(0, 0x1234_5678_9abc_def1)) << 64
+  // The first two are left to the plain sieve, and the last is hopped along.
+  slope = i128(each(0, 0x1234_5678_9abc_def1, 0x61c8_8646_80b5_83eb)) << 64
   curve = Curve { cubic: Cubic { c0: 0, c1: slope, c2: 0, c3: 0 }, count: 9999, tolerance: 1 << 55 }
   var survivors = Survivors.new(20)
   expect survivors.search(curve) fails TooMany {}

@@ -4,15 +4,15 @@ part of sieve
 // The two numbers differ by a whole number, in fractions of 2^128.
 spec fn is_congruent(a: Int, b: Int) -> Bool { (a - b) % (1 << 128) == 0 }
 
-proof fn congruent_multiple(a: Int, b: Int, factor: Int) {
+pub proof fn congruent_multiple(a: Int, b: Int, factor: Int) {
   claim if is_congruent(a, b) { is_congruent(factor * a, factor * b) }
 }
 
-proof fn same_height(a: Int, b: Int) {
+pub proof fn same_height(a: Int, b: Int) {
   claim if is_congruent(a, b) { height_of(a) == height_of(b) }
 }
 
-spec fn exact_slope(cubic: Cubic, t: Int) -> Int {
+pub spec fn exact_slope(cubic: Cubic, t: Int) -> Int {
   cubic.c1 + 2 * cubic.c2 * t + 3 * cubic.c3 * t * t
 }
 
@@ -43,11 +43,11 @@ spec fn is_tangent(line: Line, cubic: Cubic, center: Int, lift: Int) -> Bool {
     and line.slope == height_of(exact_slope(cubic, center))
 }
 
-spec fn is_bend_of(bend: Bend, cubic: Cubic, count: Int) -> Bool {
+pub spec fn is_bend_of(bend: Bend, cubic: Cubic, count: Int) -> Bool {
   bend.low <= cubic.c2 <= bend.high and bend.low <= cubic.c2 + 3 * count * cubic.c3 <= bend.high
 }
 
-spec fn is_fit_for(fit: Fit, bend: Bend, tolerance: Int) -> Bool {
+pub spec fn is_fit_for(fit: Fit, bend: Bend, tolerance: Int) -> Bool {
   radius = fit.window.radius
   margin = (fit.window.width - tolerance - radius - 1) * (1 << 64)
   fit.lift - margin <= bend.low * radius * radius
@@ -78,7 +78,7 @@ proof fn residual_is_bounded(
 }
 
 // Keeping only the top halves of a value and a slope moves a line by at most a unit a step.
-proof fn truncation_is_bounded(
+pub proof fn truncation_is_bounded(
   value: Int,
   slope: Int,
   d: Int,
@@ -97,7 +97,7 @@ proof fn truncation_is_bounded(
   product_bound(low_slope, d, 1 << 64, radius)
 }
 
-proof fn tangent_follows(
+pub proof fn tangent_follows(
   cubic: Cubic,
   count: Int,
   tolerance: Int,
