@@ -1,6 +1,7 @@
 // Where an exact number lies among a format's floats, and so how it rounds and how narrowly.
 import big { Integer, Nat }
 import ./formats { Format, Ordinal }
+import ./number_line { Point }
 import ./wide { Wide, mantissa_bits }
 
 // A number's place on the line of floats. Every number between two with the same place has it too.
@@ -19,6 +20,23 @@ pub data Position {
   quarter: Int,
   bits_for_float: Int?,
   bits_for_midpoint: Int?,
+}
+
+pub spec fn Position.describes(self, x: Point) -> Bool {
+  is_turned = @is_negative and not x.is_float()
+  from_truncated = if is_turned { x.ulp - x.above } else { x.above }
+  @truncated >= 0
+    and x.down == (if @is_negative { -@truncated } else { @truncated }) - Int(is_turned)
+    and @quarter
+      == Int(4 * from_truncated >= x.ulp)
+        + Int(2 * from_truncated >= x.ulp)
+        + Int(4 * from_truncated >= 3 * x.ulp)
+    and are_bits_for(@bits_for_float, x, x.from_float())
+    and are_bits_for(@bits_for_midpoint, x, x.from_midpoint())
+}
+
+spec fn are_bits_for(bits: Int?, x: Point, distance: Int) -> Bool {
+  if bits is some(n) { distance > 0 and x.needs(n, distance) } else { distance == 0 }
 }
 
 // Returns the place of mantissa * 2^exponent.
@@ -102,16 +120,28 @@ pub fn Position.is_midpoint(self) -> Bool { @bits_for_midpoint is none }
 
 // Rounds toward minus infinity.
 pub fn Position.down(self) -> Ordinal {
+  claim every x: Point {
+    if @describes(x) { result == x.down }
+  }
+
   if @is_negative { -@magnitude_rounded_up() } else { @truncated }
 }
 
 // Rounds toward plus infinity.
 pub fn Position.up(self) -> Ordinal {
+  claim every x: Point {
+    if @describes(x) { result == x.up() }
+  }
+
   if @is_negative { -@truncated } else { @magnitude_rounded_up() }
 }
 
 // Rounds to the nearest float, and a tie to the even one.
 pub fn Position.nearest(self) -> Ordinal {
+  claim every x: Point {
+    if @describes(x) { result == x.nearest() }
+  }
+
   rounds_away = if @is_midpoint() { @truncated % 2 == 1 } else { @quarter >= 2 }
   magnitude = @truncated + Int(rounds_away)
   if @is_negative { -magnitude } else { magnitude }
