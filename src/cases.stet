@@ -112,6 +112,18 @@ pub fn Query.classify(self, answer: Position) -> Kind? {
   if extra_bits >= @min_bits { :near(boundary, extra_bits) } else { none }
 }
 
+pub inline fn Query.lists(self, miss: NearMiss) -> Bool {
+  claim every x: Point {
+    if miss.describes(@rounding, x) { result == @is_near_miss(x) }
+  } by {
+    needs_just_so_many(x, miss.boundary.distance(x), miss.extra_bits, @min_bits)
+    nearer_needs_more(x, x.from_float(), x.from_midpoint(), @min_bits)
+    nearer_needs_more(x, x.from_midpoint(), x.from_float(), @min_bits)
+  }
+
+  miss.extra_bits >= @min_bits
+}
+
 pub spec fn Query.lists_nothing_between(self, low: Position, high: Position) -> Bool {
   every a: Point {
     every b: Point {

@@ -134,7 +134,7 @@ simd fn Examiner.evaluate_steps(
   findings.evaluated += steps.size
   for step in steps {
     if approximation.near_miss(first + step, step) is some(miss) {
-      if miss.extra_bits >= @query.min_bits { findings.near_misses.add(miss) }
+      if @query.lists(miss) { findings.near_misses.add(miss) }
     } else {
       @evaluate(first + step, edit findings)
     }

@@ -2,8 +2,11 @@
 import ./cases { Boundary, NearMiss, Query }
 import ./curves { Curve, turn }
 import ./formats { Float, Ordinal }
-import ./sieve { Cubic, StepCount, max_steps }
+import ./number_line { Point }
+import ./sieve { Cubic, StepCount, exact_value, height_of, max_steps }
 import ./wide { Wide }
+
+part proofs/taylor
 
 // Evenly spaced inputs, whose answers all have one ulp. Each next input's significand is one more.
 pub data Block { first_input: Float, count: StepCount, ulp_exponent: Int }
@@ -11,46 +14,111 @@ pub data Block { first_input: Float, count: StepCount, ulp_exponent: Int }
 // The cubic is a whole number at each boundary, and its height is within the tolerance for every
 // input that the query would list as a near miss or a tie.
 pub type Approximation {
+  pub readonly query: Query,
   pub readonly curve: Curve,
   // The cubic's height is within this of the true answer's.
-  error: Int,
+  error: Int where 0 <= it <= max_error + 2,
   // The cubic's whole part is `whole`, and about as much more as `rough` gives at so many steps
   // from `center`. That's none if F64s aren't precise enough.
   rough: [F64; 4]?,
   whole: Int,
   center: Int,
-  boundaries_per_ulp_bits: Int where 0 <= it <= 1,
   // Counted in floats and midpoints, the ordinal of the boundary at which the cubic is 0.
   first_boundary: i128,
+}
+  claim @query.rounding.changes_at(kind_of(@first_boundary))
+  claim threshold_bits(@query) <= max_threshold_bits
+    and @curve.tolerance >= @error + (1 << threshold_bits(@query))
+
+// The error bound, which is only tested: x is as high above this boundary as the cubic says.
+pub spec fn Approximation.follows(self, step: Int, boundary: Int, x: Point) -> Bool {
+  height = above_boundary(x, boundary) * if @query.rounding is :any { 1 << 64 } else { 1 << 63 }
+  @query.rounding.changes_at(kind_of(boundary))
+    and (@exact_height(step) - @error) * x.ulp <= height <= (@exact_height(step) + @error) * x.ulp
+}
+
+spec fn Approximation.exact_height(self, step: Int) -> Int {
+  height_of(exact_value(@curve.cubic, step))
+}
+
+// Boundaries are counted in floats and midpoints.
+spec fn kind_of(boundary: Int) -> Boundary {
+  if boundary % 2 == 0 { :float } else { :midpoint }
+}
+
+spec fn above_boundary(x: Point, boundary: Int) -> Int {
+  (2 * x.down - boundary) * x.ulp + 2 * x.above
+}
+
+// If the error bound holds, a filter that keeps each near step loses no near miss and no tie.
+pub proof fn hard_answers_are_near(block: Approximation, step: Int, boundary: Int, x: Point) {
+  require block.follows(step, boundary, x), block.query.is_hard(x)
+  claim block.curve.has_near(step)
+
+  if block.query.rounding.changes_at(:float)
+      and x.needs_at_least(block.query.min_bits, x.from_float()) {
+    near_boundary_is_cubics(block, step, boundary, x, 2 * (x.down + Int(2 * x.above > x.ulp)))
+  } else {
+    near_boundary_is_cubics(block, step, boundary, x, 2 * x.down + 1)
+  }
 }
 
 // Describes the answer at a step that's near a boundary, if the cubic is close enough to settle it.
 // It may have fewer extra bits than the query asks for.
 pub inline fn Approximation.near_miss(self, input: Ordinal, step: Int) -> NearMiss? {
-  rough = try @rough
+  claim if result is some(miss) { miss.input == input }
+
+  // The line is right for every answer that's within the error bound.
+  claim every x: Point {
+    if result is some(miss)
+        and @nearest_boundary(step) returns some(boundary)
+        and @follows(step, boundary, x) {
+      miss.describes(@query.rounding, x)
+    }
+  }
+
   height = @curve.cubic.height(step)
   (nearest, farthest) = (height.abs() - @error, height.abs() + @error)
   width = u64(farthest).bit_width()
   if nearest <= 0 or u64(nearest).bit_width() != width { return none }
 
-  t = F64(step - @center)
-  rise = ((rough[3] * t + rough[2]) * t + rough[1]) * t + rough[0]
-  more = rise.round_half_even().to_int() else panic("it's below max_rough_rise, or nearly")
-  boundary = @first_boundary + ((@whole + more) << (1 - @boundaries_per_ulp_bits))
+  boundary = try @nearest_boundary(step)
   below = boundary + (height >> 63)
-  NearMiss {
+  prove 1 <= width <= 63, 1 << (width - 1) <= nearest, farthest < 1 << width
+  miss = NearMiss {
     input,
     down: Int(below >> 1),
     rounds_up: below & 1 == 1,
-    extra_bits: 65 + @boundaries_per_ulp_bits - width,
+    extra_bits: 65 + boundaries_per_ulp_bits(@query) - width,
     boundary: Boundary.all[1 - Int(boundary & 1)],
   }
+
+  prove miss.boundary == kind_of(boundary)
+  prove every x: Point {
+    if @follows(step, boundary, x) { miss.describes(@query.rounding, x) }
+  } by {
+    cubic_gives_line(self, step, boundary, x, width)
+  }
+
+  miss
+}
+
+// Returns the boundary that the cubic is near at this step, or none if F64s can't tell.
+inline fn Approximation.nearest_boundary(self, step: Int) -> i128? {
+  claim if result is some(boundary) { @query.rounding.changes_at(kind_of(boundary)) }
+
+  rough = try @rough
+  t = F64(step - @center)
+  rise = ((rough[3] * t + rough[2]) * t + rough[1]) * t + rough[0]
+  more = rise.round_half_even().to_int() else panic("it's below max_rough_rise, or nearly")
+  @first_boundary + ((@whole + more) << (1 - boundaries_per_ulp_bits(@query)))
 }
 
 // A block is worth cutting if the cubic's error would let through more inputs than this.
 const max_false_survivors = 4
 
 const max_threshold_bits = 62
+const max_error = 1 << 60
 
 // Up to this many boundaries from its center, the rough cubic is off by under 1/16.
 const max_rough_rise = F64(1).ldexp(45)
@@ -150,6 +218,8 @@ fn threshold_bits(query: Query) -> Int {
 
 // Returns none if the cubic wouldn't rule out enough inputs.
 pub fn approximate(query: Query, block: Block) -> Approximation? {
+  claim if result is some(found) { found.query == query and found.curve.count == block.count }
+
   radius = block.count / 2
   center = Float { ..block.first_input, significand: block.first_input.significand + radius }
   series = Series.at(query, center, block.ulp_exponent)
@@ -157,7 +227,7 @@ pub fn approximate(query: Query, block: Block) -> Approximation? {
   if 2.0 * error * F64(block.count) > F64(max_false_survivors) { return none }
 
   // From here on, the unit is 2^-64. The error and the height each lose under one.
-  height_error = (try (error * turn).to_int(0, 1 << 60)) + 2
+  height_error = (try (error * turn).to_int(0, max_error)) + 2
   if threshold_bits(query) > max_threshold_bits { return none }
 
   // Where only midpoints count, the cubic is half an ulp above the function.
@@ -186,6 +256,7 @@ pub fn approximate(query: Query, block: Block) -> Approximation? {
   doublings = block.ulp_exponent - query.format.min_ulp_exponent()
   first_float = terms[0].mantissa.sign() * doublings * query.format.binade_size()
   Approximation {
+    query,
     curve: Curve {
       cubic: centered.from(-radius),
       count: block.count,
@@ -195,7 +266,6 @@ pub fn approximate(query: Query, block: Block) -> Approximation? {
     rough: if rough[1] * F64(radius) < max_rough_rise { rough } else { none },
     whole: Int(terms[0].fixed(0)),
     center: radius,
-    boundaries_per_ulp_bits: boundaries_per_ulp_bits(query),
     first_boundary: 2 * first_float - Int(is_raised),
   }
 }
