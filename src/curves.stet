@@ -16,6 +16,10 @@ pub spec fn rise_within(steps: [Int], start: Int, end: Int) -> Bool {
     and (every i in 1..steps.size { steps[i - 1] < steps[i] })
 }
 
+pub spec fn Curve.are_near(self, steps: [Int]) -> Bool {
+  every step in steps { 0 <= step < @count and @has_near(step) }
+}
+
 // The list has each of the curve's near steps from `start` up to `end`.
 pub spec fn Curve.is_covered_by(self, steps: [Int], start: Int, end: Int) -> Bool {
   every step in start..end {

@@ -14,7 +14,7 @@
 // A lane works in single precision, with a bound on all that it loses. It only says where to look,
 // and each step that's reported has been checked against the exact cubic.
 import masks
-import ./curves { Curve, height_unit, to_float }
+import ./curves { Curve, height_unit, rise_within, to_float }
 import ./sieve { Cubic, TooMany }
 
 part farey/lanes, farey/stretch, farey/walk
@@ -38,40 +38,63 @@ pub fn suits(bend: F64, density: F64, steps: Int) -> Bool {
 
 // Returns each curve's near steps, in order. It may fail if there are too many to hold.
 pub fn near_steps(curves: [Curve], limit: Size) -> List<List<Int>> {
-  var found = Found { steps: List.filled(curves.size, List<Int>()), room: limit }
+  // Whatever it reports is right. That it reports every near step is only tested.
+  claim if succeeds {
+    result.size == curves.size and every i, steps in result {
+      curves[i].are_near(steps) and rise_within(steps, 0, curves[i].count)
+    }
+  }
+
+  var found = Found { curves, steps: List.filled(curves.size, List<Int>()), room: limit }
   for first in 0..curves.size by batch_size {
-    search_batch(curves[first..min(first + batch_size, curves.size)], first, edit found)
+    search_batch(first, min(curves.size - first, batch_size), edit found)
   }
 
   // Neighboring stretches overlap.
-  for edit steps in found.steps {
-    if steps.size < 2 { continue }
-    steps.sort()
-    steps.dedup()
-  }
-
-  found.steps
+  var lists = take found.steps
+  for edit steps in lists { put_in_order(edit steps) }
+  lists
 }
 
-type Found { steps: List<List<Int>>, room: Size }
+inline fn put_in_order(edit steps: List<Int>) {
+  claim every i in 1..steps.size { steps[i - 1] < steps[i] }
+  claim every step in steps { (old steps).has(step) }
+  claim every step in old steps { steps.has(step) }
+
+  if steps.size < 2 { return }
+  steps.sort()
+  steps.dedup()
+}
+
+// The near steps that have been found on each curve, in any order.
+type Found { curves: [Curve], steps: List<List<Int>>, room: Size }
+  claim @steps.size == @curves.size and every i, steps in @steps { @curves[i].are_near(steps) }
 
 fn Found.add(edit self, index: Size, step: Int) {
+  proved require index < @curves.size,
+    0 <= step < @curves[index].count,
+    @curves[index].has_near(step)
+
   @room = Size.of(@room - 1) else fail TooMany {}
   @steps[index].push(step)
 }
 
-fn Found.search_plainly(edit self, index: Size, curve: Curve, start: Int, end: Int) {
-  for step in curve.near_steps_between(start, end, @room) { @add(index, step) }
+fn Found.search_plainly(edit self, index: Size, start: Int, end: Int) {
+  proved require index < @curves.size, 0 <= start, end <= @curves[index].count
+
+  steps = @curves[index].near_steps_between(start, end, @room)
+  for step in steps { @add(index, step) }
 }
 
-simd fn search_batch(curves: [Curve], first_index: Size, edit found: Found) {
-  require curves.size <= batch_size
+simd fn search_batch(first_index: Size, count: Size, edit found: Found) {
+  require count <= batch_size
 
   // These are locals so that their rows are aligned.
   var shapes = [Shapes {}; groups], frames = [Frames {}; groups], scratch = [Scratch {}; groups]
   var trail = [[Fractions {}; groups]; max_moves + 1], flags = [u64(0); max_moves]
   var live: u64 = 0, moves: Moves = max_moves
-  for i, curve in curves {
+  for i in 0..count {
+    curve = found.curves[first_index + i]
     if Shape.of(curve) is some(shape) {
       if live == 0 { moves = shape.best_moves() }
       shapes[i / lanes].put(
@@ -83,11 +106,11 @@ simd fn search_batch(curves: [Curve], first_index: Size, edit found: Found) {
       )
       live |= u64(1) << i
     } else {
-      found.search_plainly(first_index + i, curve, 0, curve.count)
+      found.search_plainly(first_index + i, 0, curve.count)
     }
   }
 
-  used_groups = curves.size.ceil_div(lanes)
+  used_groups = count.ceil_div(lanes)
   loop {
     for g in 0..used_groups { shapes[g].choose_origins(trail[0][g], edit frames[g]) }
     for g in 0..used_groups {
@@ -103,7 +126,7 @@ simd fn search_batch(curves: [Curve], first_index: Size, edit found: Found) {
       i = masks.first_set_bit(in_doubt)
       in_doubt = masks.clear_first_set_bit(in_doubt)
       (g, k) = (i / lanes, i % lanes)
-      settle_doubt(edit frames[g], edit trail[0][g], k, curves[i], first_index + i, edit found)
+      settle_doubt(edit frames[g], edit trail[0][g], k, first_index + i, edit found)
     }
 
     if live == 0 { return }
@@ -119,7 +142,7 @@ simd fn search_batch(curves: [Curve], first_index: Size, edit found: Found) {
       flags[at] = masks.clear_first_set_bit(flags[at])
       flagged_moves ^= u64(Int(flags[at] == 0)) << at
       (g, k) = (i / lanes, i % lanes)
-      look_closer(frames[g], trail[at][g], k, curves[i], first_index + i, edit found)
+      look_closer(frames[g], trail[at][g], k, first_index + i, edit found)
     }
 
     trail[0] = trail[moves]
@@ -131,7 +154,6 @@ fn settle_doubt(
   edit frames: Frames,
   edit fractions: Fractions,
   k: Lane,
-  curve: Curve,
   index: Size,
   edit found: Found,
 ) {
@@ -143,9 +165,10 @@ fn settle_doubt(
   drift = (1.5 * F64(frames.cubic_error[k]) * reach).min_ignoring_nan(0.04) * reach
   radius = (F64(bound.radius) + drift) * scale + frames.slack(k, bound)
   center = frames.origin[k] + F64(frames.touch[k]) * scale
-  start = (center - radius).to_int_clamped(0, curve.count)
-  end = (center + radius + 1.0).to_int_clamped(0, curve.count)
-  found.search_stretch(index, curve, stride, stride_before, start, end)
+  count = found.curves[index].count
+  start = (center - radius).to_int_clamped(0, count)
+  end = (center + radius + 1.0).to_int_clamped(0, count)
+  found.search_stretch(index, stride, stride_before, start, end)
 
   order = whole_of(frames.order[k].floor())
   fractions.stride[k] = F32(order - (order + stride_before) % stride)
@@ -161,14 +184,7 @@ inline fn Frames.slack(self, k: Lane, bound: Bound) -> F64 {
 }
 
 // Tries the steps at a level that a lane couldn't rule out.
-fn look_closer(
-  frames: Frames,
-  fractions: Fractions,
-  k: Lane,
-  curve: Curve,
-  index: Size,
-  edit found: Found,
-) {
+fn look_closer(frames: Frames, fractions: Fractions, k: Lane, index: Size, edit found: Found) {
   level = Level.of(frames, fractions, k)
   bound = Bound.of(frames, k, level.inverse, level.touch)
   (scale, error, slack) = (F64(frames.scale[k]), F64(bound.error), frames.slack(k, bound))
@@ -187,6 +203,6 @@ fn look_closer(
   }
 
   center = F64(level.touch) * scale - on_level
-  found.try_between(index, curve, steps, center - outer, center - inner)
-  found.try_between(index, curve, steps, center + inner, center + outer)
+  found.try_between(index, steps, center - outer, center - inner)
+  found.try_between(index, steps, center + inner, center + outer)
 }

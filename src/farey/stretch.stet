@@ -7,19 +7,22 @@ part of farey
 fn Found.search_stretch(
   edit self,
   index: Size,
-  curve: Curve,
   stride: Int,
   stride_before: Int,
   start: Int,
   end: Int,
 ) {
+  proved require 0 <= start, index < @curves.size, end <= @curves[index].count
+
+  curve = @curves[index]
+
   // Over this many steps, the cubic term is below 1/32 of the gap between levels.
   twist = to_float(curve.cubic.c3).abs()
   longest = (0.25 / (twist * F64(stride))).cbrt().to_int_clamped(1, curve.count)
   var at = start
   while at < end {
     next = min(at + longest, end)
-    @search_levels(index, curve, stride, stride_before, at, next)
+    @search_levels(index, stride, stride_before, at, next)
     at = next
   }
 }
@@ -27,12 +30,14 @@ fn Found.search_stretch(
 fn Found.search_levels(
   edit self,
   index: Size,
-  curve: Curve,
   stride: Int,
   stride_before: Int,
   start: Int,
   end: Int,
 ) {
+  proved require 0 <= start, index < @curves.size, end <= @curves[index].count
+
+  curve = @curves[index]
   origin = (start + end) / 2
   local = upward(curve.cubic).from(origin)
   (value, rise) = (local.c0 *% stride, local.c1 *% stride)
@@ -40,7 +45,7 @@ fn Found.search_levels(
   // Each stride's rise drops a whole number. This checks that this one's is its fraction's own.
   (before, q) = (F64(stride_before), F64(stride))
   determinant = whole_of(q * to_float(local.c1 *% stride_before) - before * to_float(rise))
-  if (determinant - 1) % stride != 0 { return @search_plainly(index, curve, start, end) }
+  if (determinant - 1) % stride != 0 { return @search_plainly(index, start, end) }
 
   // At t steps from the origin, stride * height is line + bend (t - touch)^2, within `error`.
   bend = q * to_float(local.c2)
@@ -69,8 +74,8 @@ fn Found.search_levels(
     outer = ((height + error).max_ignoring_nan(0.0) * inverse_bend).sqrt() + slack
     level = Steps { first: origin + on_level, stride, inverse_stride }
     center = touch - F64(on_level)
-    @try_between(index, curve, level, center - outer, center - inner)
-    @try_between(index, curve, level, center + inner, center + outer)
+    @try_between(index, level, center - outer, center - inner)
+    @try_between(index, level, center + inner, center + outer)
     on_level -= step_to_next
     on_level += stride & (on_level >> 63)
   }
@@ -80,16 +85,10 @@ fn Found.search_levels(
 data Steps { first: Int, stride: Int, inverse_stride: F64 }
 
 // Tries those that are from `low` to `high` after the first. The caller allows for rounding.
-inline fn Found.try_between(
-  edit self,
-  index: Size,
-  curve: Curve,
-  steps: Steps,
-  low: F64,
-  high: F64,
-) {
+inline fn Found.try_between(edit self, index: Size, steps: Steps, low: F64, high: F64) {
   (first, last) = ((low * steps.inverse_stride).ceil(), high * steps.inverse_stride)
   if first > last { return }
+  curve = @curves[index]
   for n in whole_of(first)..=whole_of(last.floor()) {
     step = steps.first + n * steps.stride
     if 0 <= step < curve.count and curve.is_near(step) { @add(index, step) }
