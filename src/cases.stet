@@ -13,6 +13,8 @@ pub type MinBits = Int where it >= 1
 
 pub data Query { function: Function, format: Format, rounding: Rounding, min_bits: MinBits }
 
+pub fn Query.answer(self, input: Ordinal) -> Answer { @function.answer(@format, input) }
+
 pub type Kind = near(Boundary, extra_bits: Int) | exact | tie
 pub data Case { input: Ordinal, answer: Position }
 
@@ -125,6 +127,7 @@ pub inline fn Query.lists(self, miss: NearMiss) -> Bool {
 }
 
 pub spec fn Query.lists_nothing_between(self, low: Position, high: Position) -> Bool {
+  opaque
   every a: Point {
     every b: Point {
       every x: Point {

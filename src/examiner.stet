@@ -144,7 +144,7 @@ simd fn Examiner.evaluate_steps(
 // An exhaustive search is a check on the filtered one, so it takes none of its shortcuts.
 fn Examiner.answer(self, input: Ordinal) -> Answer {
   if @method is :exhaustive { return @query.function.plain_answer(@query.format, input) }
-  @query.function.answer(@query.format, input)
+  @query.answer(input)
 }
 
 fn Examiner.evaluate_each(self, inputs: [Ordinal]) -> Findings {

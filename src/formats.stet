@@ -43,6 +43,19 @@ pub fn Format.end_of_binade(self, ordinal: Ordinal) -> Ordinal {
   if ordinal >= 0 { ordinal | low_bits } else { min(-(-ordinal & ~low_bits), -1) }
 }
 
+// From one of these floats to the next, only the significand changes, and it goes up by one.
+pub spec fn Format.is_evenly_spaced(self, first: Ordinal, last: Ordinal) -> Bool {
+  every ordinal in first..last + 1 {
+    @decode(ordinal).exponent == @decode(first).exponent
+      and @decode(ordinal).significand == @decode(first).significand + (ordinal - first)
+  }
+}
+
+pub proof fn binade_is_evenly_spaced(format: Format, first: Ordinal, last: Ordinal) {
+  require first <= last <= format.end_of_binade(first)
+  claim format.is_evenly_spaced(first, last) by { cases format, first >= 0 }
+}
+
 // Returns a finite float's value. Its exponent is that of the gap to the next float away from zero.
 pub fn Format.decode(self, ordinal: Ordinal) -> Float {
   // The subnormals are spaced like the lowest binade.

@@ -26,18 +26,45 @@ pub type Task =
 // What's true of a job's span is true of any part of it.
 pub data Job { span: Span, task: Task }
 
-// Where the inputs and the boundaries stop being evenly spaced.
-data EvenRun { last: Ordinal, ulp_exponent: Int }
+// Each function is increasing, so the answers at a span's ends say what can be done with all of it.
+spec fn is_sound(query: Query, job: Job) -> Bool {
+  (first, last) = (query.answer(job.span.first), query.answer(job.span.last))
+  match job.task {
+    :out_of_range => first is not :finite(_) and last == first
+    :clear =>
+      first is :finite(low) and last is :finite(high) and query.lists_nothing_between(low, high)
+    :evaluate => true
+    :filter(ulp_exponent, _) => any run: Span {
+      job.span.is_part_of(run) and is_even(query, run, ulp_exponent)
+    }
+  }
+}
+
+// The inputs are evenly spaced, and the answers at both ends have one sign and this ulp.
+spec fn is_even(query: Query, span: Span, ulp_exponent: Int) -> Bool {
+  query.format.is_evenly_spaced(span.first, span.last)
+    and query.answer(span.first) is :finite(low)
+    and query.answer(span.last) is :finite(high)
+    and low.is_negative == high.is_negative
+    and query.format.decode(low.truncated).exponent == ulp_exponent
+    and query.format.decode(high.truncated).exponent == ulp_exponent
+}
+
+// A span in which inputs and boundaries are evenly spaced.
+data EvenRun { span: Span, ulp_exponent: Int }
+
+type Candidates = List<Ordinal> where it.is_sorted()
 
 pub type Planner {
   query: Query,
   method: Method,
-  exact_candidates: List<Ordinal>,
+  exact_candidates: Candidates,
   rest: Span?,
   run: EvenRun? = none,
   // This is lowered when a job has too many cases, and then slowly rises again.
   max_job_size: Int = Int.max_value(),
 }
+  claim if @run is some(run) { is_even(@query, run.span, run.ulp_exponent) }
 
 pub fn Planner.new(query: Query, method: Method, range: Span) -> Planner {
   Planner {
@@ -65,48 +92,67 @@ pub fn Planner.next(edit self) -> Job? {
       }
   }
 
+  claim if result is some(job) { is_sound(@query, job) and @spares_exact_answers(job) }
+
   rest = try @rest
   job = @first_job(rest)
   @rest = if job.span.last < rest.last { Span { ..rest, first: job.span.last + 1 } } else { none }
   job
 }
 
+spec fn Planner.spares_exact_answers(self, job: Job) -> Bool {
+  job.task is :evaluate or every input in @exact_candidates { not job.span.has(input) }
+}
+
 fn Planner.first_job(edit self, rest: Span) -> Job {
-  claim result.span.is_prefix_of(rest)
+  claim result.span.is_prefix_of(rest), is_sound(@query, result), @spares_exact_answers(result)
 
   if @method is :exhaustive or rest.size() <= few_inputs { return evaluation(rest) }
 
   // An exact answer is listed even where floats aren't boundaries, so no filter may see one.
-  next = @exact_candidates.partition_point(input => input < rest.first)
-  candidate = @exact_candidates.get(next) else Int.max_value()
-  if candidate == rest.first { return evaluation(rest.prefix(1)) }
-  span = Span { ..rest, last: min(rest.last, candidate - 1) }
+  span = @before_exact_answer(rest) else return evaluation(rest.prefix(1))
 
-  first = @answer(span.first)
+  first = @query.answer(span.first)
   if first is not :finite(_) {
-    return Job { span: span.prefix_while(last => @answer(last) == first), task: :out_of_range }
+    return Job {
+      span: span.prefix_while(last => @query.answer(last) == first),
+      task: :out_of_range,
+    }
   }
 
   job = @filtering(span, first)
-  if not @query.stays_clear(first, @answer(job.span.last)) { return job }
-  Job { span: span.prefix_while(last => @query.stays_clear(first, @answer(last))), task: :clear }
+  if not @query.stays_clear(first, @query.answer(job.span.last)) { return job }
+  clear = span.prefix_while(last => @query.stays_clear(first, @query.answer(last)))
+  prove @query.stays_clear(first, first)
+  prove @query.stays_clear(first, @query.answer(clear.last))
+  Job { span: clear, task: :clear }
 }
 
-fn Planner.answer(self, input: Ordinal) -> Answer { @query.function.answer(@query.format, input) }
+// Returns none if the first input's own answer may be exact.
+fn Planner.before_exact_answer(self, rest: Span) -> Span? {
+  claim if result is some(span) {
+    span.is_prefix_of(rest) and every input in @exact_candidates { not span.has(input) }
+  }
+
+  next = @exact_candidates.partition_point(input => input < rest.first)
+  candidate = @exact_candidates.get(next) else return rest
+  if candidate == rest.first { none } else { Span { ..rest, last: min(rest.last, candidate - 1) } }
+}
 
 fn evaluation(rest: Span) -> Job { Job { span: rest.prefix(cases_per_job), task: :evaluate } }
 
 fn Planner.filtering(edit self, span: Span, first: Answer) -> Job {
-  claim result.span.is_prefix_of(span)
+  proved require first == @query.answer(span.first)
+  claim result.span.is_prefix_of(span), is_sound(@query, result)
 
-  run = if @run is some(known) and span.first <= known.last {
+  run = if @run is some(known) and known.span.has(span.first) {
     known
   } else {
     @even_run(span, first)
   }
 
   @run = run
-  even = Span { ..span, last: min(span.last, run.last) }
+  even = Span { ..span, last: min(span.last, run.span.last) }
   outlook = taylor.outlook(@query, @query.format.decode(span.first), run.ulp_exponent)
   if outlook.block_size <= few_inputs { return evaluation(even) }
 
@@ -116,17 +162,21 @@ fn Planner.filtering(edit self, span: Span, first: Answer) -> Job {
 }
 
 fn Planner.even_run(self, span: Span, first: Answer) -> EvenRun {
+  proved require first == @query.answer(span.first)
+  claim result.span.is_prefix_of(span), is_even(@query, result.span, result.ulp_exponent)
+
   format = @query.format
   :finite(low) = first else panic("an answer that's out of range has its own job")
   ulp_exponent = format.decode(low.truncated).exponent
   binade = Span { ..span, last: min(span.last, format.end_of_binade(span.first)) }
   even = binade.prefix_while(last => {
-    @answer(last) is :finite(high)
+    @query.answer(last) is :finite(high)
       and high.is_negative == low.is_negative
       and format.decode(high.truncated).exponent == ulp_exponent
   })
 
-  EvenRun { last: even.last, ulp_exponent }
+  proof formats.binade_is_evenly_spaced(format, even.first, even.last)
+  EvenRun { span: even, ulp_exponent }
 }
 
 fn job_size(outlook: Outlook) -> Int {

@@ -8,6 +8,10 @@ pub fn Span.size(self) -> i128 { i128(@last) - @first + 1 }
 
 pub fn Span.has(self, input: Int) -> Bool { @first <= input <= @last }
 
+pub spec fn Span.is_part_of(self, whole: Span) -> Bool {
+  whole.first <= @first and @last <= whole.last
+}
+
 pub spec fn Span.is_prefix_of(self, whole: Span) -> Bool {
   @first == whole.first and @last <= whole.last
 }
@@ -23,7 +27,7 @@ pub fn Span.prefix(self, count: Int) -> Span {
 // Returns the longest prefix whose last float passes a test that the first one passes, if the test
 // fails for all the floats after that.
 pub fn Span.prefix_while(self, passes: fn(Ordinal) -> Bool) -> Span {
-  claim result.is_prefix_of(self)
+  claim result.is_prefix_of(self), result.last == @first or passes(result.last)
 
   if passes(@last) { return self }
   var good = @first, bad = @last
