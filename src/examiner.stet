@@ -1,68 +1,57 @@
 // Finds the cases in one job.
-import ./cases { Case, NearMiss, Query }
+import ./cases { Query }
+import ./curves { rise_within }
 import ./farey
+import ./findings { Findings }
 import ./formats { Ordinal }
 import ./functions { Answer }
 import ./gaps { Survivors }
-import ./listing { Listing }
 import ./planner { Job, Method, cases_per_job, few_inputs }
-import ./rounding { Position }
 import ./span { Span }
 import ./taylor { Approximation, Block }
 
 // This bounds the cases that a job can hold in memory.
 const max_survivors = 2 * cases_per_job
 
-pub data Findings {
-  near_misses: Listing,
-  exact_answers: List<Case> = [],
-  ties: List<Case> = [],
-  // How many inputs weren't skipped.
-  evaluated: Int = 0,
-  // How many inputs have an answer that's undefined, overflows or vanishes.
-  out_of_range: i128 = 0,
-}
-
-fn Findings.add(edit self, query: Query, input: Ordinal, answer: Position) {
-  kind = query.classify(answer) else return
-  match kind {
-    :near(boundary, extra_bits) =>
-      @near_misses.add(NearMiss.of(input, answer, boundary, extra_bits))
-    :exact => @exact_answers.push(Case { input, answer })
-    :tie => @ties.push(Case { input, answer })
-  }
-}
-
-fn Findings.append(edit self, later: Findings) {
-  @near_misses.append(later.near_misses)
-  @exact_answers.extend(later.exact_answers)
-  @ties.extend(later.ties)
-  @evaluated += later.evaluated
-  @out_of_range += later.out_of_range
-}
-
 pub data Examiner { query: Query, method: Method }
 
-// The input at which a job stopped, and how many inputs a job can take on there.
-pub data Unfinished { first: Ordinal, size: Int }
-pub data Outcome { findings: Findings, unfinished: Unfinished? = none }
+// A job that stopped early says how many inputs a job can take on there.
+pub data Outcome { findings: Findings, next_job_size: Int? = none }
 
 // A job may have far more cases than was expected, as where a flat function runs along a boundary.
 // Then it's cut into halves, and stops once it has enough.
 pub fn Examiner.examine(self, job: Job) -> Outcome {
+  spec end = result.findings.end
+  claim result.findings.are_for(job.span.first, end), job.span.first < end <= job.span.last + 1
+  claim (result.next_job_size is none) == (end == job.span.last + 1)
+
   if @examine_whole(job) is some(findings) { return Outcome { findings } }
-  (lower, upper) = job.span.split()
-  var all = @nothing(), pending: List<Span> = [upper, lower]
-  while pending.pop() is some(span) {
+
+  // Each pending part is named by its last input, and begins where the search has got to by then.
+  var all = Findings.new(@query.format, job.span.first)
+  var pending: List<Ordinal> = [job.span.last, job.span.split().0.last]
+  while pending.last() is some(last) {
+    invariant all.are_for(job.span.first, all.end)
+    invariant if pending.is_empty() {
+      all.end == job.span.last + 1
+    } else {
+      pending[0] == job.span.last
+    }
+
+    invariant every j in 0..pending.size {
+      all.end <= pending[j] and every i in 0..j { pending[j] < pending[i] }
+    }
+
+    span = Span { first: all.end, last }
     if @examine_whole(Job { span, task: job.task }) is some(findings) {
       all.append(findings)
-      if all.evaluated >= cases_per_job and span.last < job.span.last {
-        unfinished = Unfinished { first: span.last + 1, size: Int(span.size()).ceil_div(2) }
-        return Outcome { findings: all, unfinished }
+      if all.evaluated >= cases_per_job and last < job.span.last {
+        return Outcome { findings: all, next_job_size: Int(span.size()).ceil_div(2) }
       }
+
+      _ = pending.pop()
     } else {
-      halves = span.split()
-      pending.extend([halves.1, halves.0])
+      pending.push(span.split().0.last)
     }
   }
 
@@ -71,20 +60,25 @@ pub fn Examiner.examine(self, job: Job) -> Outcome {
 
 // Returns none if the job has to be cut in two.
 fn Examiner.examine_whole(self, job: Job) -> Findings? {
+  claim if result is some(findings) { findings.are_for(job.span.first, job.span.last + 1) }
+
   match job.task {
-    :out_of_range => Findings { ..@nothing(), out_of_range: job.span.size() }
-    :clear => @nothing()
+    :out_of_range => Findings { ..@skip(job.span), out_of_range: job.span.size() }
+    :clear => @skip(job.span)
     :filter(ulp_exponent, block_size) if job.span.size() > few_inputs =>
       @filter(job.span, ulp_exponent, block_size)
-    :evaluate | :filter(_, _) =>
-      @evaluate_each(List.filled_by(Int(job.span.size()), step => job.span.first + step))
+    :evaluate | :filter(_, _) => @evaluate_each(job.span)
   }
 }
 
-fn Examiner.nothing(self) -> Findings { Findings { near_misses: Listing.new(@query.format) } }
+fn Examiner.skip(self, span: Span) -> Findings {
+  Findings { ..Findings.new(@query.format, span.first), end: span.last + 1 }
+}
 
 fn Examiner.filter(self, span: Span, ulp_exponent: Int, block_size: Int) -> Findings? {
-  if @query.stays_clear(@answer(span.first), @answer(span.last)) { return @nothing() }
+  claim if result is some(findings) { findings.are_for(span.first, span.last + 1) }
+
+  if @query.stays_clear(@answer(span.first), @answer(span.last)) { return @skip(span) }
 
   // Each lane needs a block of its own.
   size = Int(span.size())
@@ -92,53 +86,89 @@ fn Examiner.filter(self, span: Span, ulp_exponent: Int, block_size: Int) -> Find
   is_in_lanes = farey.suits(outlook.bend, outlook.density, size)
   block_count = size.ceil_div(block_size).round_up(if is_in_lanes { farey.batch_size } else { 1 })
   spacing = size.ceil_div(block_count)
-  var approximations = List<Approximation>()
-  approximations.reserve(block_count)
-  for done in 0..size by spacing {
-    first_input = @query.format.decode(span.first + done)
-    block = Block { first_input, count: min(spacing, size - done), ulp_exponent }
-    approximations.push(try taylor.approximate(@query, block))
-  }
+  blocks = try @cut_into_blocks(span, spacing, ulp_exponent)
 
-  var findings = @nothing()
+  var findings = Findings.new(@query.format, span.first)
   if is_in_lanes {
-    found = farey.near_steps(approximations.map(block => block.curve), max_survivors) catch _ {
+    found = farey.near_steps(blocks.map(block => block.curve), max_survivors) catch _ {
       return none
     }
 
-    for i, steps in found {
-      if steps.is_empty() { continue }
-      @evaluate_steps(approximations[i], span.first + i * spacing, steps, edit findings)
+    for i, block in blocks {
+      invariant findings.are_for(span.first, end_of(blocks, i, span.first))
+
+      @evaluate_steps(block, found[i], edit findings)
     }
   } else {
     var survivors = Survivors.new(min(spacing, max_survivors))
-    for i, approximation in approximations {
-      survivors.search(approximation.curve) catch _ { return none }
+    for i, block in blocks {
+      invariant findings.are_for(span.first, end_of(blocks, i, span.first))
+
+      survivors.search(block.curve) catch _ { return none }
       if findings.evaluated + survivors.steps().size > max_survivors { return none }
       findings.near_misses.make_room(survivors.steps().size)
-      @evaluate_steps(approximation, span.first + i * spacing, survivors.steps(), edit findings)
+      @evaluate_steps(block, survivors.steps(), edit findings)
     }
   }
 
   findings
 }
 
-// The cubic is a series in two words, and is usually close enough to give the answer.
-simd fn Examiner.evaluate_steps(
+// Where the first few of some blocks end.
+spec fn end_of(blocks: [Approximation], count: Int, first: Int) -> Int {
+  if 0 < count <= blocks.size {
+    blocks[count - 1].first + blocks[count - 1].curve.count
+  } else {
+    first
+  }
+}
+
+// Each block begins where the one before ended.
+spec fn tile(blocks: [Approximation], first: Int, end: Int) -> Bool {
+  end_of(blocks, blocks.size, first) == end
+    and every i, block in blocks { block.first == end_of(blocks, i, first) }
+}
+
+// Returns none if a block is too long for its cubic.
+fn Examiner.cut_into_blocks(
   self,
-  approximation: Approximation,
-  first: Ordinal,
-  steps: [Int],
-  edit findings: Findings,
-) {
+  span: Span,
+  spacing: Int,
+  ulp_exponent: Int,
+) -> List<Approximation>? {
+  claim if result is some(blocks) { tile(blocks, span.first, span.last + 1) }
+
+  var blocks = List<Approximation>(), first = Int(span.first)
+  blocks.reserve(Int(span.size()).ceil_div(spacing))
+  while first <= span.last {
+    invariant tile(blocks, span.first, first), first <= span.last + 1
+
+    block = Block { first, count: min(spacing, span.last + 1 - first), ulp_exponent }
+    blocks.push(try taylor.approximate(@query, block))
+    first += block.count
+  }
+
+  blocks
+}
+
+// The cubic is a series in two words, and is usually close enough to give the answer.
+simd fn Examiner.evaluate_steps(self, block: Approximation, steps: [Int], edit findings: Findings) {
+  proved require findings.are_for(findings.first, block.first),
+    rise_within(steps, 0, block.curve.count)
+  claim findings.are_for(old findings.first, block.first + block.curve.count)
+
   findings.evaluated += steps.size
-  for step in steps {
-    if approximation.near_miss(first + step, step) is some(miss) {
+  for i, step in steps {
+    invariant findings.rise_to(block.first + if i > 0 { steps[i - 1] + 1 } else { 0 })
+
+    if block.near_miss(step) is some(miss) {
       if @query.lists(miss) { findings.near_misses.add(miss) }
     } else {
-      @evaluate(first + step, edit findings)
+      @evaluate(block.first + step, edit findings)
     }
   }
+
+  findings.end += block.curve.count
 }
 
 // An exhaustive search is a check on the filtered one, so it takes none of its shortcuts.
@@ -147,13 +177,24 @@ fn Examiner.answer(self, input: Ordinal) -> Answer {
   @query.answer(input)
 }
 
-fn Examiner.evaluate_each(self, inputs: [Ordinal]) -> Findings {
-  var findings = Findings { ..@nothing(), evaluated: inputs.size }
-  for input in inputs { @evaluate(input, edit findings) }
+fn Examiner.evaluate_each(self, span: Span) -> Findings {
+  claim result.are_for(span.first, span.last + 1)
+
+  var findings = Findings { ..Findings.new(@query.format, span.first), evaluated: Int(span.size()) }
+  for input in span.first..span.last + 1 {
+    invariant findings.are_for(span.first, input)
+
+    @evaluate(input, edit findings)
+    findings.end += 1
+  }
+
   findings
 }
 
 fn Examiner.evaluate(self, input: Ordinal, edit findings: Findings) {
+  proved require findings.rise_to(input)
+  claim findings.rise_to(input + 1)
+
   if @answer(input) is :finite(answer) {
     findings.add(@query, input, answer)
   } else {

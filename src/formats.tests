@@ -14,3 +14,8 @@ test "a binary32 ordinal is the machine's bit pattern" (bits: u32) {
   float = Format.binary32.decode(-ordinal)
   expect F64(float.significand) * F64(2).powi(float.exponent) == -F64(F32.from_bits(u32(ordinal)))
 }
+
+// Returns a float's ordinal.
+pub fn binary64(x: F64) -> Int {
+  if x < 0.0 { -Int(x.abs().bits()) } else { Int(x.bits()) }
+}

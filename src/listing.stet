@@ -47,9 +47,13 @@ pub type Listing {
   buffer: List<u8> = [],
   size: Size = 0,
   pub readonly line_count: Int = 0,
+  // The inputs that have been given a line.
+  pub readonly inputs: ProofOnly<List<Int>> = proof_only([]),
 }
 
 pub fn Listing.new(format: Format) -> Listing {
+  claim result.inputs.is_empty()
+
   last_bits = min(format.precision - 1, 32)
   Listing { format, last_bits, digit_mask: u64.max_value() >> (64 - 8 * last_bits.ceil_div(4)) }
 }
@@ -57,6 +61,9 @@ pub fn Listing.new(format: Format) -> Listing {
 pub fn Listing.bytes(self) -> [u8] { @buffer[..@size] }
 
 pub fn Listing.append(edit self, later: Listing) {
+  claim @inputs == old @inputs + later.inputs
+
+  @inputs = proof_only(@inputs + later.inputs)
   @buffer.truncate(@size)
   @buffer.extend(later.bytes())
   @size = @buffer.size
@@ -71,6 +78,9 @@ pub fn Listing.make_room(edit self, lines: Size) {
 }
 
 pub inline fn Listing.add(edit self, miss: NearMiss) {
+  claim @inputs == old @inputs + [miss.input]
+
+  @inputs = proof_only(@inputs + [miss.input])
   if @buffer.size - @size < line_room { @make_room(1 + @line_count / 2) }
   (down, up) = (miss.down, miss.down + 1)
   is_like_last = (@key(miss.input) == @template.keys.0)

@@ -1,7 +1,7 @@
 // The listing. Near misses are written as they're found. Exact answers and ties are few, and wait
 // for their own sections at the end.
 import ./cases { Case, Query }
-import ./examiner { Findings }
+import ./findings { Findings }
 import ./formats { Format }
 import ./span { Span }
 

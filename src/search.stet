@@ -4,7 +4,8 @@
 // a limited number of cases, so a search needs little memory however many it finds.
 import cores
 import ./cases { Query }
-import ./examiner { Examiner, Findings }
+import ./examiner { Examiner }
+import ./findings { Findings }
 import ./planner { Method, Planner }
 import ./span { Span }
 
@@ -29,11 +30,11 @@ pub fn fold<S: Owned + Copy, E: Copy>(
       job => examiner.examine(job),
       (edit sum, take outcome) => {
         add(edit sum, outcome.findings)
-        if outcome.unfinished is some(next) {
+        if outcome.next_job_size is some(job_size) {
           fail CutShort {
             total: sum,
-            rest: Span { ..range, first: next.first },
-            job_size: next.size,
+            rest: Span { ..range, first: outcome.findings.end },
+            job_size,
           }
         }
       },

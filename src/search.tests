@@ -1,6 +1,6 @@
 import random
 import ./cases { Case, Query, Rounding }
-import ./formats { Format }
+import ./formats { Format, binary64 }
 import ./functions { Function }
 
 // All that a search finds.
@@ -52,10 +52,6 @@ test "filtering loses nothing on a random range" (
     Query { function, format, rounding, min_bits: 1 + rng.below(11) },
     Span { first: center - rng.below(150), last: center + rng.below(150) },
   )
-}
-
-fn binary64(x: F64) -> Int {
-  if x < 0.0 { -Int(x.abs().bits()) } else { Int(x.bits()) }
 }
 
 test "filtering loses nothing where answers overflow, vanish or become subnormal" {

@@ -8,13 +8,15 @@ import ./wide { Wide }
 
 part proofs/taylor
 
-// Evenly spaced inputs, whose answers all have one ulp. Each next input's significand is one more.
-pub data Block { first_input: Float, count: StepCount, ulp_exponent: Int }
+// Evenly spaced inputs, whose answers all have one ulp.
+pub data Block { first: Ordinal, count: StepCount, ulp_exponent: Int }
 
 // The cubic is a whole number at each boundary, and its height is within the tolerance for every
 // input that the query would list as a near miss or a tie.
 pub type Approximation {
   pub readonly query: Query,
+  // The input at the curve's step 0.
+  pub readonly first: Ordinal,
   pub readonly curve: Curve,
   // The cubic's height is within this of the true answer's.
   error: Int where 0 <= it <= max_error + 2,
@@ -65,8 +67,8 @@ pub proof fn hard_answers_are_near(block: Approximation, step: Int, boundary: In
 
 // Describes the answer at a step that's near a boundary, if the cubic is close enough to settle it.
 // It may have fewer extra bits than the query asks for.
-pub inline fn Approximation.near_miss(self, input: Ordinal, step: Int) -> NearMiss? {
-  claim if result is some(miss) { miss.input == input }
+pub inline fn Approximation.near_miss(self, step: Int) -> NearMiss? {
+  claim if result is some(miss) { miss.input == @first + step }
 
   // The line is right for every answer that's within the error bound.
   claim every x: Point {
@@ -86,7 +88,7 @@ pub inline fn Approximation.near_miss(self, input: Ordinal, step: Int) -> NearMi
   below = boundary + (height >> 63)
   prove 1 <= width <= 63, 1 << (width - 1) <= nearest, farthest < 1 << width
   miss = NearMiss {
-    input,
+    input: @first + step,
     down: Int(below >> 1),
     rounds_up: below & 1 == 1,
     extra_bits: 65 + boundaries_per_ulp_bits(@query) - width,
@@ -218,10 +220,12 @@ fn threshold_bits(query: Query) -> Int {
 
 // Returns none if the cubic wouldn't rule out enough inputs.
 pub fn approximate(query: Query, block: Block) -> Approximation? {
-  claim if result is some(found) { found.query == query and found.curve.count == block.count }
+  claim if result is some(found) {
+    found.query == query and found.first == block.first and found.curve.count == block.count
+  }
 
   radius = block.count / 2
-  center = Float { ..block.first_input, significand: block.first_input.significand + radius }
+  center = query.format.decode(block.first + radius)
   series = Series.at(query, center, block.ulp_exponent)
   error = try series.error(F64(radius))
   if 2.0 * error * F64(block.count) > F64(max_false_survivors) { return none }
@@ -257,6 +261,7 @@ pub fn approximate(query: Query, block: Block) -> Approximation? {
   first_float = terms[0].mantissa.sign() * doublings * query.format.binade_size()
   Approximation {
     query,
+    first: block.first,
     curve: Curve {
       cubic: centered.from(-radius),
       count: block.count,

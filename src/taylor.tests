@@ -39,7 +39,7 @@ test "the cubic is within its error bound of the true answers" (
     ulp_exponent = format.decode(first_at.truncated).exponent
     if ulp_exponent != format.decode(last_at.truncated).exponent { continue }
 
-    block = Block { first_input: format.decode(first), count, ulp_exponent }
+    block = Block { first, count, ulp_exponent }
 
     query = Query { function, format, rounding, min_bits: 1000 }
     found = approximate(query, block) else continue
@@ -47,8 +47,7 @@ test "the cubic is within its error bound of the true answers" (
       answer = function.approximate(format.decode(first + step), 200)
       difference = found.curve.cubic.height(step) -% true_height(answer, ulp_exponent, rounding)
       expect difference.abs() <= found.curve.tolerance
-      if found.curve.cubic.height(step).abs() <= 1 << 62
-          and found.near_miss(first + step, step) is some(miss) {
+      if found.curve.cubic.height(step).abs() <= 1 << 62 and found.near_miss(step) is some(miss) {
         :finite(position) = function.plain_answer(format, first + step) else panic("it's in range")
         expect Query { ..query, min_bits: 1 }.classify(position)
             is some(:near(boundary, extra_bits))
@@ -62,10 +61,9 @@ test "the cubic is within its error bound of the true answers" (
 
 test "a binary64 block of a billion inputs is followed to 32 bits" {
   first = Int(F64(1.5).bits())
-  first_input = Format.binary64.decode(first)
-  block = Block { first_input, count: 1 << 30, ulp_exponent: -50 }
+  block = Block { first, count: 1 << 30, ulp_exponent: -50 }
   query = Query { function: :exp, format: :binary64, rounding: :any, min_bits: 60 }
   expect approximate(query, block) is some(found)
     and found.curve.tolerance < 1 << 32
-    and found.near_miss(first, 0) is not none
+    and found.near_miss(0) is not none
 }

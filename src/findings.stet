@@ -1,0 +1,63 @@
+// What has been found in some consecutive inputs.
+import ./cases { Case, NearMiss, Query }
+import ./curves { rise_within }
+import ./formats { Format, Ordinal }
+import ./listing { Listing }
+import ./rounding { Position }
+
+pub data Findings {
+  // The inputs from `first` up to `end` have been searched.
+  first: Ordinal,
+  end: Int,
+  near_misses: Listing,
+  exact_answers: List<Case> = [],
+  ties: List<Case> = [],
+  // How many inputs weren't skipped.
+  evaluated: Int = 0,
+  // How many inputs have an answer that's undefined, overflows or vanishes.
+  out_of_range: i128 = 0,
+}
+
+// Each list's inputs are from `first` up to `end`, in rising order and once each.
+pub spec fn Findings.rise_to(self, end: Int) -> Bool {
+  @first <= end
+    and rise_within(@near_misses.inputs, @first, end)
+    and rise_within(@exact_answers.map(case => case.input), @first, end)
+    and rise_within(@ties.map(case => case.input), @first, end)
+}
+
+// The search began at `first`, and has got as far as `end`.
+pub spec fn Findings.are_for(self, first: Int, end: Int) -> Bool {
+  @first == first and @end == end and @rise_to(end)
+}
+
+pub fn Findings.new(format: Format, first: Ordinal) -> Findings {
+  claim result.are_for(first, first)
+
+  Findings { first, end: first, near_misses: Listing.new(format) }
+}
+
+pub fn Findings.add(edit self, query: Query, input: Ordinal, answer: Position) {
+  proved require @rise_to(input)
+  claim @rise_to(input + 1)
+
+  kind = query.classify(answer) else return
+  match kind {
+    :near(boundary, extra_bits) =>
+      @near_misses.add(NearMiss.of(input, answer, boundary, extra_bits))
+    :exact => @exact_answers.push(Case { input, answer })
+    :tie => @ties.push(Case { input, answer })
+  }
+}
+
+pub fn Findings.append(edit self, later: Findings) {
+  proved require @rise_to(@end), later.are_for(@end, later.end)
+  claim @are_for(old @first, later.end)
+
+  @near_misses.append(later.near_misses)
+  @exact_answers.extend(later.exact_answers)
+  @ties.extend(later.ties)
+  @end = later.end
+  @evaluated += later.evaluated
+  @out_of_range += later.out_of_range
+}
