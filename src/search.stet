@@ -4,13 +4,36 @@
 // a limited number of cases, so a search needs little memory however many it finds.
 import cores
 import ./cases { Query }
-import ./examiner { Examiner }
+import ./examiner { Examiner, Outcome }
 import ./findings { Findings }
 import ./planner { Method, Planner }
 import ./span { Span }
 
-// A job had too many cases to finish, so the jobs that were planned after it can't be used.
-data CutShort<S> { total: S, rest: Span, job_size: Int }
+// How far a search has got.
+type Progress<S> {
+  total: S,
+  range: Span,
+  // The first input whose findings haven't been passed on.
+  next: Int,
+  // How many inputs a job can take on where the last one was cut short.
+  job_size: Int = Int.max_value(),
+  // Where each of the findings that were passed on began and ended.
+  passed_on: ProofOnly<List<(Int, Int)>> = proof_only([]),
+}
+  claim follow_one_another(@passed_on, @range.first, @next), @next <= @range.last + 1
+
+// None is empty, each begins where the one before ended, and together they go from `first` to
+// `end`.
+spec fn follow_one_another(parts: [(Int, Int)], first: Int, end: Int) -> Bool {
+  end == (if parts.is_empty() { first } else { parts[parts.size - 1].1 })
+    and every i, part in parts {
+      part.0 == (if i == 0 { first } else { parts[i - 1].1 }) and part.0 < part.1
+    }
+}
+
+// An earlier job had too many cases to finish, so the jobs that were planned after it can't be
+// used.
+data OutOfTurn<S> { progress: Progress<S> }
 
 pub fn fold<S: Owned + Copy, E: Copy>(
   query: Query,
@@ -20,30 +43,51 @@ pub fn fold<S: Owned + Copy, E: Copy>(
   add: concurrent fn(edit S, Findings) fails E,
 ) -> S fails E {
   examiner = Examiner { query, method }
-  var total = initial, planner = Planner.new(query, method, range)
-  loop {
-    (finished, _) = cores.fold_stream(
+  var progress = Progress { total: initial, range, next: range.first }
+  var planner = Planner.new(query, method, range)
+  while progress.rest() is some(rest) {
+    planner.go_back(rest, progress.job_size)
+    (after, _) = cores.fold_stream(
       copy planner,
       Planner.next,
       :in_order,
-      total,
+      progress,
       job => examiner.examine(job),
-      (edit sum, take outcome) => {
-        add(edit sum, outcome.findings)
-        if outcome.next_job_size is some(job_size) {
-          fail CutShort {
-            total: sum,
-            rest: Span { ..range, first: outcome.findings.end },
-            job_size,
-          }
-        }
+      (edit so_far, take outcome) => {
+        if not so_far.is_next(outcome.findings) { fail OutOfTurn { progress: so_far } }
+        so_far.pass_on(outcome, add)
       },
-    ) catch CutShort(cut) {
-      total = cut.total
-      planner.go_back(cut.rest, cut.job_size)
+    ) catch OutOfTurn(stopped) {
+      progress = stopped.progress
       continue
     }
 
-    return finished
+    progress = after
   }
+
+  progress.finish()
+}
+
+fn Progress.rest(self) -> Span? {
+  if @next <= @range.last { Span { ..@range, first: @next } } else { none }
+}
+
+fn Progress.is_next(self, findings: Findings) -> Bool {
+  findings.first == @next and @next < findings.end <= @range.last + 1
+}
+
+fn Progress.pass_on<S, E>(edit self, outcome: Outcome, add: fn(edit S, Findings) fails E) {
+  proved require @is_next(outcome.findings)
+
+  add(edit @total, outcome.findings)
+  @passed_on = proof_only(@passed_on + [(outcome.findings.first, outcome.findings.end)])
+  @next = outcome.findings.end
+  if outcome.next_job_size is some(size) { @job_size = size }
+}
+
+fn Progress.finish(take self) -> S {
+  // Every input in the range has been passed on once, in order, and none outside it.
+  proved require follow_one_another(@passed_on, @range.first, @range.last + 1)
+
+  take @total
 }
