@@ -36,6 +36,36 @@ test "exact answers and exact ties" {
   expect position_at(:exp2, :binary64, "-1076").bits_for_midpoint == 2
 }
 
+fn is_exact(function: Function, format: Format, input: Ordinal) -> Bool {
+  function.answer(format, input) is :finite(answer) and (answer.is_float() or answer.is_midpoint())
+}
+
+// No filter looks for these, so one that wasn't a candidate could be skipped.
+test "in the short formats, every input with an exact answer is a candidate" {
+  set_time_limit(120s)
+  (function, format) = (each(Function.all), each(Format.binary16, Format.bfloat16))
+  candidates = function.exact_candidates(format)
+  expect candidates.is_sorted()
+  for input in 1 - format.infinity()..format.infinity() {
+    // Nearer to zero, exp needs the long series, and is never exact.
+    if not function.is_logarithm and input != 0 and format.decode(input).exponent < -30 { continue }
+    if is_exact(function, format, input) { expect candidates.has(input) }
+  }
+}
+
+test "in the long formats, so is each whole number and each power of two or ten" {
+  set_time_limit(120s)
+  (function, format) = (each(Function.all), each(Format.binary32, Format.binary64))
+  candidates = function.exact_candidates(format)
+  expect candidates.is_sorted()
+  for n in -1100..=1100 {
+    for text in if function.is_logarithm { ["0x1p{n}", "1e{n / 10}"] } else { ["{n}", "{n}.5"] } {
+      input = (literal.parse(format, text) else panic("it's a number")).down
+      if is_exact(function, format, input) { expect candidates.has(input) }
+    }
+  }
+}
+
 test "inputs with no answer in range" {
   expect answer_at(:log, :binary64, each("0", "-1")) == :undefined
   expect answer_at(:exp, :binary64, each("710", "2047", "0x1p1023")) == :overflowing

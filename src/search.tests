@@ -2,6 +2,7 @@ import random
 import ./cases { Case, Query, Rounding }
 import ./formats { Format, binary64 }
 import ./functions { Function }
+import ./taylor { input_below }
 
 // All that a search finds.
 data Found {
@@ -61,6 +62,49 @@ test "filtering loses nothing where answers overflow, vanish or become subnormal
     Query { function: :exp, format: :binary64, rounding: each(Rounding.all), min_bits: each(2, 7) },
     Span { first: center - 500, last: center + 500 },
   )
+}
+
+test "filtering loses nothing at either end of any exponential's range" {
+  (function, format) = (each(Function.exp, :exp2, :exp10), each(Format.all))
+  query = Query { function, format, rounding: each(Rounding.all), min_bits: 4 }
+  for answer in [0, 1, format.binade_size(), format.infinity()] {
+    center = input_below(query, answer)
+    expect_same_as_exhaustive(query, Span { first: center - 60, last: center + 60 })
+  }
+}
+
+test "filtering loses nothing in any binade" (function: Function, rounding: Rounding, seed: u64) {
+  var rng = random.new(seed)
+  format = [Format.binary32, Format.binary64][rng.below(2)]
+  center = (100 + rng.below(format.infinity() - 200)) * if rng.below(4) == 0 { -1 } else { 1 }
+  expect_same_as_exhaustive(
+    Query { function, format, rounding, min_bits: 1 + rng.below(8) },
+    Span { first: center - rng.below(100), last: center + rng.below(100) },
+  )
+}
+
+// Near zero, an exponential takes very many inputs to get from one boundary to the next. Only those
+// around each crossing are near misses, and all the rest are skipped as flat.
+test "skipping flat spans loses no crossing of a boundary" (rounding: Rounding, seed: u64) {
+  var rng = random.new(seed)
+  function = [Function.exp, Function.exp2, Function.exp10][rng.below(3)]
+  format = [Format.binary32, Format.binary64][rng.below(2)]
+  query = Query { function, format, rounding, min_bits: format.precision - 5 }
+  float = format.max_exponent * format.binade_size() + (1 + rng.below(6)) * (1 - 2 * rng.below(2))
+  (low, high) = (input_below(query, float), input_below(query, float + 1))
+  if low.sign() != high.sign() or min(low.abs(), high.abs()) < 1000 { return }
+
+  middle = Span { first: low + 1, last: high }.prefix_while(
+    input => query.answer(input) is :finite(answer) and answer.quarter < 2
+  ).last
+  var plain = List<Text>()
+  for crossing in [low, middle, high] {
+    around = Span { first: crossing - 150, last: crossing + 150 }
+    plain.append(run(query, around, :exhaustive).near_misses)
+  }
+
+  found = run(query, Span { first: low - 150, last: high + 150 }, :filtered)
+  expect found.near_misses == plain and not plain.is_empty()
 }
 
 test "the hardest binary64 logarithm is found among ten billion inputs" {

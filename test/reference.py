@@ -96,11 +96,12 @@ def check(function, format, rounding, min_bits, first, last):
         assert found_row == row, f"{command}: found {found_row}, expected {row}"
 
 
-def check_around(function, rounding, min_bits, x):
-    for format, float_code, int_code in [("binary32", "<f", "<i"), ("binary64", "<d", "<q")]:
+def check_around(function, rounding, min_bits, x, formats=("binary32", "binary64"), radius=1500):
+    for format in formats:
+        float_code, int_code = {"binary32": ("<f", "<i"), "binary64": ("<d", "<q")}[format]
         magnitude = struct.unpack(int_code, struct.pack(float_code, abs(x)))[0]
         center = -magnitude if x < 0 else magnitude
-        check(function, format, rounding, min_bits, center - 1500, center + 1500)
+        check(function, format, rounding, min_bits, center - radius, center + radius)
 
 
 check("exp2", "binary16", "any", 1, -0x7BFF, 0x7BFF)
@@ -114,3 +115,15 @@ for function in ["exp", "exp2", "exp10", "log", "log2", "log10"]:
     check_around(function, "directed", 9, 0.0137)
 check_around("exp10", "any", 9, -37.9)
 check_around("log10", "any", 9, 1e10)
+
+# Where binary64 answers overflow, become subnormal, have few bits and vanish.
+for function, log2_of_base in [("exp", math.log2(math.e)), ("exp2", 1), ("exp10", math.log2(10))]:
+    for exponent, min_bits in [(1024, 2), (1023.7, 5), (-1022, 2), (-1030.5, 5), (-1076, 2)]:
+        check_around(function, "any", min_bits, exponent / log2_of_base, ["binary64"], 400)
+
+# Tiny and huge inputs.
+for function in ["log", "log2", "log10"]:
+    for x in [1e-318, 2.0**-1022, 1e-150, 1.7e308]:
+        check_around(function, "any", 3, x, ["binary64"], 200)
+check_around("exp", "nearest", 50, 1.5 * 2.0**-52, ["binary64"], 400)
+check_around("exp10", "directed", 5, -1e-60, ["binary64"], 400)
