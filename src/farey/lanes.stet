@@ -149,7 +149,7 @@ inline fn Shapes.put(
   frames.constant_error[k] = F32(1.01 * shape.error)
   frames.cubic_error[k] = F32(1.2 * shape.twist.abs() * scale * scale * scale)
   frames.least_linear_error[k] =
-    F32((16.0 * F64(unit_error) * shape.order + shape.count * two_to_minus_47) / scale)
+    F32((24.0 * F64(unit_error) * shape.order + shape.count * two_to_minus_47) / scale)
   frames.linear_error[k] = frames.least_linear_error[k]
 
   // The rest was found by timing, and has no effect on what's found.

@@ -72,13 +72,11 @@ inline fn Level.of(frames: Frames, fractions: Fractions, k: Lane) -> Level {
 
 // No place in the stretch is much farther from the origin than `reach`. If a step at a distance d
 // from the touch is near a level whose height is y, then |y - d^2| is at most `error`, with enough
-// left over for the rounding of `misses`. With u for unit_error, and t for the frame's touch:
-// - The tolerance, and the F64s' rounding of the origin's height, are the constant term.
-// - The touch is off by under u (3 |t| + 5 reach), and the line by u (6 |t| + 9 reach) reach.
-// - The stride's steps are off by as much as would move the curve by 4 u reach^2.
-// - Numbers below 1 lose under 8 u / stride in all. That and the F64s' rounding of the touch are in
-//   `least_linear_error`.
-// - The cubic term is left out of the frame, and is at most `cubic_error` reach^3.
+// left over for the rounding of `misses`. The error is a cubic in the reach:
+// - Its constant term is the tolerance, and the F64s' rounding of the origin's height.
+// - Its last term bounds the curve's own cubic term, which the frame leaves out.
+// - The other two are for single precision, and the F64s' rounding of the touch. rounding.stet
+//   proves that they're enough for single precision.
 data Bound { radius: F32, reach: F32, error: F32 }
 
 inline fn Bound.of(frames: Frames, k: Lane, inverse: F32, touch: F32) -> Bound {
@@ -94,6 +92,30 @@ inline fn Frames.error_at(self, k: Lane, reach: F32) -> F32 {
     .mul_add(reach, @constant_error[k])
 }
 
+// The curve is at most this far above the line. The cubic term can lengthen the stretch by as much
+// as adds three times the error.
+inline fn Bound.line_error(self) -> F32 { @radius.mul_add(@radius, 5.0 * @error) }
+
+// Where a level's steps are, and where the curve is at its height.
+data Crossing {
+  // Counted in strides, the steps are this far before the touch, plus whole numbers.
+  phase: F32,
+  // The curve is at the level this many places from the touch, on each side.
+  distance: F32,
+  strides_per_place: F32,
+}
+
+inline fn Crossing.of(frames: Frames, fractions: Fractions, k: Lane, level: Level) -> Crossing {
+  ratio = fractions.stride_before[k] * level.inverse
+  strides_per_place = level.inverse * frames.scale[k]
+  at_origin = ratio.mul_add(level.number - level.value, fractions.value_before[k])
+  Crossing {
+    phase: level.touch.mul_add(strides_per_place, at_origin),
+    distance: (level.height * level.inverse).abs().sqrt(),
+    strides_per_place,
+  }
+}
+
 // What one pass of a move leaves for the next.
 data Scratch {
   inverse: Row = [0.0; lanes],
@@ -105,6 +127,16 @@ data Scratch {
   distance: Row = [0.0; lanes],
   strides_per_place: Row = [0.0; lanes],
   allowed_miss: Row = [0.0; lanes],
+}
+
+inline fn Scratch.level(self, k: Lane) -> Level {
+  Level {
+    inverse: @inverse[k],
+    touch: @touch[k],
+    value: @value[k],
+    number: @number[k],
+    height: @height[k],
+  }
 }
 
 // Returns a mask of the lanes that couldn't rule out their levels. Each pass is short, so that the
@@ -143,24 +175,18 @@ inline fn test_lines(frames: Frames, now: Fractions, edit next: Fractions, edit 
     bound = Bound.of(frames, k, inverse, scratch.touch[k])
     is_active = bound.reach <= frames.max_reach[k]
 
-    // The curve is at most this far above the line. The cubic term can lengthen the stretch by as
-    // much as adds three times the error.
-    line_error = bound.radius.mul_add(bound.radius, 5.0 * bound.error)
+    line_error = bound.line_error()
     height = scratch.height[k] * inverse
     is_open = is_active & (height <= line_error)
 
-    // Counted in strides, this level's steps are `phase` before the touch, plus whole numbers.
-    ratio = now.stride_before[k] * inverse
-    strides_per_place = inverse * frames.scale[k]
-    at_origin = ratio.mul_add(scratch.number[k] - scratch.value[k], now.value_before[k])
-    scratch.phase[k] = scratch.touch[k].mul_add(strides_per_place, at_origin)
-    scratch.distance[k] = height.abs().sqrt()
-    scratch.strides_per_place[k] = strides_per_place
-    scratch.allowed_miss[k] = if is_open { bound.error * strides_per_place } else { 0.0 }
+    crossing = Crossing.of(frames, now, k, scratch.level(k))
+    (scratch.phase[k], scratch.distance[k]) = (crossing.phase, crossing.distance)
+    scratch.strides_per_place[k] = crossing.strides_per_place
+    scratch.allowed_miss[k] = if is_open { bound.error * crossing.strides_per_place } else { 0.0 }
 
     // The next stride is the order less the remainder of dividing order + stride_before by this
     // one.
-    quotient = frames.order[k].mul_add(inverse, ratio).floor()
+    quotient = frames.order[k].mul_add(inverse, now.stride_before[k] * inverse).floor()
     has_more = is_active & (height + inverse <= line_error)
     is_done = is_active != has_more
     next.stride[k] = if is_done { quotient.mul_add(stride, -now.stride_before[k]) } else { stride }
