@@ -15,7 +15,7 @@
 // and each step that's reported has been checked against the exact cubic.
 import masks
 import ./curves { Curve, height_unit, rise_within, to_float }
-import ./sieve { Cubic, TooMany }
+import ./sieve { Cubic, StepCount, TooMany }
 import ./single { Pair, agree, is_within, tiny, u }
 
 part farey/lanes, farey/rounding, farey/stretch, farey/walk, proofs/lane
@@ -159,16 +159,7 @@ fn settle_doubt(
   edit found: Found,
 ) {
   (stride, stride_before) = (whole_of(fractions.stride[k]), whole_of(fractions.stride_before[k]))
-  bound = Bound.of(frames, k, 1.0 / fractions.stride[k], frames.touch[k])
-
-  // The cubic term moves the stretch's ends.
-  (scale, reach) = (F64(frames.scale[k]), F64(bound.reach))
-  drift = (1.5 * F64(frames.cubic_error[k]) * reach).min_ignoring_nan(0.04) * reach
-  radius = (F64(bound.radius) + drift) * scale + frames.slack(k, bound)
-  center = frames.origin[k] + F64(frames.touch[k]) * scale
-  count = found.curves[index].count
-  start = (center - radius).to_int_clamped(0, count)
-  end = (center + radius + 1.0).to_int_clamped(0, count)
+  (start, end) = frames.first_stretch(k, fractions.stride[k], found.curves[index].count)
   found.search_stretch(index, stride, stride_before, start, end)
 
   order = whole_of(frames.order[k].floor())
@@ -177,6 +168,18 @@ fn settle_doubt(
   (fractions.index_before[k], fractions.index[k]) = (0.0, 1.0)
   fractions.tested_to[k] = lowest_height
   frames.max_reach[k] = -1.0
+}
+
+// Returns the steps at which a frame's first stretch starts and ends.
+inline fn Frames.first_stretch(self, k: Lane, stride: F32, count: StepCount) -> (Int, Int) {
+  bound = Bound.of(self, k, 1.0 / stride, @touch[k])
+
+  // The cubic term moves the stretch's ends.
+  (scale, reach) = (F64(@scale[k]), F64(bound.reach))
+  drift = (1.5 * F64(@cubic_error[k]) * reach).min_ignoring_nan(0.04) * reach
+  radius = (F64(bound.radius) + drift) * scale + @slack(k, bound)
+  center = @origin[k] + F64(@touch[k]) * scale
+  ((center - radius).to_int_clamped(0, count), (center + radius + 1.0).to_int_clamped(0, count))
 }
 
 // Bounds how many steps a place in the stretch is off by, for rounding.

@@ -38,14 +38,15 @@ fn least_for_rounding(frames: Frames, k: Lane, order: F64) -> F64 {
 }
 
 // All that's not single precision's fault: at a step, the parabola is within `off` of the level.
-// That may use up `per_place` of the error's linear term, and its constant and cubic terms.
+// That may use up the error's constant and cubic terms, `per_place` of its linear term, and a
+// little of its square term, for the series that gives the frame's scale.
 spec data Rest { off: F64, per_place: F64 }
 
 spec fn Rest.is_covered(self, frames: Frames, k: Lane, order: F64, reach: F64) -> Bool {
-  cubic_term = F64(frames.cubic_error[k]) * reach * reach * reach
+  higher_terms = 0.25 * u * reach * reach + F64(frames.cubic_error[k]) * reach * reach * reach
   0.0 <= @per_place <= 1e6
     and least_for_rounding(frames, k, order) + @per_place <= F64(frames.linear_error[k])
-    and 0.0 <= @off <= 0.992 * (F64(frames.constant_error[k]) + @per_place * reach + cubic_term)
+    and 0.0 <= @off <= 0.992 * (F64(frames.constant_error[k]) + @per_place * reach + higher_terms)
 }
 
 spec fn Unrounded.rounds_to(self, frames: Frames, now: Fractions, k: Lane) -> Bool {

@@ -346,7 +346,7 @@ proof fn error_is_enough(sizes: Sizes, frames: Frames, k: Lane, reach: F32, rest
   prove 0.0 <= least <= 10.0
   error_is_a_cubic(frames, k, reach)
   prove sizes.gap <= 2.021 * (sizes.order / F64(frames.scale[k])) * x
-  prove sizes.total_loss(x, error) + 1e-19 <= 0.99 * (least * x + 14.0 * u * x * x) + 1e-5 * error
+  prove sizes.total_loss(x, error) + 1e-19 <= 0.99 * (least * x + 13.6 * u * x * x) + 1e-5 * error
   prove least * x + rest.per_place * x <= 1.000001 * F64(frames.linear_error[k]) * x
 }
 
