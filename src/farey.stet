@@ -18,7 +18,7 @@ import ./curves { Curve, height_unit, rise_within, to_float }
 import ./sieve { Cubic, StepCount, TooMany }
 import ./single { Pair, agree, is_within, tiny, u }
 
-part farey/lanes, farey/rounding, farey/stretch, farey/walk, proofs/lane
+part farey/lanes, farey/rounding, farey/stretch, farey/walk, proofs/fractions, proofs/lane
 
 // Returns the cubic, or its negative, whichever curves upward. Either is as near to a boundary.
 fn upward(cubic: Cubic) -> Cubic {

@@ -81,9 +81,18 @@ fn Shape.of(curve: Curve) -> Shape? {
 // Returns (p, q, r), where p / q is the last fraction of this order that's at most slope / 2^64,
 // and p r is 1 modulo q.
 fn fraction_below(slope: u64, order: Int) -> (Int, Int, Int) {
+  require order >= 1
+  claim 1 <= result.1 <= order, result.0 << 64 <= result.1 * slope
+  claim (result.0 * result.2 - 1) % result.1 == 0
+  claim every q in 1..order + 1 { ((q * slope) >> 64) * result.1 <= result.0 * q }
+
   // Euclid's algorithm closes in from both sides. Each gap is |q slope - p|, less one from above.
   var low = (0, 1), high = (1, 1), low_gap = slope, high_gap = ~slope
   while low.1 + high.1 <= order {
+    invariant 1 <= low.1 <= order, 1 <= high.1 <= order, high.0 * low.1 - low.0 * high.1 == 1
+    invariant low_gap == low.1 * slope - (low.0 << 64),
+      high_gap + 1 == (high.0 << 64) - high.1 * slope
+
     if low_gap > high_gap {
       n = min(low_gap / (high_gap + 1), u64((order - low.1) / high.1))
       low = (low.0 + Int(n) * high.0, low.1 + Int(n) * high.1)
@@ -95,6 +104,11 @@ fn fraction_below(slope: u64, order: Int) -> (Int, Int, Int) {
     }
   }
 
+  prove every q in 1..order + 1 { ((q * slope) >> 64) * low.1 <= low.0 * q } by {
+    none_between(low, high, slope, (q * slope) >> 64, q)
+  }
+
+  proof inverse_in_range(low, high)
   (low.0, low.1, (-high.1).floor_mod(low.1))
 }
 
