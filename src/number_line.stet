@@ -4,6 +4,19 @@
 // A number that's above / ulp of the way from the float whose ordinal is `down` to the next one.
 pub spec data Point { down: Int, above: Int, ulp: Int } where 0 <= above < ulp
 
+// The number whose magnitude is `magnitude / ulp` floats beyond the one with the ordinal `first`.
+pub spec fn Point.of(is_negative: Bool, first: Int, magnitude: Int, ulp: Int) -> Point {
+  require magnitude >= 0, ulp > 0
+
+  (whole, part) = (first + magnitude / ulp, magnitude % ulp)
+  if not is_negative { return Point { down: whole, above: part, ulp } }
+  if part == 0 {
+    Point { down: -whole, above: 0, ulp }
+  } else {
+    Point { down: -whole - 1, above: ulp - part, ulp }
+  }
+}
+
 pub spec fn Point.is_float(self) -> Bool { @above == 0 }
 pub spec fn Point.is_midpoint(self) -> Bool { 2 * @above == @ulp }
 

@@ -4,6 +4,8 @@ import ./formats { Format, Ordinal }
 import ./number_line { Point }
 import ./wide { Wide, mantissa_bits }
 
+part proofs/rounding
+
 // A number's place on the line of floats. Every number between two with the same place has it too.
 pub type Place =
   | vanishing    // not zero, but below a quarter of the smallest subnormal
@@ -39,35 +41,94 @@ spec fn are_bits_for(bits: Int?, x: Point, distance: Int) -> Bool {
   if bits is some(n) { distance > 0 and x.needs(n, distance) } else { distance == 0 }
 }
 
+// The number magnitude * 2^exponent is less than 2^power. For a negative n, pow2(n) is 1.
+spec fn is_below(magnitude: Int, exponent: Int, power: Int) -> Bool {
+  magnitude * pow2(exponent - power) < pow2(power - exponent)
+}
+
+// This is the place of mantissa * 2^exponent.
+pub spec fn Place.is_of(self, format: Format, mantissa: Int, exponent: Int) -> Bool {
+  vanishes = mantissa != 0 and is_below(mantissa.abs(), exponent, format.min_ulp_exponent() - 2)
+  overflows = not is_below(mantissa.abs(), exponent, format.max_exponent + 1)
+  match self {
+    :vanishing => vanishes
+    :overflowing => overflows
+    :among_floats(position) =>
+      not vanishes and not overflows and position.is_of(format, mantissa, exponent)
+  }
+}
+
+// It measures the number in the ulps of the float that the position says is next toward zero.
+spec fn Position.is_of(self, format: Format, mantissa: Int, exponent: Int) -> Bool {
+  float = format.decode(@truncated)
+  unit = min(exponent, float.exponent - 2)
+  ulps = mantissa.abs() * pow2(exponent - unit)
+  @describes(
+    Point.of(mantissa < 0, @truncated - float.significand, ulps, pow2(float.exponent - unit))
+  )
+}
+
 // Returns the place of mantissa * 2^exponent.
 pub fn place(format: Format, mantissa: Integer, exponent: Int) -> Place {
+  claim result.is_of(format, mantissa.value(), exponent)
+
   if mantissa.is_zero() { return :among_floats(position(format, mantissa, 2, 0)) }
 
-  binade = mantissa.magnitude.bit_length() - 1 + exponent
+  length = mantissa.magnitude.bit_length()
+  binade = length - 1 + exponent
+  spec magnitude = mantissa.magnitude.value()
+  proof same_power(length)
+  proof same_power(length - 1)
+  prove magnitude > 0, magnitude == mantissa.value().abs()
+  proof binade_is_below(magnitude, length, exponent, format.max_exponent + 1)
+  proof binade_is_below(magnitude, length, exponent, format.min_ulp_exponent() - 2)
   if binade > format.max_exponent { return :overflowing }
   if binade < format.min_ulp_exponent() - 2 { return :vanishing }
 
   ulp_exponent = max(binade - format.precision + 1, format.min_ulp_exponent())
   doublings = ulp_exponent - format.min_ulp_exponent()
-  fraction_bits = ulp_exponent - exponent
-  if fraction_bits < 2 {
-    return :among_floats(position(format, mantissa.shl(2 - fraction_bits), 2, doublings))
-  }
-
-  :among_floats(position(format, mantissa, fraction_bits, doublings))
+  fraction_bits = max(ulp_exponent - exponent, 2)
+  shift = fraction_bits - (ulp_exponent - exponent)
+  ulps = mantissa.shl(shift)
+  proof same_power(shift)
+  prove ulps.magnitude.value() == magnitude * pow2(shift), ulps.negative == (mantissa.value() < 0)
+  proof whole_ulps_fit(format, magnitude, length, shift, fraction_bits, doublings)
+  proof ordinal_decodes(format, doublings, magnitude * pow2(shift) / pow2(fraction_bits))
+  :among_floats(position(format, ulps, fraction_bits, doublings))
 }
 
 // `ulps` is in fixed point, and its ulp is the smallest subnormal times 2^doublings.
 fn position(format: Format, ulps: Integer, fraction_bits: Size, doublings: Int) -> Position {
+  spec first = doublings * format.binade_size()
+  spec x = Point.of(ulps.negative, first, ulps.magnitude.value(), pow2(fraction_bits))
   require fraction_bits >= 2
+  claim if doublings >= 0 { result.describes(x) }
+  claim result.truncated == first + ulps.magnitude.value() / pow2(fraction_bits)
 
+  proof {
+    same_power(fraction_bits)
+    same_power(fraction_bits - 1)
+    same_power(fraction_bits - 2)
+  }
+
+  proof quarters_of(ulps.magnitude.value(), fraction_bits)
   quarters =
     Int(ulps.magnitude.shr(fraction_bits - 2).to_u64() else panic("it has 55 bits at most"))
   quarter = quarters % 4
   fraction = ulps.magnitude.low_bits(fraction_bits).to_integer()
   half = Integer.from_int(1).shl(fraction_bits - 1)
+  prove fraction.value() == ulps.magnitude.value() % pow2(fraction_bits), 2 * half.value() == x.ulp
+  prove quarter
+      == Int(4 * fraction.value() >= x.ulp)
+        + Int(2 * fraction.value() >= x.ulp)
+        + Int(4 * fraction.value() >= 3 * x.ulp) by {
+    cases quarter
+  }
+
   from_midpoint = fraction.sub(half)
   from_float = if quarter < 2 { fraction } else { from_midpoint.sub(half) }
+  prove 2 * from_float.magnitude.value() == x.from_float(),
+    2 * from_midpoint.magnitude.value() == x.from_midpoint()
   Position {
     is_negative: ulps.negative,
     truncated: doublings * format.binade_size() + quarters / 4,
@@ -78,6 +139,18 @@ fn position(format: Format, ulps: Integer, fraction_bits: Size, doublings: Int) 
 }
 
 fn extra_bits(distance: Nat, fraction_bits: Size) -> Int? {
+  claim every x: Point {
+    if fraction_bits >= 1 and x.ulp == pow2(fraction_bits) and 2 * distance.value() <= x.ulp {
+      are_bits_for(result, x, 2 * distance.value())
+    }
+  } by {
+    same_power(distance.bit_length())
+    same_power(distance.bit_length() - 1)
+    if distance.value() > 0 {
+      length_gives_bits(x, distance.value(), distance.bit_length(), fraction_bits)
+    }
+  }
+
   if distance.is_zero() { none } else { fraction_bits + 1 - distance.bit_length() }
 }
 
