@@ -154,9 +154,27 @@ fn extra_bits(distance: Nat, fraction_bits: Size) -> Int? {
   if distance.is_zero() { none } else { fraction_bits + 1 - distance.bit_length() }
 }
 
+// The number mantissa * 2^-more_bits, in the units of an estimate's mantissa.
+pub spec data Refined { mantissa: Int, more_bits: Int } where more_bits >= 0
+
+// The estimate's mantissa is off by at most 2^16, which is a relative 2^-110 or more.
+pub spec fn Refined.is_near(self, estimate: Wide) -> Bool {
+  @is_between(estimate.mantissa - (1 << 16), estimate.mantissa + (1 << 16))
+}
+
+spec fn Refined.is_between(self, low: Int, high: Int) -> Bool {
+  low * pow2(@more_bits) <= @mantissa <= high * pow2(@more_bits)
+}
+
 // Returns the place of a number that's within a relative 2^-110 of the estimate, or none if that
 // isn't enough to tell it.
 pub fn place_of_estimate(format: Format, estimate: Wide) -> Place? {
+  claim every truth: Refined {
+    if result is some(found) and truth.is_near(estimate) {
+      found.is_of(format, truth.mantissa, estimate.exponent - truth.more_bits)
+    }
+  }
+
   error = i128(1) << (mantissa_bits - 110)
   magnitude = estimate.mantissa.abs()
   if not (1 << (mantissa_bits - 1)) + error <= magnitude < (1 << mantissa_bits) - error {
@@ -164,28 +182,63 @@ pub fn place_of_estimate(format: Format, estimate: Wide) -> Place? {
   }
 
   binade = mantissa_bits - 1 + estimate.exponent
+  prove every truth: Refined {
+    if truth.is_near(estimate) { truth.has_binade(format, estimate) }
+  } by {
+    estimate_gives_binade(format, estimate, truth)
+  }
+
   if binade > format.max_exponent { return :overflowing }
   if binade < format.min_ulp_exponent() - 2 { return :vanishing }
 
   ulp_exponent = max(binade - format.precision + 1, format.min_ulp_exponent())
   doublings = ulp_exponent - format.min_ulp_exponent()
 
-  // From here on, the unit is 2^-64 ulp. The distance is from the nearest float or midpoint.
+  // From here on, the unit is 2^-64 ulp.
   shift = ulp_exponent - estimate.exponent - 64
   (ulps, margin) = (magnitude >> shift, Int(error >> shift) + 2)
+  first = doublings * format.binade_size()
+  found = try position_within(estimate.mantissa < 0, first, ulps, margin)
+  prove every truth: Refined {
+    if truth.is_near(estimate) {
+      found.is_of(format, truth.mantissa, estimate.exponent - truth.more_bits)
+    }
+  } by {
+    estimate_gives_position(format, estimate, truth, found, shift, doublings)
+  }
+
+  :among_floats(found)
+}
+
+// Returns the position that every magnitude within `margin` of `ulps` has, counting from the float
+// `first`. Their unit is 2^-64 ulp.
+inline fn position_within(is_negative: Bool, first: Int, ulps: i128, margin: Int) -> Position? {
+  proved require first >= 0, ulps >= 0, 0 < margin <= 1 << 32
+  claim if result is some(found) { found.holds_within(is_negative, first, ulps, margin) }
+
+  // The distance is from the nearest float or midpoint.
   distance = (Int.wrap(ulps <<% 1) >> 1).abs()
   width = u64(distance + margin).bit_width()
   if distance <= margin or u64(distance - margin).bit_width() != width { return none }
 
   // The other kind of boundary is from a quarter to half of an ulp away.
   quarter = Int(u64.wrap(ulps) >> 62)
-  :among_floats(Position {
-    is_negative: estimate.mantissa < 0,
-    truncated: doublings * format.binade_size() + Int(ulps >> 64),
+  found = Position {
+    is_negative,
+    truncated: first + Int(ulps >> 64),
     quarter,
     bits_for_float: if quarter is 1 | 2 { 2 } else { 65 - width },
     bits_for_midpoint: if quarter is 1 | 2 { 65 - width } else { 2 },
-  })
+  }
+
+  prove 1 <= width <= 62, 1 << (width - 1) <= distance - margin, distance + margin < 1 << width
+  prove every number: Scaled {
+    if number.is_within(ulps, margin) { found.describes(number.point(is_negative, first)) }
+  } by {
+    margin_gives_position(found, first, ulps, margin, distance, width, number)
+  }
+
+  found
 }
 
 pub fn Position.is_float(self) -> Bool { @bits_for_float is none }

@@ -88,3 +88,177 @@ proof fn ordinal_decodes(format: Format, doublings: Int, whole: Int) {
     cases format
   }
 }
+
+// A magnitude of `count / unit` times 2^-64 ulp.
+spec data Scaled { count: Int, unit: Int } where count >= 0, unit > 0
+
+spec fn Scaled.is_within(self, ulps: Int, margin: Int) -> Bool {
+  (ulps - margin) * @unit <= @count <= (ulps + margin) * @unit
+}
+
+spec fn Scaled.point(self, is_negative: Bool, first: Int) -> Point {
+  Point.of(is_negative, first, @count, @unit * (1 << 64))
+}
+
+spec fn Position.holds_within(self, is_negative: Bool, first: Int, ulps: Int, margin: Int) -> Bool {
+  @is_negative == is_negative and every number: Scaled {
+    if number.is_within(ulps, margin) { @describes(number.point(is_negative, first)) }
+  }
+}
+
+proof fn margin_gives_position(
+  found: Position,
+  first: Int,
+  ulps: Int,
+  margin: Int,
+  distance: Int,
+  width: Int,
+  number: Scaled,
+) {
+  spec low = ulps.floor_mod(1 << 64)
+  spec is_mid = found.quarter is 1 | 2
+
+  require first >= 0, ulps >= 0, margin >= 0, number.is_within(ulps, margin), 1 <= width <= 62
+  require found.truncated == first + (ulps >> 64), found.quarter == low >> 62
+  require distance == (low - ((found.quarter + 1) / 2) * (1 << 63)).abs()
+  require 1 << (width - 1) <= distance - margin, distance + margin < 1 << width
+  require found.bits_for_float == if is_mid { 2 } else { 65 - width }
+  require found.bits_for_midpoint == if is_mid { 65 - width } else { 2 }
+
+  claim found.describes(number.point(found.is_negative, first))
+
+  spec unit = number.unit
+  spec ulp = unit * (1 << 64)
+  spec part = number.count - (ulps >> 64) * ulp
+  spec x = number.point(found.is_negative, first)
+  spec least = pow2(width - 1)
+  pow2_is_shift(width - 1)
+  pow2_grows(width, 62)
+  pow2_is_shift(62)
+  prove (low - margin) * unit <= part <= (low + margin) * unit
+  prove least * unit <= (distance - margin) * unit, (distance + margin) * unit < 2 * least * unit
+  prove 2 * least * unit <= (1 << 62) * unit, least * unit > 0
+  spec off = if found.quarter == 0 {
+    part
+  } else if found.quarter == 1 {
+    ulp / 2 - part
+  } else if found.quarter == 2 {
+    part - ulp / 2
+  } else {
+    ulp - part
+  }
+
+  prove (distance - margin) * unit <= off <= (distance + margin) * unit by { cases found.quarter }
+  prove 0 < part < ulp
+  prove number.count / ulp == ulps >> 64
+  prove number.count % ulp == part
+  pow2_of_sum(width - 1, 65 - width)
+  pow2_is_shift(64)
+  prove least * unit * pow2(65 - width) == ulp
+  prove least * unit * pow2(65 - width)
+    <= off * pow2(65 - width)
+    < 2 * least * unit * pow2(65 - width)
+  prove x.needs(65 - width, 2 * off), x.needs(2, ulp - 2 * off)
+  cases found.quarter
+}
+
+spec fn Refined.has_binade(self, format: Format, estimate: Wide) -> Bool {
+  (magnitude, exponent) = (@mantissa.abs(), estimate.exponent - @more_bits)
+  binade = mantissa_bits - 1 + estimate.exponent
+  (@mantissa < 0) == (estimate.mantissa < 0)
+    and pow2(mantissa_bits - 1 + @more_bits) <= magnitude < pow2(mantissa_bits + @more_bits)
+    and is_below(magnitude, exponent, format.max_exponent + 1) == (binade <= format.max_exponent)
+    and is_below(magnitude, exponent, format.min_ulp_exponent() - 2)
+      == (binade < format.min_ulp_exponent() - 2)
+}
+
+proof fn magnitudes_are_near(truth: Refined, mantissa: Int) {
+  spec scale = pow2(truth.more_bits)
+
+  require truth.is_between(mantissa - (1 << 16), mantissa + (1 << 16)), mantissa.abs() > 1 << 16
+
+  claim (truth.mantissa < 0) == (mantissa < 0)
+  claim (mantissa.abs() - (1 << 16)) * scale
+    <= truth.mantissa.abs()
+    <= (mantissa.abs() + (1 << 16)) * scale
+
+  prove if mantissa < 0 {
+    (mantissa + (1 << 16)) * scale < 0
+  } else {
+    (mantissa - (1 << 16)) * scale > 0
+  }
+
+  cases mantissa < 0
+}
+
+proof fn estimate_gives_binade(format: Format, estimate: Wide, truth: Refined) {
+  require truth.is_near(estimate),
+    (1 << 125) + (1 << 16) <= estimate.mantissa.abs() < (1 << 126) - (1 << 16)
+  claim truth.has_binade(format, estimate)
+
+  spec scale = pow2(truth.more_bits)
+  spec magnitude = truth.mantissa.abs()
+  pow2_of_sum(125, truth.more_bits)
+  pow2_is_shift(125)
+  prove ((1 << 125) + (1 << 16)) * scale
+    <= estimate.mantissa.abs() * scale
+    < ((1 << 126) - (1 << 16)) * scale
+  magnitudes_are_near(truth, estimate.mantissa)
+  prove (1 << 125) * scale <= magnitude < (1 << 126) * scale
+  spec exponent = estimate.exponent - truth.more_bits
+  binade_is_below(magnitude, 126 + truth.more_bits, exponent, format.max_exponent + 1)
+  binade_is_below(magnitude, 126 + truth.more_bits, exponent, format.min_ulp_exponent() - 2)
+}
+
+proof fn estimate_gives_position(
+  format: Format,
+  estimate: Wide,
+  truth: Refined,
+  found: Position,
+  shift: Int,
+  doublings: Int,
+) {
+  spec magnitude = estimate.mantissa.abs()
+  spec first = doublings * format.binade_size()
+
+  require truth.is_near(estimate),
+    truth.has_binade(format, estimate),
+    0 <= shift < 64,
+    magnitude > 1 << 16
+  require 0 <= doublings < 2 * format.max_exponent,
+    estimate.exponent + shift + 64 == format.min_ulp_exponent() + doublings
+  require 62 - shift <= format.precision, doublings == 0 or 62 - shift == format.precision
+  require found.holds_within(
+    estimate.mantissa < 0,
+    first,
+    magnitude >> shift,
+    ((1 << 16) >> shift) + 2,
+  )
+
+  claim found.is_of(format, truth.mantissa, estimate.exponent - truth.more_bits)
+
+  spec scale = pow2(truth.more_bits)
+  spec number = Scaled { count: truth.mantissa.abs(), unit: pow2(shift) * scale }
+  spec ulps = magnitude >> shift
+  spec margin = ((1 << 16) >> shift) + 2
+  spec fraction_bits = shift + 64 + truth.more_bits
+  pow2_is_shift(shift)
+  pow2_is_shift(64)
+  pow2_of_sum(shift, truth.more_bits)
+  pow2_of_sum(64, shift + truth.more_bits)
+  prove (ulps - margin) * pow2(shift) <= magnitude - (1 << 16)
+      and magnitude + (1 << 16) <= (ulps + margin) * pow2(shift) by {
+    cases shift
+  }
+
+  magnitudes_are_near(truth, estimate.mantissa)
+  prove (ulps - margin) * pow2(shift) * scale <= (magnitude - (1 << 16)) * scale
+  prove (magnitude + (1 << 16)) * scale <= (ulps + margin) * pow2(shift) * scale
+  prove number.is_within(ulps, margin)
+  prove found.describes(number.point(truth.mantissa < 0, first))
+  prove pow2(fraction_bits) == number.unit * (1 << 64)
+  whole_ulps_fit(format, number.count, 126 + truth.more_bits, 0, fraction_bits, doublings)
+  spec whole = number.count / pow2(fraction_bits)
+  ordinal_decodes(format, doublings, whole)
+  prove found.is_negative == (truth.mantissa < 0), found.truncated == first + whole
+}
