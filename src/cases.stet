@@ -119,8 +119,6 @@ pub inline fn Query.lists(self, miss: NearMiss) -> Bool {
     if miss.describes(@rounding, x) { result == @is_near_miss(x) }
   } by {
     needs_just_so_many(x, miss.boundary.distance(x), miss.extra_bits, @min_bits)
-    nearer_needs_more(x, x.from_float(), x.from_midpoint(), @min_bits)
-    nearer_needs_more(x, x.from_midpoint(), x.from_float(), @min_bits)
   }
 
   miss.extra_bits >= @min_bits

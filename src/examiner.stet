@@ -31,13 +31,13 @@ pub fn Examiner.examine(self, job: Job) -> Outcome {
   var all = Findings.new(@query.format, job.span.first)
   var pending: List<Ordinal> = [job.span.last, job.span.split().0.last]
   while pending.last() is some(last) {
-    invariant all.are_for(job.span.first, all.end)
     invariant if pending.is_empty() {
       all.end == job.span.last + 1
     } else {
       pending[0] == job.span.last
     }
 
+    // The nearest end is on top, so each part begins just after the one that was popped.
     invariant every j in 0..pending.size {
       all.end <= pending[j] and every i in 0..j { pending[j] < pending[i] }
     }
@@ -141,8 +141,6 @@ fn Examiner.cut_into_blocks(
   var blocks = List<Approximation>(), first = Int(span.first)
   blocks.reserve(Int(span.size()).ceil_div(spacing))
   while first <= span.last {
-    invariant tile(blocks, span.first, first), first <= span.last + 1
-
     block = Block { first, count: min(spacing, span.last + 1 - first), ulp_exponent }
     blocks.push(try taylor.approximate(@query, block))
     first += block.count
@@ -158,9 +156,7 @@ simd fn Examiner.evaluate_steps(self, block: Approximation, steps: [Int], edit f
   claim findings.are_for(old findings.first, block.first + block.curve.count)
 
   findings.evaluated += steps.size
-  for i, step in steps {
-    invariant findings.rise_to(block.first + if i > 0 { steps[i - 1] + 1 } else { 0 })
-
+  for step in steps {
     if block.near_miss(step) is some(miss) {
       if @query.lists(miss) { findings.near_misses.add(miss) }
     } else {
@@ -182,8 +178,6 @@ fn Examiner.evaluate_each(self, span: Span) -> Findings {
 
   var findings = Findings { ..Findings.new(@query.format, span.first), evaluated: Int(span.size()) }
   for input in span.first..span.last + 1 {
-    invariant findings.are_for(span.first, input)
-
     @evaluate(input, edit findings)
     findings.end += 1
   }

@@ -53,7 +53,7 @@ pub spec fn Format.is_evenly_spaced(self, first: Ordinal, last: Ordinal) -> Bool
 
 pub proof fn binade_is_evenly_spaced(format: Format, first: Ordinal, last: Ordinal) {
   require first <= last <= format.end_of_binade(first)
-  claim format.is_evenly_spaced(first, last) by { cases format, first >= 0 }
+  claim format.is_evenly_spaced(first, last)
 }
 
 // Returns a finite float's value. Its exponent is that of the gap to the next float away from zero.

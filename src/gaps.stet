@@ -97,7 +97,6 @@ inline fn Survivors.hop_along(
   var size = @size
   while step < stop {
     invariant gaps.is_visit(line, step, height), first <= step
-    invariant size <= @buffer.size
     invariant are_kept(
       @buffer[..size],
       before,
@@ -109,14 +108,11 @@ inline fn Survivors.hop_along(
       min(step, stop),
     )
 
-    spec so_far = @buffer[..size]
-
     // Whether a step is kept is too hard to predict for a branch.
     @buffer[size] = center + step
     is_kept = parabola.keeps(step, height)
     size += Int(is_kept)
     if size == @buffer.size { fail TooMany {} }
-    prove @buffer[..size] == if is_kept { so_far + [center + step] } else { so_far }
     proof hop_skips_nothing(gaps, line, step, height)
     (step, height) = gaps.hop(step, height)
   }
@@ -178,16 +174,13 @@ inline fn Gaps.adapt(edit self, slope: Int, width: Int) -> Bool {
   // The last stretch's strides are nearly right, so undo just a few of Euclid's steps.
   is_basis = up_stride * down + down_stride * up == 1 << 64
   while is_basis and up_stride != down_stride and (min(up, down) <= 0 or up + down < width) {
-    invariant up_stride >= 1, down_stride >= 1
     invariant if is_basis { is_basis_for(slope, up_stride, down_stride, up, down) }
 
     if up_stride > down_stride {
       n = (up_stride - 1) / down_stride
-      proof euclid_keeps_basis(slope, up_stride, down_stride, up, down, -n)
       (up_stride, up) = (up_stride - n * down_stride, up + n * down)
     } else {
       n = (down_stride - 1) / up_stride
-      proof euclid_keeps_basis(slope, up_stride, down_stride, up, down, -n)
       (down_stride, down) = (down_stride - n * up_stride, down + n * up)
     }
   }
@@ -210,7 +203,6 @@ inline fn Gaps.adapt(edit self, slope: Int, width: Int) -> Bool {
       rise -= n * fall
     } else {
       n = (fall - max(u64(width), rise + 1)) / rise + 1
-      proof euclid_keeps_basis(slope, up_stride, down_stride, rise, fall, n)
       down_stride = usable(down_stride + i128(n) * up_stride, width) else return false
       fall -= n * rise
     }
@@ -237,7 +229,6 @@ inline fn Gaps.last_visit(self, whole_line: Line, first: Int) -> (Int, Int) {
   up_part = u64.wrap(@down_stride *% (@up -% line.value))
   down_part = u64.wrap(@up_stride *% (line.value -% @up))
   step = -Int((i128(up_part) * @up_stride + i128(down_part) * @down_stride) >> 64)
-  proof same_multiple(@up -% line.value, @up - line.value, @down_stride)
   proof same_multiple(line.value -% @up, line.value - @up, @up_stride)
   proof going_back_ends_on_line(self, line, up_part, down_part, step)
 

@@ -55,13 +55,7 @@ pub proof fn needs_just_so_many(x: Point, distance: Int, bits: Int, min_bits: In
 
   prove distance > 0
 
-  if bits >= min_bits {
-    pow2_grows(min_bits, bits)
-    prove distance * pow2(min_bits) <= distance * pow2(bits)
-  } else {
-    pow2_grows(bits, min_bits)
-    prove distance * (2 * pow2(bits)) <= distance * pow2(min_bits)
-  }
+  if bits >= min_bits { pow2_grows(min_bits, bits) }
 }
 
 pub proof fn nearer_needs_more(x: Point, near: Int, far: Int, bits: Int) {

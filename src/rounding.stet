@@ -78,8 +78,6 @@ pub fn place(format: Format, mantissa: Integer, exponent: Int) -> Place {
   binade = length - 1 + exponent
   spec magnitude = mantissa.magnitude.value()
   proof same_power(length)
-  proof same_power(length - 1)
-  prove magnitude > 0, magnitude == mantissa.value().abs()
   proof binade_is_below(magnitude, length, exponent, format.max_exponent + 1)
   proof binade_is_below(magnitude, length, exponent, format.min_ulp_exponent() - 2)
   if binade > format.max_exponent { return :overflowing }
@@ -90,10 +88,8 @@ pub fn place(format: Format, mantissa: Integer, exponent: Int) -> Place {
   fraction_bits = max(ulp_exponent - exponent, 2)
   shift = fraction_bits - (ulp_exponent - exponent)
   ulps = mantissa.shl(shift)
-  proof same_power(shift)
   prove ulps.magnitude.value() == magnitude * pow2(shift), ulps.negative == (mantissa.value() < 0)
   proof whole_ulps_fit(format, magnitude, length, shift, fraction_bits, doublings)
-  proof ordinal_decodes(format, doublings, magnitude * pow2(shift) / pow2(fraction_bits))
   :among_floats(position(format, ulps, fraction_bits, doublings))
 }
 
@@ -105,11 +101,7 @@ fn position(format: Format, ulps: Integer, fraction_bits: Size, doublings: Int) 
   claim if doublings >= 0 { result.describes(x) }
   claim result.truncated == first + ulps.magnitude.value() / pow2(fraction_bits)
 
-  proof {
-    same_power(fraction_bits)
-    same_power(fraction_bits - 1)
-    same_power(fraction_bits - 2)
-  }
+  proof { same_power(fraction_bits - 2) }
 
   proof quarters_of(ulps.magnitude.value(), fraction_bits)
   quarters =
@@ -127,8 +119,6 @@ fn position(format: Format, ulps: Integer, fraction_bits: Size, doublings: Int) 
 
   from_midpoint = fraction.sub(half)
   from_float = if quarter < 2 { fraction } else { from_midpoint.sub(half) }
-  prove 2 * from_float.magnitude.value() == x.from_float(),
-    2 * from_midpoint.magnitude.value() == x.from_midpoint()
   Position {
     is_negative: ulps.negative,
     truncated: doublings * format.binade_size() + quarters / 4,
@@ -145,7 +135,6 @@ fn extra_bits(distance: Nat, fraction_bits: Size) -> Int? {
     }
   } by {
     same_power(distance.bit_length())
-    same_power(distance.bit_length() - 1)
     if distance.value() > 0 {
       length_gives_bits(x, distance.value(), distance.bit_length(), fraction_bits)
     }

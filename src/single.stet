@@ -220,10 +220,6 @@ pub proof fn negate(x: Pair) {
   require x.agrees()
   claim agree(-x.single, -x.double, x.size, 1.0001 * x.error + tiny)
 
-  prove is_within(F64(x.single), x.size),
-    is_within(x.double, x.size),
-    is_within(F64(x.single) - x.double, x.error)
-  prove is_within(F64(-x.single), x.size), is_within(-x.double, x.size)
   prove is_within(F64(-x.single) - -x.double, 1.0001 * x.error + tiny) by {
     cases F64(x.single) >= x.double
   }
@@ -264,7 +260,6 @@ pub proof fn square_root(x: F32, d: F64, error: F64) {
   claim (root - d).abs() * root <= 1.0001 * error + 2.11 * u * F64(x.abs()) + 1e-22
 
   spec size = F64(x.abs())
-  prove (root * root - size).abs() <= 2.1 * u * size + 1e-25 by { cases root * root >= size }
   prove (size - d * d).abs() <= 1.00001 * error + tiny by {
     cases x >= 0.0, F64(x) >= d * d, size >= d * d
   }

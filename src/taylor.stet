@@ -86,7 +86,6 @@ pub inline fn Approximation.near_miss(self, step: Int) -> NearMiss? {
 
   boundary = try @nearest_boundary(step)
   below = boundary + (height >> 63)
-  prove 1 <= width <= 63, 1 << (width - 1) <= nearest, farthest < 1 << width
   miss = NearMiss {
     input: @first + step,
     down: Int(below >> 1),

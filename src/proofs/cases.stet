@@ -16,12 +16,6 @@ proof fn threshold_is_exact(answer: Position, x: Point, min_bits: MinBits) {
   }
 
   if answer.bits_for_float is some(bits) { needs_just_so_many(x, x.from_float(), bits, min_bits) }
-  if answer.bits_for_midpoint is some(bits) {
-    needs_just_so_many(x, x.from_midpoint(), bits, min_bits)
-  }
-
-  nearer_needs_more(x, x.from_float(), x.from_midpoint(), min_bits)
-  nearer_needs_more(x, x.from_midpoint(), x.from_float(), min_bits)
 }
 
 proof fn ends_are_hardest(query: Query, a: Point, x: Point, b: Point) {
@@ -32,9 +26,4 @@ proof fn ends_are_hardest(query: Query, a: Point, x: Point, b: Point) {
       and query.is_hard(x) {
     query.is_hard(a) or query.is_hard(b)
   }
-
-  nearer_needs_more(x, a.from_float(), x.from_float(), query.min_bits)
-  nearer_needs_more(x, b.from_float(), x.from_float(), query.min_bits)
-  nearer_needs_more(x, a.from_midpoint(), x.from_midpoint(), query.min_bits)
-  nearer_needs_more(x, b.from_midpoint(), x.from_midpoint(), query.min_bits)
 }

@@ -37,9 +37,6 @@ proof fn euclid_keeps_basis(
   claim if down_stride + n * up_stride >= 1 {
     is_basis_for(slope, up_stride, down_stride + n * up_stride, up, down - n * up)
   }
-
-  same_multiple(up, up_stride * slope, n)
-  same_multiple(-down, down_stride * slope, n)
 }
 
 spec fn Gaps.suit(self, slope: Int) -> Bool {
@@ -79,10 +76,7 @@ proof fn hop_skips_nothing(gaps: Gaps, line: Line, step: Int, height: Int) {
   require gaps.suit(line.slope), gaps.is_visit(line, step, height)
 
   claim step < next, height == height_at(line, step)
-  claim gaps.is_visit(line, next, height + gaps.next_rise(height)) by {
-    unfold is_basis_for(line.slope, gaps.up_stride, gaps.down_stride, gaps.up, gaps.down)
-    cases height < gaps.down, height + gaps.up >= gaps.width
-  }
+  claim gaps.is_visit(line, next, height + gaps.next_rise(height))
 
   claim every later in step + 1..next { height_at(line, later) >= gaps.width } by {
     next_visit_is_far(gaps, line, step, height, later, height_at(line, later))
@@ -109,18 +103,7 @@ proof fn next_visit_is_far(
   spec ups = (run * gaps.down + rise * gaps.down_stride) >> 64
   spec downs = (run * gaps.up - rise * gaps.up_stride) >> 64
   made_of_strides(gaps, line.slope, run, rise, ups, downs)
-  prove gaps.up_stride >= 1 and gaps.down_stride >= 1
-  prove if ups <= 0 { ups * gaps.up_stride <= 0 and ups * gaps.up <= 0 }
-  prove if downs <= 0 { downs * gaps.down_stride <= 0 and downs * gaps.down <= 0 }
   prove if ups < 0 { ups * gaps.up <= -gaps.up }
-  prove if downs < 0 { downs * gaps.down <= -gaps.down }
-  prove if ups >= 1 {
-    ups * gaps.up_stride >= gaps.up_stride and ups * gaps.up >= gaps.up
-  }
-
-  prove if downs >= 1 {
-    downs * gaps.down_stride >= gaps.down_stride and downs * gaps.down >= gaps.down
-  }
 }
 
 proof fn made_of_strides(gaps: Gaps, slope: Int, run: Int, rise: Int, ups: Int, downs: Int) {
@@ -132,14 +115,12 @@ proof fn made_of_strides(gaps: Gaps, slope: Int, run: Int, rise: Int, ups: Int, 
   claim run == ups * gaps.up_stride + downs * gaps.down_stride
   claim rise == ups * gaps.up - downs * gaps.down
 
-  same_multiple(gaps.up, gaps.up_stride * slope, run)
   same_multiple(-gaps.down, gaps.down_stride * slope, run)
   same_multiple(rise, run * slope, gaps.up_stride)
   same_multiple(rise, run * slope, gaps.down_stride)
   prove ups * (1 << 64) == run * gaps.down + rise * gaps.down_stride
   prove downs * (1 << 64) == run * gaps.up - rise * gaps.up_stride
   spec determinant = gaps.up_stride * gaps.down + gaps.down_stride * gaps.up
-  prove (ups * gaps.up_stride + downs * gaps.down_stride) * (1 << 64) == run * determinant
   prove (ups * gaps.up - downs * gaps.down) * (1 << 64) == rise * determinant
 }
 
@@ -166,10 +147,8 @@ proof fn going_back_ends_on_line(gaps: Gaps, line: Line, up_part: Int, down_part
   prove up_part * gaps.up - down_part * gaps.down == (gaps.up - height) * (1 << 64)
   prove 0 <= up_part * gaps.up < gaps.up * (1 << 64)
   prove 0 <= down_part * gaps.down < gaps.down * (1 << 64)
-  prove 0 < height < gaps.up + gaps.down
   same_multiple(gaps.up, gaps.up_stride * line.slope, ups)
   same_multiple(-gaps.down, gaps.down_stride * line.slope, downs)
-  prove is_same_height(height, line.value + line.slope * step)
 }
 
 spec fn Parabola.is_near(self, step: Int, height: Int) -> Bool {
@@ -240,18 +219,16 @@ proof fn near_step_is_kept(
   spec slope = exact_slope(curve.cubic, center)
   spec tangent = Line { value: height_of(value), slope: height_of(slope) }
   sieve.same_height(local.c0 +% fit.lift, value)
-  sieve.same_height(local.c1, slope)
   sieve.tangent_follows(curve.cubic, curve.count, curve.tolerance, bend, fit, tangent, center, d)
   prove raised_tangent(local, fit).slope == tangent.slope
   prove height == wrapped(tangent.value + tangent.slope * d) + fit.window.width
 
-  // The cubic is its tangent, its parabola and its term in t^3.
-  spec twist = curve.cubic.c3 * d * d * d
   spec exact_bend = curve.cubic.c2 + 3 * curve.cubic.c3 * center
-  prove bend.low <= exact_bend <= bend.high by { cases curve.cubic.c3 >= 0 }
-  prove exact_bend == local.c2
+  prove bend.low <= exact_bend <= bend.high
+
+  // The cubic is its tangent, its parabola and its term in t^3.
   spec target = exact_value(curve.cubic, center + d)
-  prove target == value - fit.lift + slope * d + exact_bend * (d * d) + twist
+  prove target == value - fit.lift + slope * d + exact_bend * (d * d) + curve.cubic.c3 * d * d * d
   product_bound(curve.cubic.c3, d, curve.cubic.c3.abs(), radius)
   product_bound(curve.cubic.c3 * d, d, curve.cubic.c3.abs() * radius, radius)
   product_bound(curve.cubic.c3 * d * d, d, curve.cubic.c3.abs() * radius * radius, radius)

@@ -17,7 +17,6 @@ proof fn length_gives_bits(x: Point, distance: Int, length: Int, fraction_bits: 
   if length > fraction_bits { pow2_grows(fraction_bits, length - 1) }
   spec bits = fraction_bits + 1 - length
   pow2_of_sum(length - 1, bits)
-  prove pow2(length - 1) * pow2(bits) <= distance * pow2(bits) < 2 * pow2(length - 1) * pow2(bits)
 }
 
 proof fn quarters_of(magnitude: Int, fraction_bits: Int) {
@@ -29,12 +28,6 @@ proof fn quarters_of(magnitude: Int, fraction_bits: Int) {
 
   claim ulp == 4 * quarter, pow2(fraction_bits - 1) == 2 * quarter, magnitude / ulp == quarters / 4
   claim quarters % 4 * quarter <= magnitude % ulp < (quarters % 4 + 1) * quarter
-
-  prove ulp == 4 * quarter
-  spec rest = quarters % 4 * quarter + magnitude % quarter
-  prove magnitude == quarters / 4 * ulp + rest
-  prove 0 <= rest < ulp by { cases quarters % 4 }
-  prove magnitude / ulp == quarters / 4
 }
 
 // A number of this many bits is below a power of two just when its binade is.
@@ -68,12 +61,9 @@ proof fn whole_ulps_fit(
 
   claim 0 <= whole < 2 * format.binade_size(), doublings == 0 or whole >= format.binade_size()
 
-  pow2_is_shift(bits)
   pow2_of_sum(length - 1, up)
   pow2_of_sum(bits, down)
   pow2_grows(length - 1 + up, bits + down)
-  prove pow2(length - 1) * pow2(up) <= magnitude * pow2(up) < 2 * pow2(length - 1) * pow2(up)
-  prove magnitude * pow2(up) < 2 * pow2(bits) * pow2(down)
 }
 
 proof fn ordinal_decodes(format: Format, doublings: Int, whole: Int) {
@@ -83,10 +73,8 @@ proof fn ordinal_decodes(format: Format, doublings: Int, whole: Int) {
   require whole >= format.binade_size() or doublings == 0
 
   claim 0 <= ordinal < format.infinity()
-      and format.decode(ordinal).significand == whole
-      and format.decode(ordinal).exponent == format.min_ulp_exponent() + doublings by {
-    cases format
-  }
+    and format.decode(ordinal).significand == whole
+    and format.decode(ordinal).exponent == format.min_ulp_exponent() + doublings
 }
 
 // A magnitude of `count / unit` times 2^-64 ulp.
@@ -133,8 +121,6 @@ proof fn margin_gives_position(
   spec x = number.point(found.is_negative, first)
   spec least = pow2(width - 1)
   pow2_is_shift(width - 1)
-  pow2_grows(width, 62)
-  pow2_is_shift(62)
   prove (low - margin) * unit <= part <= (low + margin) * unit
   prove least * unit <= (distance - margin) * unit, (distance + margin) * unit < 2 * least * unit
   prove 2 * least * unit <= (1 << 62) * unit, least * unit > 0
@@ -148,18 +134,13 @@ proof fn margin_gives_position(
     ulp - part
   }
 
-  prove (distance - margin) * unit <= off <= (distance + margin) * unit by { cases found.quarter }
-  prove 0 < part < ulp
+  prove (distance - margin) * unit <= off <= (distance + margin) * unit
   prove number.count / ulp == ulps >> 64
-  prove number.count % ulp == part
   pow2_of_sum(width - 1, 65 - width)
-  pow2_is_shift(64)
-  prove least * unit * pow2(65 - width) == ulp
   prove least * unit * pow2(65 - width)
     <= off * pow2(65 - width)
     < 2 * least * unit * pow2(65 - width)
   prove x.needs(65 - width, 2 * off), x.needs(2, ulp - 2 * off)
-  cases found.quarter
 }
 
 spec fn Refined.has_binade(self, format: Format, estimate: Wide) -> Bool {
@@ -181,14 +162,6 @@ proof fn magnitudes_are_near(truth: Refined, mantissa: Int) {
   claim (mantissa.abs() - (1 << 16)) * scale
     <= truth.mantissa.abs()
     <= (mantissa.abs() + (1 << 16)) * scale
-
-  prove if mantissa < 0 {
-    (mantissa + (1 << 16)) * scale < 0
-  } else {
-    (mantissa - (1 << 16)) * scale > 0
-  }
-
-  cases mantissa < 0
 }
 
 proof fn estimate_gives_binade(format: Format, estimate: Wide, truth: Refined) {
@@ -199,12 +172,9 @@ proof fn estimate_gives_binade(format: Format, estimate: Wide, truth: Refined) {
   spec scale = pow2(truth.more_bits)
   spec magnitude = truth.mantissa.abs()
   pow2_of_sum(125, truth.more_bits)
-  pow2_is_shift(125)
   prove ((1 << 125) + (1 << 16)) * scale
     <= estimate.mantissa.abs() * scale
     < ((1 << 126) - (1 << 16)) * scale
-  magnitudes_are_near(truth, estimate.mantissa)
-  prove (1 << 125) * scale <= magnitude < (1 << 126) * scale
   spec exponent = estimate.exponent - truth.more_bits
   binade_is_below(magnitude, 126 + truth.more_bits, exponent, format.max_exponent + 1)
   binade_is_below(magnitude, 126 + truth.more_bits, exponent, format.min_ulp_exponent() - 2)
@@ -243,7 +213,6 @@ proof fn estimate_gives_position(
   spec margin = ((1 << 16) >> shift) + 2
   spec fraction_bits = shift + 64 + truth.more_bits
   pow2_is_shift(shift)
-  pow2_is_shift(64)
   pow2_of_sum(shift, truth.more_bits)
   pow2_of_sum(64, shift + truth.more_bits)
   prove (ulps - margin) * pow2(shift) <= magnitude - (1 << 16)
@@ -252,9 +221,6 @@ proof fn estimate_gives_position(
   }
 
   magnitudes_are_near(truth, estimate.mantissa)
-  prove (ulps - margin) * pow2(shift) * scale <= (magnitude - (1 << 16)) * scale
-  prove (magnitude + (1 << 16)) * scale <= (ulps + margin) * pow2(shift) * scale
-  prove number.is_within(ulps, margin)
   prove found.describes(number.point(truth.mantissa < 0, first))
   prove pow2(fraction_bits) == number.unit * (1 << 64)
   whole_ulps_fit(format, number.count, 126 + truth.more_bits, 0, fraction_bits, doublings)

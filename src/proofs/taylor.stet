@@ -14,9 +14,7 @@ proof fn height_gives_bits(x: Point, far: Int, scale_bits: Int, low: Int, high: 
   pow2_is_shift(scale_bits + 1)
   pow2_of_sum(bits, width - 1)
   prove least * x.ulp <= far * (1 << scale_bits) < 2 * least * x.ulp
-  prove far * pow2(bits) * least == 2 * far * (1 << scale_bits)
   prove 2 * x.ulp * least <= far * pow2(bits) * least < 4 * x.ulp * least
-  prove high * x.ulp < (1 << 63) * x.ulp
 }
 
 // A number that's less than half an ulp from a boundary is between the floats beside that.
@@ -30,9 +28,7 @@ proof fn boundary_gives_floats(x: Point, boundary: Int) {
   claim kind_of(boundary).distance(x) == offset.abs()
 
   spec halves = 2 * x.down - boundary
-  prove if halves >= 1 { halves * x.ulp >= x.ulp }
   prove if halves <= -3 { halves * x.ulp <= -3 * x.ulp }
-  cases halves == 0, halves == -1, halves == -2
 }
 
 proof fn cubic_gives_line(block: Approximation, step: Int, boundary: Int, x: Point, width: Int) {
@@ -69,12 +65,9 @@ proof fn threshold_gives_height(x: Point, far: Int, scale_bits: Int, min_bits: I
 
   spec bits = scale_bits + 2 - threshold
   pow2_grows(bits, min_bits)
-  prove far * pow2(bits) <= far * pow2(min_bits)
   pow2_of_sum(bits, threshold)
   pow2_is_shift(threshold)
-  pow2_is_shift(scale_bits + 2)
   prove far * pow2(bits) * pow2(threshold) < 4 * x.ulp * pow2(threshold)
-  prove far * pow2(bits) * pow2(threshold) == 4 * far * (1 << scale_bits)
 }
 
 // The cubic is near `boundary`, which is the only one that's within half a turn of it.
@@ -96,8 +89,8 @@ proof fn near_boundary_is_cubics(
   spec threshold = 1 << threshold_bits(query)
   threshold_gives_height(x, above_boundary(x, near).abs(), scale_bits, query.min_bits)
   spec gap = (block.exact_height(step) - (near - boundary) * (1 << scale_bits)).abs()
-  prove gap * x.ulp <= (block.error + threshold) * x.ulp by { cases query.rounding is :any }
+  prove gap * x.ulp <= (block.error + threshold) * x.ulp
   prove gap <= block.error + threshold
   prove threshold <= 1 << 62
-  prove near == boundary by { cases query.rounding }
+  prove near == boundary
 }
