@@ -141,3 +141,10 @@ test "a job with far more cases than expected is cut short, and loses none" {
   plain = run(query, Span { first: crossing - 17_000, last: crossing + 17_000 }, :exhaustive)
   expect found.near_misses == plain.near_misses and found.near_misses.size > 30_000
 }
+
+test "a search goes on when the job that's cut short is its last" {
+  set_time_limit(120s)
+  crossing = binary64(F64(3).ldexp(-31).log1p())
+  query = Query { function: :exp, format: :binary64, rounding: :any, min_bits: 17 }
+  expect_same_as_exhaustive(query, Span { first: crossing - 17_000, last: crossing })
+}
