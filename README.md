@@ -61,26 +61,59 @@ which comes out at tens of millions of lines a second.
    (src/short_series.stet), and then series of any length (src/series.stet).
 
 ## What's proved
-- The plain sieve loses nothing. For any cubic and tolerance, a list that it returns has exactly the
-  steps at which the cubic is within that tolerance of a boundary, in order, once each. That covers
-  its lines' error bounds, the fixed-point rounding and every skip by Euclid's test. It may instead
-  say that there are too many steps, and the job is then cut in two. **Most inputs are skipped by
-  the two faster filters, which are only tested.**
-- Each job begins where the last one ended, and the planner stops just at the range's end. Cutting
-  a job in two loses no input and repeats none. Resuming after a job that was cut short, and cutting
-  a job into blocks, are only tested.
-- An answer from step 4's last two series is classed as exact just when it was found to be a float,
-  and one that's classed as a near miss has at least the extra bits that were asked for. Answers
-  that are read off the cubic, as most of a long list's are, are only tested.
+No single proof says that the list is right. These cover its parts, and each says where it stops.
+They're about calls that return. Overflow and indexes are checked at run time.
 
-These are about calls that return. Overflow and indexes are checked at run time.
+**Skipping inputs**
+- The plain sieve and the three-gap filter lose nothing. For any cubic and tolerance, a list that
+  either returns has every step at which the cubic is within that tolerance of a boundary, in order,
+  once each. The plain sieve's has no others. Either may instead say that there are too many steps,
+  and the job is then cut in two.
+- **That the vector filter loses nothing is only tested, and it makes most of a large search's
+  skips.** Three things about it are proved:
+  - Each step that it reports is near a boundary, and they're in order, once each.
+  - Its search for a lane's first fraction finds the last one that's at most the slope.
+  - When a lane works out a level's height and where its steps are, the lane's error bound covers
+    the difference between single and double precision (src/farey/rounding.stet). That takes the
+    lane's numbers to be in their usual ranges, and the rest of the bound to cover the tolerance,
+    the cubic term and double precision's own error. Those are only tested, and so are the move to
+    the next fraction, the last comparison in `misses`, and all the work in double precision.
+- If a cubic is within its error bound of an answer, and that answer is a near miss or a tie, then
+  its step is within the tolerance. **The error bound itself is only tested.**
+- The planner skips a span as out of range only if both its ends are, in the same way. It skips one
+  as flat only if no number between its ends' answers would be listed. It has one filtered only if
+  its inputs are evenly spaced, within a run whose ends' answers have one sign and one ulp. All
+  three rely on each function being increasing, which is taken from mathematics.
+- The planner has each input on its list of exact candidates evaluated, and never skipped or
+  filtered. That the list has every exact answer and tie is only tested.
+
+**Each input once, in order**
+- Jobs, their halves and their blocks each begin where the last one ended. They cover just what they
+  were cut from, unless a job says that it was cut short. Even then, a search's findings are passed
+  on for consecutive parts that make up its range.
+- Within each part, the cases of each kind are for inputs in that part, in rising order, once each.
+  That each step which a filter leaves is looked at, and that its case is added and printed, is only
+  tested.
+
+**Answers**
+- Given an exact number, its roundings and extra bits are the ones that this page defines, and it's
+  out of range just when NOTES.md says so. What's read off a two-word estimate is right for every
+  number within that estimate's error. **The series and their error bounds are only tested,** and so
+  is the loop that adds bits until both ends of the bound agree.
+- Such a number is classed as exact, a tie or a near miss just when it is one, so none with enough
+  extra bits is left out. A near miss gets the nearest boundary that counts.
+- A near miss that's read off the cubic, as most of a long list's are, has the right roundings,
+  boundary and extra bits for every answer within the cubic's error bound, and passes the threshold
+  just when that answer does. Which boundary the cubic is near is found in floats, and only tested.
 
 ## What's only tested
-The two faster filters and their bounds on rounding, the cubic's error bound against the true
-function, the skipping of ranges that are flat or out of range, keeping the jobs in order, the
-series and their error bounds, rounding, the search for exact answers, and reading and printing
-numbers. The tests compare the faster filters with the plain sieve, on curves with a step planted at
-the edge of the tolerance, and the two-word series with the long ones. They compare whole listings
-with `--exhaustive`, which uses the long series alone, with an independent reference
-(test/reference.py, which needs Python 3), and with checksums of the plain sieve's lists. They also
-find published hard cases among 2^40 inputs each (test/large.sh).
+Everything that's named above, and reading and printing numbers.
+- The vector filter is compared with the plain sieve, on curves with a step planted at the edge of
+  the tolerance. Each of a lane's frames and moves is also compared with the exact cubic, at its
+  stretch's ends, to check its error bounds, its fractions and the ranges that the proof assumes.
+- The cubic is compared with the long series where its error peaks. That's done for each function at
+  one place in each binade of binary32 and binary64 whose answers are in range, and where answers
+  are subnormal or about to overflow. The two-word series are compared with the long ones too.
+- Whole listings are compared with `--exhaustive`, which uses the long series alone, with an
+  independent reference (test/reference.py, which needs Python 3), and with checksums of the plain
+  sieve's lists. Published hard cases are found among 2^40 inputs each (test/large.sh).
