@@ -226,6 +226,9 @@ proof fn near_step_is_kept(
   spec exact_bend = curve.cubic.c2 + 3 * curve.cubic.c3 * center
   prove bend.low <= exact_bend <= bend.high
 
+  // The bend is small, so it hasn't wrapped around.
+  prove exact_bend == local.c2
+
   // The cubic is its tangent, its parabola and its term in t^3.
   spec target = exact_value(curve.cubic, center + d)
   prove target == value - fit.lift + slope * d + exact_bend * (d * d) + curve.cubic.c3 * d * d * d
@@ -244,5 +247,13 @@ proof fn near_step_is_kept(
       curve.tolerance,
     )
     prove is_same_height(height_of(value + raise * (1 << 64)), tangent.value + raise)
+
+    // That's the height that the parabola works out.
+    spec parabola = Parabola.of(local, fit, allowed)
+    spec raised = height_of(value + raise * (1 << 64)) + tangent.slope * d
+    spec estimate = ((local.c2 * (d * d)) >> 64) + height - parabola.lift
+    prove is_same_height(parabola.lift, (fit.lift >> 64) + fit.window.width)
+    prove is_same_height(estimate, raised)
+    prove wrapped(estimate) == wrapped(raised)
   }
 }
