@@ -40,6 +40,11 @@ test "$(grep -c '^exact' found)" = 277
 "$PROGRAM" exp --from 0x1p-100 --to 1 --bits 30 | head -n 100000 > found
 test "$(grep -c '^near' found)" = 99998
 
+# Exp is flat between its 27,000 crossings of a midpoint here. This takes under a second, like the
+# same search without the tiny inputs in the middle, whose answers are slow to work out.
+timeout 20 "$PROGRAM" exp --from -2e-12 --to 2e-12 --bits 60 --rounding nearest > found
+test "$(grep -v '^#' found)" = "exact 0x0p+0 0x1.0000000000000p+0"
+
 # These checksums are of the lists that the proved sieve made by itself, before there were faster
 # filters.
 same_as_sieve() {
