@@ -16,3 +16,19 @@ test "a prefix ends where its test stops passing" (span: Span, end: Ordinal) {
     expect span.prefix_while(last => last <= end) == Span { ..span, last: min(span.last, end) }
   }
 }
+
+// One input's answer can take thousands of times as long as another's, and the planner finds a
+// prefix for each job. So a job mustn't pay for inputs that are far beyond it.
+test "finding a prefix tests few floats, and none far beyond it" (span: Span, draw: u64, cut: u8) {
+  end = span.prefix(1 + Int(draw >> 2 >> (Int(cut) % 63))).last
+  var tested = List<Ordinal>()
+  prefix = span.prefix_while(last => {
+    tested.push(last)
+    last <= end
+  })
+
+  expect prefix.last == end and tested.size < 100
+  for input in tested {
+    expect span.has(input) and i128(input) - span.first <= 16 * prefix.size()
+  }
+}
