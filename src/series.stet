@@ -5,7 +5,7 @@ import big { Integer, Nat }
 import ./ball { Ball }
 import ./formats { Float }
 
-// This is enough for the exponential of the smallest binary64 number.
+// This is enough for all but the tiniest few binary64 inputs of exp, such as 2^-1074.
 const stored_bits = 2304
 const stored_ln_2 = compute_ln_2(stored_bits)
 const stored_ln_10 = compute_ln_10(stored_bits)

@@ -1,5 +1,8 @@
 import ./formats { Ordinal }
 
+// Each prefix that's tried is this many times as long as the last, until one is too long.
+const growth = 16
+
 // Consecutive floats, including both ends.
 pub data Span { first: Ordinal, last: Ordinal } where first <= last
 
@@ -25,12 +28,20 @@ pub fn Span.prefix(self, count: Int) -> Span {
 }
 
 // Returns the longest prefix whose last float passes a test that the first one passes, if the test
-// fails for all the floats after that.
+// fails for all the floats after that. It works outward from the first, since a distant float can
+// be far slower to test.
 pub fn Span.prefix_while(self, passes: fn(Ordinal) -> Bool) -> Span {
   claim result.is_prefix_of(self), result.last == @first or passes(result.last)
 
-  if passes(@last) { return self }
-  var good = @first, bad = @last
+  var good = @first, bad = @prefix(growth).last
+  while passes(bad) {
+    invariant @first <= good <= bad <= @last
+
+    if bad == @last { return self }
+    good = bad
+    bad = Int(min(good + (growth - 1) * (i128(good) - @first + 1), @last))
+  }
+
   while good + 1 < bad {
     middle = Int((i128(good) + bad) >> 1)
     if passes(middle) { good = middle } else { bad = middle }
