@@ -84,6 +84,8 @@ They're about calls that return. Overflow and indexes are checked at run time.
   as flat only if no number between its ends' answers would be listed. It has one filtered only if
   its inputs are evenly spaced, within a run whose ends' answers have one sign and one ulp. All
   three rely on each function being increasing, which is taken from mathematics.
+- A job, or a part that it's cut into, is skipped whole only if the planner said so, or if its own
+  ends show it to be flat in the same way.
 - The planner has each input on its list of exact candidates evaluated, and never skipped or
   filtered. That the list has every exact answer and tie is only tested.
 

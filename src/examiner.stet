@@ -61,6 +61,9 @@ pub fn Examiner.examine(self, job: Job) -> Outcome {
 // Returns none if the job has to be cut in two.
 fn Examiner.examine_whole(self, job: Job) -> Findings? {
   claim if result is some(findings) { findings.are_for(job.span.first, job.span.last + 1) }
+  claim before Examiner.skip(_, skipped) {
+    skipped == job.span and (job.task is :out_of_range | :clear or @is_flat(skipped))
+  }
 
   match job.task {
     :out_of_range => Findings { ..@skip(job.span), out_of_range: job.span.size() }
@@ -69,6 +72,13 @@ fn Examiner.examine_whole(self, job: Job) -> Findings? {
       @filter(job.span, ulp_exponent, block_size)
     :evaluate | :filter(_, _) => @evaluate_each(job.span)
   }
+}
+
+// No number between the answers at the span's ends would be listed.
+spec fn Examiner.is_flat(self, span: Span) -> Bool {
+  @answer(span.first) is :finite(low)
+    and @answer(span.last) is :finite(high)
+    and @query.lists_nothing_between(low, high)
 }
 
 fn Examiner.skip(self, span: Span) -> Findings {
