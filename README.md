@@ -94,8 +94,10 @@ They're about calls that return. Overflow and indexes are checked at run time.
   were cut from, unless a job says that it was cut short. Even then, a search's findings are passed
   on for consecutive parts that make up its range.
 - Within each part, the cases of each kind are for inputs in that part, in rising order, once each.
-  That each step which a filter leaves is looked at, and that its case is added and printed, is only
-  tested.
+- Each input that's to be evaluated, and each step that a block's filter leaves, is looked at. If
+  the answer that's found for it should be listed, it's added to the right list. Adding a case, or
+  joining two parts' lists, loses none. Giving each block's curve to a filter and its steps to that
+  code, and printing the lists, are only tested.
 
 **Answers**
 - Given an exact number, its roundings and extra bits are the ones that this page defines, and it's

@@ -159,14 +159,32 @@ fn Examiner.cut_into_blocks(
   blocks
 }
 
+// If the input's answer is to be listed, it's among the findings.
+spec fn Examiner.has_evaluated(self, findings: Findings, input: Ordinal) -> Bool {
+  if @answer(input) is :finite(answer) { findings.cover(@query, input, answer) }
+}
+
+// The same, for an answer that may have been read off the cubic.
+spec fn Examiner.has_read(self, findings: Findings, block: Approximation, step: Int) -> Bool {
+  if block.near_miss(step) is some(miss) {
+    not @query.lists(miss) or findings.near_misses.inputs.has(block.first + step)
+  } else {
+    @has_evaluated(findings, block.first + step)
+  }
+}
+
 // The cubic is a series in two words, and is usually close enough to give the answer.
 simd fn Examiner.evaluate_steps(self, block: Approximation, steps: [Int], edit findings: Findings) {
   proved require findings.are_for(findings.first, block.first),
     rise_within(steps, 0, block.curve.count)
   claim findings.are_for(old findings.first, block.first + block.curve.count)
+  claim findings.keep(old findings), every step in steps { @has_read(findings, block, step) }
 
   findings.evaluated += steps.size
-  for step in steps {
+  for i, step in steps {
+    invariant findings.keep(old findings),
+      every done in steps[..i] { @has_read(findings, block, done) }
+
     if block.near_miss(step) is some(miss) {
       if @query.lists(miss) { findings.near_misses.add(miss) }
     } else {
@@ -185,9 +203,12 @@ fn Examiner.answer(self, input: Ordinal) -> Answer {
 
 fn Examiner.evaluate_each(self, span: Span) -> Findings {
   claim result.are_for(span.first, span.last + 1)
+  claim every input in span.first..span.last + 1 { @has_evaluated(result, input) }
 
   var findings = Findings { ..Findings.new(@query.format, span.first), evaluated: Int(span.size()) }
   for input in span.first..span.last + 1 {
+    invariant every done in span.first..input { @has_evaluated(findings, done) }
+
     @evaluate(input, edit findings)
     findings.end += 1
   }
@@ -197,7 +218,7 @@ fn Examiner.evaluate_each(self, span: Span) -> Findings {
 
 fn Examiner.evaluate(self, input: Ordinal, edit findings: Findings) {
   proved require findings.rise_to(input)
-  claim findings.rise_to(input + 1)
+  claim findings.rise_to(input + 1), findings.keep(old findings), @has_evaluated(findings, input)
 
   if @answer(input) is :finite(answer) {
     findings.add(@query, input, answer)

@@ -31,6 +31,23 @@ pub spec fn Findings.are_for(self, first: Int, end: Int) -> Bool {
   @first == first and @end == end and @rise_to(end)
 }
 
+// If this answer is to be listed, it's in the right list.
+pub spec fn Findings.cover(self, query: Query, input: Ordinal, answer: Position) -> Bool {
+  match query.classify(answer) {
+    some(:near(_, _)) => @near_misses.inputs.has(input)
+    some(:exact) => @exact_answers.has(Case { input, answer })
+    some(:tie) => @ties.has(Case { input, answer })
+    none => true
+  }
+}
+
+// No case has been lost since then.
+pub spec fn Findings.keep(self, earlier: Findings) -> Bool {
+  (every input in earlier.near_misses.inputs { @near_misses.inputs.has(input) })
+    and (every case in earlier.exact_answers { @exact_answers.has(case) })
+    and (every case in earlier.ties { @ties.has(case) })
+}
+
 pub fn Findings.new(format: Format, first: Ordinal) -> Findings {
   claim result.are_for(first, first)
 
@@ -39,7 +56,7 @@ pub fn Findings.new(format: Format, first: Ordinal) -> Findings {
 
 pub fn Findings.add(edit self, query: Query, input: Ordinal, answer: Position) {
   proved require @rise_to(input)
-  claim @rise_to(input + 1)
+  claim @rise_to(input + 1), @cover(query, input, answer), @keep(old self)
 
   kind = query.classify(answer) else return
   match kind {
@@ -52,7 +69,7 @@ pub fn Findings.add(edit self, query: Query, input: Ordinal, answer: Position) {
 
 pub fn Findings.append(edit self, later: Findings) {
   proved require @rise_to(@end), later.are_for(@end, later.end)
-  claim @are_for(old @first, later.end)
+  claim @are_for(old @first, later.end), @keep(old self), @keep(later)
 
   @near_misses.append(later.near_misses)
   @exact_answers.extend(later.exact_answers)
