@@ -115,6 +115,7 @@ Everything that's named above, and reading and printing numbers.
 - The vector filter is compared with the plain sieve, on curves with a step planted at the edge of
   the tolerance. Each of a lane's frames and moves is also compared with the exact cubic, at its
   stretch's ends, to check its error bounds, its fractions and the ranges that the proof assumes.
+  That's done on drawn curves, and on the blocks of real searches.
 - The cubic is compared with the long series where its error peaks. That's done for each function at
   one place in each binade of binary32 and binary64 whose answers are in range, and where answers
   are subnormal or about to overflow. The two-word series are compared with the long ones too.

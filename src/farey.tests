@@ -1,6 +1,12 @@
 import random { Rng }
+import ./cases { Query, Rounding }
 import ./euclid { Width }
+import ./formats { Format }
+import ./functions { Function }
+import ./planner { Planner }
 import ./sieve { draw, planted }
+import ./span { Span }
+import ./taylor { Block }
 
 // Returns a curve of up to 2^stretch_bits stretches, with one step just inside its tolerance.
 pub fn any_curve(edit rng: Rng, stretch_bits: Int) -> Curve {
@@ -291,4 +297,33 @@ test "so is every move along a curve of billions of steps" (seed: u64) {
   }
 
   expect check_every_move(curves, max_moves) > 1000
+}
+
+// Returns the first block of a search that starts at a random input, if it gets a lane.
+fn any_real_curve(edit rng: Rng, function: Function, format: Format) -> Curve? {
+  one = format.max_exponent * format.binade_size()
+  offset = rng.below(1 << rng.below(format.precision))
+  middling = one - 8 * format.binade_size() + rng.below(18 * format.binade_size())
+  magnitude = [offset, one - offset, one + offset, middling, middling][rng.below(5)]
+  first = if function.is_logarithm or rng.below(2) == 0 { magnitude } else { -magnitude }
+  rounding = Rounding.all[rng.below(3)]
+  query = Query { function, format, rounding, min_bits: 10 + rng.below(60) }
+  var planner = Planner.new(query, :filtered, Span { first, last: format.infinity() - 1 })
+  job = try planner.next()
+  :filter(ulp_exponent, block_size) = job.task else return none
+  block = Block { first, count: Int(job.span.prefix(block_size).size()), ulp_exponent }
+  curve = (try taylor.approximate(query, block)).curve
+  if Shape.of(curve) is none { none } else { curve }
+}
+
+// A binary64 block has hundreds of times as many stretches as the drawn curves with its bend.
+test "so is every move along the blocks of real searches" (function: Function, seed: u64) {
+  var rng = random.new(seed), curves = List<Curve>()
+  while curves.size < 4 {
+    format = if curves.is_empty() { Format.binary64 } else { Format.binary32 }
+    if any_real_curve(edit rng, function, format) is some(curve) { curves.push(curve) }
+  }
+
+  moves = (Shape.of(curves[0]) else panic("it gets a lane")).best_moves()
+  expect check_every_move(curves, moves) > 0
 }
