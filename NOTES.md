@@ -27,7 +27,7 @@ SPEC.md is a short brief, so these were decided here.
 
 ## Other rules
 - A range's ends are rounded inward to floats, and may lie beyond the format's range. A range with
-  no float in it is refused, and so are `inf` and `nan`.
+  no float in it is refused, and so are `inf`, `nan` and an exponent that doesn't fit in 64 bits.
 - The two zeros are one input, printed as +0.
 - An input is counted as out of range, and never listed, if it's a logarithm's and isn't positive,
   if its answer vanishes, or if its answer is at least the power of two after the largest float.

@@ -39,7 +39,8 @@ On four cores with AVX-512, that and the first example each take about a hundred
 exp's 2^52 binary64 inputs from 1 to 2 take three seconds. With only AVX2, such a search takes twice
 as long. Where the function curves more for each input it's slower: exp near 700 covers about a
 sixtieth as many inputs a second. A search needs under 3 MB, or up to about 25 MB for a long list,
-which comes out at tens of millions of lines a second.
+which comes out at tens of millions of lines a second. Where every answer needs the long series,
+as exp's do below about 2^-110, it's one or two million.
 
 ## How it works
 1. The range is cut into jobs in which inputs and boundaries are evenly spaced (src/planner.stet).
@@ -62,7 +63,9 @@ which comes out at tens of millions of lines a second.
 
 ## What's proved
 No single proof says that the list is right. These cover its parts, and each says where it stops.
-They're about calls that return. Overflow and indexes are checked at run time.
+They're about calls that return. Overflow and indexes are checked at run time. The claims and the
+code share each format's sizes and the value of each float (src/formats.stet), which are only
+tested.
 
 **Skipping inputs**
 - The plain sieve and the three-gap filter lose nothing. For any cubic and tolerance, a list that
@@ -91,8 +94,8 @@ They're about calls that return. Overflow and indexes are checked at run time.
 
 **Each input once, in order**
 - Jobs, their halves and their blocks each begin where the last one ended. They cover just what they
-  were cut from, unless a job says that it was cut short. Even then, a search's findings are passed
-  on for consecutive parts that make up its range.
+  were cut from, unless a job says that it was cut short. Even then, the parts whose findings a
+  search accepts are consecutive, and make up its range. Handing them on is only tested.
 - Within each part, the cases of each kind are for inputs in that part, in rising order, once each.
 - Each input that's to be evaluated, and each step that a block's filter leaves, is looked at. If
   the answer that's found for it should be listed, it's added to the right list. Adding a case, or
