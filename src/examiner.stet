@@ -181,10 +181,7 @@ simd fn Examiner.evaluate_steps(self, block: Approximation, steps: [Int], edit f
   claim findings.keep(old findings), every step in steps { @has_read(findings, block, step) }
 
   findings.evaluated += steps.size
-  for i, step in steps {
-    invariant findings.keep(old findings),
-      every done in steps[..i] { @has_read(findings, block, done) }
-
+  for step in steps {
     if block.near_miss(step) is some(miss) {
       if @query.lists(miss) { findings.near_misses.add(miss) }
     } else {
