@@ -1,7 +1,8 @@
 # Notes
 
-## Open questions about the spec
-SPEC.md is a short brief, so these were decided here.
+## Questions about the spec
+None is open. SPEC.md is a short brief, so these five were decided here, and the owner has settled
+them as they stand.
 - **Which boundaries count?** Rounding to nearest changes at the midpoints between floats, and
   rounding up, down or toward zero changes at the floats themselves. Both count, unless the tester
   chooses one kind.
@@ -17,6 +18,9 @@ SPEC.md is a short brief, so these were decided here.
   height in floats, taken from the fixed-point cubic, with their rounding added to the error bound.
   The inputs that a line leaves are narrowed by the curve's quadratic term before they're evaluated.
 
+The owner has also settled that the vector filter and the error bounds may stay tested and not
+proved, for as long as README.md says so.
+
 ## Rules that must always hold
 1. No hard input is missed: a stretch is skipped only when its error bound shows that it holds none.
 2. The list is the one that I'd get by checking each input individually: the same inputs, in
@@ -24,6 +28,9 @@ SPEC.md is a short brief, so these were decided here.
 3. Every answer that's printed is correctly rounded, and its count of extra bits is exact.
 4. An exactly representable answer is always listed, and never among the near misses.
 5. Every float in the range that I asked for is searched, and none outside it.
+6. A result is called wrong exactly when it isn't the right result in that mode.
+7. When results are judged with a search, exit code 0 means that every input on its list has a
+   result, and every result is right.
 
 ## Other rules
 - A range's ends are rounded inward to floats, and may lie beyond the format's range. A range with
@@ -36,9 +43,24 @@ SPEC.md is a short brief, so these were decided here.
   of those two or their midpoint. Subnormal answers use the subnormal gap.
 - Exact answers are listed whatever `--bits` and `--rounding` are. Ties are listed whatever `--bits`
   is, but under `--rounding directed` a midpoint is an ordinary answer that needs 1 extra bit.
+- An answer that's equally far from both kinds of boundary says `midpoint`.
 - A tie's nearest float is the even one.
 - Floats are printed with a leading 1, even if they're subnormal.
 - Near misses are printed as they're found. Exact answers and ties come at the end, so a list that
   was cut short lacks them.
 - The summary's `evaluated` counts the inputs that weren't skipped. It measures the work done, and
   isn't part of the answer.
+
+## Other rules for judging
+- The right result is the true answer rounded in the mode. An overflow gives `inf` under `nearest`
+  and `up`, and otherwise the largest float. A vanishing answer gives the smallest subnormal under
+  `up`, and otherwise zero. A logarithm of either zero is `-inf`, and of a negative number is `nan`.
+- A right result of zero is +0, so a result of -0 is always wrong. A `nan`'s sign is ignored.
+- Each line is judged and counted, even if it repeats an input. An input with a wrong result isn't
+  also missing.
+- An input can't be `inf` or `nan`. A comment after a result, a byte-order mark and a carriage
+  return that no newline follows each make a bad line. A comment needn't be UTF-8.
+- `--mode` doesn't choose the search's boundaries, which are `any` unless `--rounding` is given.
+  `--rounding` and `--exhaustive` are a search's options, and don't change how results are judged.
+- Nothing is printed until the whole file has been read. Missing near misses are then printed as
+  they're found, and missing exact answers and ties at the end.
