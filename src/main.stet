@@ -1,27 +1,38 @@
 import cli
 import cores
 import io
+import streams
+import system
 import ./cases { MinBits, Query, Rounding }
 import ./formats { Format }
 import ./functions { Function }
+import ./judge { Judge, Mode }
 import ./literal
 import ./planner { Method }
 import ./report { Report }
+import ./results { BadLine }
 import ./search
 import ./span { Span }
+import ./verdict { Verdict }
 
 // Starting the other cores takes longer than evaluating this many inputs.
 const inputs_for_one_core = 256
 
-// Lists the inputs whose exponential or logarithm is hardest to round.
+// Wrong results are written this many at a time.
+const lines_per_write = 1024
+
+// Lists the inputs whose exponential or logarithm is hardest to round, or judges a routine's
+// results.
 data Options {
   function: Function,
   format: Format = :binary64,
-  from: Text,                 // the lowest input, such as 1.5, -2e-3 or 0x1.8p+0
-  to: Text,                   // the highest input
-  bits: MinBits,              // list answers that need at least N extra bits
-  rounding: Rounding = :any,  // whose boundaries count
-  exhaustive: Bool,           // skip nothing, and check each input individually
+  from: Text?,             // the lowest input to search, such as 1.5, -2e-3 or 0x1.8p+0
+  to: Text?,               // the highest input to search
+  bits: MinBits?,          // list answers that need at least N extra bits
+  rounding: Rounding?,     // whose boundaries count, by default any
+  exhaustive: Bool,        // skip nothing, and check each input individually
+  judge: cli.FileOrDash?,  // judge the lines of inputs and results in FILE, or - for standard input
+  mode: Mode?,             // how the judged routine should round, by default nearest
 }
 
 Options is cli.Cli {
@@ -30,23 +41,44 @@ Options is cli.Cli {
   from as "--from X",
   to as "--to X",
   bits as "--bits N",
-  rounding as "--rounding"
+  rounding as "--rounding",
+  judge as "--judge FILE",
+  mode as "--mode"
 }
 
-table RangeError | message: LogLine {
+table UsageError | message: LogLine {
+  no_from        | "--from is needed"
+  no_to          | "--to is needed"
+  no_bits        | "--bits is needed"
   bad_from       | "--from has to be a finite number, in decimal or hexadecimal"
   bad_to         | "--to has to be a finite number, in decimal or hexadecimal"
   empty          | "the format has no float from --from up to --to"
+  mode_alone     | "--mode needs --judge"
+  judge_search   | "--judge can't be given with a search"
 }
 
-fn Options.range(self) -> Span {
-  from = literal.parse(@format, @from) else fail RangeError.bad_from
-  to = literal.parse(@format, @to) else fail RangeError.bad_to
-  if from.up > to.down { fail RangeError.empty }
-  Span { first: from.up, last: to.down }
+data Search { query: Query, range: Span, method: Method }
+
+fn Options.has_search(self) -> Bool {
+  (@from, @to, @bits, @rounding, @exhaustive) != (none, none, none, none, false)
 }
 
-fn print_cases(query: Query, range: Span, method: Method) {
+fn Options.search(self) -> Search {
+  from_text = @from else fail UsageError.no_from
+  to_text = @to else fail UsageError.no_to
+  min_bits = @bits else fail UsageError.no_bits
+  from = literal.parse(@format, from_text) else fail UsageError.bad_from
+  to = literal.parse(@format, to_text) else fail UsageError.bad_to
+  if from.up > to.down { fail UsageError.empty }
+  Search {
+    query: Query { function: @function, format: @format, rounding: @rounding else :any, min_bits },
+    range: Span { first: from.up, last: to.down },
+    method: if @exhaustive { :exhaustive } else { :filtered },
+  }
+}
+
+fn print_cases(wanted: Search) {
+  Search { query, range, method } = wanted
   if range.size() <= inputs_for_one_core { cores.at_most(1) }
   empty = Report.new(query, range)
   io.write_stdout(empty.opening())
@@ -60,19 +92,61 @@ fn print_cases(query: Query, range: Span, method: Method) {
   io.print_error("hardround: {report.summary()}")
 }
 
-fn main() -> u8 {
-  options = cli.read<Options>("hardround") catch e { return cli.report(e) }
-  range = options.range() catch e { return cli.report(cli.invalid("hardround", e.message)) }
-  query = Query {
-    function: options.function,
-    format: options.format,
-    rounding: options.rounding,
-    min_bits: options.bits,
+fn read_results(judge: Judge, file: Path?) -> Verdict {
+  var input = io.reader_or_stdin(file), lines = streams.LineReader.new_batching(system.no_limit)
+  var verdict = Verdict.new(judge), lines_before = 0
+  while lines.next(() => input.next()) {
+    verdict.add(results.parse(judge.format, lines.line_with_ending(), lines_before))
+    lines_before = lines.number
   }
 
-  print_cases(query, range, if options.exhaustive { :exhaustive } else { :filtered }) catch e {
+  verdict
+}
+
+fn print_verdict(verdict: Verdict) {
+  for mistakes in verdict.mistakes.chunks(lines_per_write) {
+    io.write_stdout(mistakes.map(mistake => mistake.line(verdict.judge.format)).join(""))
+  }
+
+  io.print_error("hardround: {verdict.summary()}")
+}
+
+fn judge_file(judge: Judge, file: Path?) -> u8 {
+  verdict = read_results(judge, file) catch e {
+    return match e {
+      BadLine(bad) => io.report(2, "hardround: line {bad.number}: {bad.problem.message}")
+      else => io.report(2, "hardround: the results can't be read: {e}")
+    }
+  }
+
+  if verdict.result_count == 0 { return io.report(2, "hardround: the file has no results") }
+  print_verdict(verdict) catch e {
+    return io.report(1, "hardround: the report is incomplete: {e}")
+  }
+
+  if verdict.passes() { 0 } else { 3 }
+}
+
+fn run(options: Options) -> u8 fails UsageError {
+  if options.judge is some(file) {
+    if options.has_search() { fail UsageError.judge_search }
+    mode = options.mode else :nearest
+    return judge_file(
+      Judge { function: options.function, format: options.format, mode },
+      file.path(),
+    )
+  }
+
+  if options.mode is not none { fail UsageError.mode_alone }
+  wanted = options.search()
+  print_cases(wanted) catch e {
     return io.report(1, "hardround: the list is incomplete: {e}")
   }
 
   0
+}
+
+fn main() -> u8 {
+  options = cli.read<Options>("hardround") catch e { return cli.report(e) }
+  run(options) catch e { cli.report(cli.invalid("hardround", e.message)) }
 }
