@@ -28,7 +28,7 @@ pub fn Examiner.examine(self, job: Job) -> Outcome {
   if @examine_whole(job) is some(findings) { return Outcome { findings } }
 
   // Each pending part is named by its last input, and begins where the search has got to by then.
-  var all = Findings.new(@query.format, job.span.first)
+  var all = Findings.new(@query, job.span.first)
   var pending: List<Ordinal> = [job.span.last, job.span.split().0.last]
   while pending.last() is some(last) {
     invariant if pending.is_empty() {
@@ -82,7 +82,7 @@ spec fn Examiner.is_flat(self, span: Span) -> Bool {
 }
 
 fn Examiner.skip(self, span: Span) -> Findings {
-  Findings { ..Findings.new(@query.format, span.first), end: span.last + 1 }
+  Findings { ..Findings.new(@query, span.first), end: span.last + 1 }
 }
 
 fn Examiner.filter(self, span: Span, ulp_exponent: Int, block_size: Int) -> Findings? {
@@ -98,7 +98,7 @@ fn Examiner.filter(self, span: Span, ulp_exponent: Int, block_size: Int) -> Find
   spacing = size.ceil_div(block_count)
   blocks = try @cut_into_blocks(span, spacing, ulp_exponent)
 
-  var findings = Findings.new(@query.format, span.first)
+  var findings = Findings.new(@query, span.first)
   if is_in_lanes {
     found = farey.near_steps(blocks.map(block => block.curve), max_survivors) catch _ {
       return none
@@ -202,7 +202,7 @@ fn Examiner.evaluate_each(self, span: Span) -> Findings {
   claim result.are_for(span.first, span.last + 1)
   claim every input in span.first..span.last + 1 { @has_evaluated(result, input) }
 
-  var findings = Findings { ..Findings.new(@query.format, span.first), evaluated: Int(span.size()) }
+  var findings = Findings { ..Findings.new(@query, span.first), evaluated: Int(span.size()) }
   for input in span.first..span.last + 1 {
     invariant every done in span.first..input { @has_evaluated(findings, done) }
 

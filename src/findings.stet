@@ -1,7 +1,7 @@
 // What has been found in some consecutive inputs.
 import ./cases { Case, NearMiss, Query }
 import ./curves { rise_within }
-import ./formats { Format, Ordinal }
+import ./formats { Ordinal }
 import ./listing { Listing }
 import ./rounding { Position }
 
@@ -48,10 +48,10 @@ pub spec fn Findings.keep(self, earlier: Findings) -> Bool {
     and (every case in earlier.ties { @ties.has(case) })
 }
 
-pub fn Findings.new(format: Format, first: Ordinal) -> Findings {
+pub fn Findings.new(query: Query, first: Ordinal) -> Findings {
   claim result.are_for(first, first)
 
-  Findings { first, end: first, near_misses: Listing.new(format) }
+  Findings { first, end: first, near_misses: Listing.new(query.format, query.detail) }
 }
 
 pub fn Findings.add(edit self, query: Query, input: Ordinal, answer: Position) {

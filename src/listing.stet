@@ -2,7 +2,7 @@
 //
 // Neighboring floats differ only in their last digits. So a line is copied from an earlier one, and
 // just those digits are worked out.
-import ./cases { Boundary, NearMiss }
+import ./cases { Boundary, Detail, NearMiss }
 import ./formats { Format, Ordinal }
 
 // A line has "near ", four floats that each take up to 25 bytes with their spaces, and an ending.
@@ -37,9 +37,10 @@ data Template {
 // No float has this key.
 const no_key = Int.min_value()
 
-// Lines, followed by room for more.
+// Lines, followed by room for more, or else just their inputs.
 pub type Listing {
   format: Format,
+  detail: Detail,
   // How many of a float's bits are in its last digits, and which of eight bytes those take.
   last_bits: Int where 1 <= it <= 32,
   digit_mask: u64,
@@ -47,23 +48,39 @@ pub type Listing {
   buffer: List<u8> = [],
   size: Size = 0,
   pub readonly line_count: Int = 0,
-  // The inputs that have been given a line.
+  // The inputs that have been added. Keeping them beside the lines would slow a long list down.
   pub readonly inputs: ProofOnly<List<Int>> = proof_only([]),
+  kept: List<Int> = [],
 }
+  claim if @detail is :inputs { @kept == @inputs }
 
-pub fn Listing.new(format: Format) -> Listing {
+pub fn Listing.new(format: Format, detail: Detail = :lines) -> Listing {
   claim result.inputs.is_empty()
 
   last_bits = min(format.precision - 1, 32)
-  Listing { format, last_bits, digit_mask: u64.max_value() >> (64 - 8 * last_bits.ceil_div(4)) }
+  Listing {
+    format,
+    detail,
+    last_bits,
+    digit_mask: u64.max_value() >> (64 - 8 * last_bits.ceil_div(4)),
+  }
 }
 
 pub fn Listing.bytes(self) -> [u8] { @buffer[..@size] }
 
+pub fn Listing.kept_inputs(self) -> [Int] {
+  require @detail is :inputs
+  claim result == @inputs
+
+  @kept
+}
+
 pub fn Listing.append(edit self, later: Listing) {
+  require later.detail == @detail
   claim @inputs == old @inputs + later.inputs
 
   @inputs = proof_only(@inputs + later.inputs)
+  @kept.extend(later.kept)
   @buffer.truncate(@size)
   @buffer.extend(later.bytes())
   @size = @buffer.size
@@ -72,7 +89,7 @@ pub fn Listing.append(edit self, later: Listing) {
 
 // Makes room for this many more lines of the usual length.
 pub fn Listing.make_room(edit self, lines: Size) {
-  if lines > 0 {
+  if lines > 0 and @detail is :lines {
     @buffer.grow_to(@size + lines * (48 + @format.precision) + line_room, 0)
   }
 }
@@ -81,6 +98,7 @@ pub inline fn Listing.add(edit self, miss: NearMiss) {
   claim @inputs == old @inputs + [miss.input]
 
   @inputs = proof_only(@inputs + [miss.input])
+  if @detail is :inputs { return @kept.push(miss.input) }
   if @buffer.size - @size < line_room { @make_room(1 + @line_count / 2) }
   (down, up) = (miss.down, miss.down + 1)
   is_like_last = (@key(miss.input) == @template.keys.0)

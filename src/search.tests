@@ -34,6 +34,21 @@ test "every input is visited once, in order" {
 fn expect_same_as_exhaustive(query: Query, range: Span) {
   (filtered, exhaustive) = (run(query, range, :filtered), run(query, range, :exhaustive))
   expect Found { ..filtered, evaluated: 0 } == Found { ..exhaustive, evaluated: 0 }
+  expect_inputs_of(filtered.near_misses, query, range)
+}
+
+// A search that keeps only inputs has those of these lines, and writes none of its own.
+fn expect_inputs_of(lines: [Text], query: Query, range: Span) {
+  bare = Query { ..query, detail: :inputs }
+  inputs = fold(bare, :filtered, range, List<Int>(), (edit all, findings) => {
+    expect findings.near_misses.bytes().is_empty()
+    all.extend(findings.near_misses.kept_inputs())
+  })
+
+  expect inputs.size == lines.size
+  for i, input in inputs {
+    expect lines[i].starts_with("near {query.format.hex(input)} ")
+  }
 }
 
 test "filtering loses nothing on a random range" (
