@@ -8,6 +8,7 @@ import ./formats { Format }
 import ./functions { Function }
 import ./judge { Judge, Mode }
 import ./literal
+import ./missing { Missing }
 import ./planner { Method }
 import ./report { Report }
 import ./results { BadLine }
@@ -54,7 +55,6 @@ table UsageError | message: LogLine {
   bad_to         | "--to has to be a finite number, in decimal or hexadecimal"
   empty          | "the format has no float from --from up to --to"
   mode_alone     | "--mode needs --judge"
-  judge_search   | "--judge can't be given with a search"
 }
 
 data Search { query: Query, range: Span, method: Method }
@@ -92,9 +92,9 @@ fn print_cases(wanted: Search) {
   io.print_error("hardround: {report.summary()}")
 }
 
-fn read_results(judge: Judge, file: Path?) -> Verdict {
+fn read_results(judge: Judge, file: Path?, keeps_inputs: Bool) -> Verdict {
   var input = io.reader_or_stdin(file), lines = streams.LineReader.new_batching(system.no_limit)
-  var verdict = Verdict.new(judge), lines_before = 0
+  var verdict = Verdict.new(judge, keeps_inputs), lines_before = 0
   while lines.next(() => input.next()) {
     verdict.add(results.parse(judge.format, lines.line_with_ending(), lines_before))
     lines_before = lines.number
@@ -103,16 +103,31 @@ fn read_results(judge: Judge, file: Path?) -> Verdict {
   verdict
 }
 
-fn print_verdict(verdict: Verdict) {
+// Returns how many inputs are missing.
+fn print_missing(verdict: Verdict, wanted: Search) -> Size {
+  query = Query { ..wanted.query, detail: :inputs }
+  all = search.fold(query, wanted.method, wanted.range, Missing.new(), (edit so_far, findings) => {
+    near_misses = so_far.add(verdict, findings)
+    if not near_misses.is_empty() { io.write_stdout(missing.lines(query.format, near_misses)) }
+  })
+
+  io.write_stdout(all.closing(query.format))
+  all.count
+}
+
+// Returns the exit code.
+fn print_verdict(verdict: Verdict, wanted: Search?) -> u8 {
   for mistakes in verdict.mistakes.chunks(lines_per_write) {
     io.write_stdout(mistakes.map(mistake => mistake.line(verdict.judge.format)).join(""))
   }
 
-  io.print_error("hardround: {verdict.summary()}")
+  missing_count = wanted.map(given => print_missing(verdict, given))
+  io.print_error("hardround: {verdict.summary(missing_count)}")
+  verdict.exit_code(missing_count)
 }
 
-fn judge_file(judge: Judge, file: Path?) -> u8 {
-  verdict = read_results(judge, file) catch e {
+fn judge_file(judge: Judge, file: Path?, wanted: Search?) -> u8 {
+  verdict = read_results(judge, file, keeps_inputs: wanted is not none) catch e {
     return match e {
       BadLine(bad) => io.report(2, "hardround: line {bad.number}: {bad.problem.message}")
       else => io.report(2, "hardround: the results can't be read: {e}")
@@ -120,20 +135,19 @@ fn judge_file(judge: Judge, file: Path?) -> u8 {
   }
 
   if verdict.result_count == 0 { return io.report(2, "hardround: the file has no results") }
-  print_verdict(verdict) catch e {
-    return io.report(1, "hardround: the report is incomplete: {e}")
+  print_verdict(verdict, wanted) catch e {
+    io.report(1, "hardround: the report is incomplete: {e}")
   }
-
-  if verdict.passes() { 0 } else { 3 }
 }
 
 fn run(options: Options) -> u8 fails UsageError {
   if options.judge is some(file) {
-    if options.has_search() { fail UsageError.judge_search }
     mode = options.mode else :nearest
+    judge = Judge { function: options.function, format: options.format, mode }
     return judge_file(
-      Judge { function: options.function, format: options.format, mode },
+      judge,
       file.path(),
+      if options.has_search() { options.search() } else { none },
     )
   }
 

@@ -7,17 +7,36 @@ pub type Verdict {
   pub readonly judge: Judge,
   pub readonly result_count: Int = 0,
   pub readonly mistakes: List<Mistake> = [],
+  // Only a search needs the inputs. Without one, a right result takes no memory.
+  keeps_inputs: Bool,
+  inputs: Set<Int> = Set(),
 }
 
-pub fn Verdict.new(judge: Judge) -> Verdict { Verdict { judge } }
+pub fn Verdict.new(judge: Judge, keeps_inputs: Bool) -> Verdict { Verdict { judge, keeps_inputs } }
 
 // Judges more results, on all cores.
 pub fn Verdict.add(edit self, entries: [Entry]) {
   checks = parallel.map(entries, entry => @judge.check(entry))
   @mistakes.append(checks.filter_map(mistake => mistake))
   @result_count += entries.size
+  if @keeps_inputs {
+    for entry in entries { @inputs.add(entry.input) }
+  }
 }
 
-pub fn Verdict.passes(self) -> Bool { @mistakes.is_empty() }
+// Returns those that have no result, in the same order.
+pub fn Verdict.lacking(self, listed: [Int]) -> List<Int> {
+  require @keeps_inputs
 
-pub fn Verdict.summary(self) -> Text { "results {@result_count}, wrong {@mistakes.size}" }
+  listed.filter(input => not @inputs.has(input))
+}
+
+// The count of missing inputs is none if there was no search.
+pub fn Verdict.exit_code(self, missing: Size?) -> u8 {
+  if @mistakes.is_empty() and missing is none | some(0) { 0 } else { 3 }
+}
+
+pub fn Verdict.summary(self, missing: Size?) -> Text {
+  counts = "results {@result_count}, wrong {@mistakes.size}"
+  if missing is some(count) { "{counts}, missing {count}" } else { counts }
+}

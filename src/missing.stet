@@ -1,0 +1,26 @@
+// The inputs that a search lists and a file has no result for. As in the list, near misses are
+// written as they're found, and exact answers and ties wait for the end.
+import ./findings { Findings }
+import ./formats { Format }
+import ./verdict { Verdict }
+
+pub type Missing { pub readonly count: Size = 0, exact: List<Int> = [], ties: List<Int> = [] }
+
+pub fn Missing.new() -> Missing { Missing {} }
+
+// Returns the missing near misses, which the caller writes.
+pub fn Missing.add(edit self, verdict: Verdict, findings: Findings) -> List<Int> {
+  near = verdict.lacking(findings.near_misses.kept_inputs())
+  exact = verdict.lacking(findings.exact_answers.map(case => Int(case.input)))
+  ties = verdict.lacking(findings.ties.map(case => Int(case.input)))
+  @count += near.size + exact.size + ties.size
+  @exact.append(exact)
+  @ties.append(ties)
+  near
+}
+
+pub fn Missing.closing(self, format: Format) -> Text { lines(format, @exact + @ties) }
+
+pub fn lines(format: Format, inputs: [Int]) -> Text {
+  inputs.map(input => "missing {format.hex(input)}\n").join("")
+}
