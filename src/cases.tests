@@ -23,3 +23,12 @@ test "exact answers are always listed, and ties wherever they matter" {
   expect kind_of(each(:any, :nearest), each(1, 1000), 128) == :tie
   expect kind_of(:directed, 2, 128) is none
 }
+
+// 10^4 in bfloat16 and 2^-26 in binary16 are each a quarter of the way from one float to the next.
+test "an answer that's equally far from a float and a midpoint says midpoint" {
+  (function, format, input) =
+    each((Function.exp10, Format.bfloat16, 0x4080), (Function.exp2, Format.binary16, -0x4e80))
+  query = Query { function, format, rounding: :any, min_bits: 1 }
+  :finite(answer) = query.answer(input) else panic("it's in range")
+  expect query.classify(answer) == :near(:midpoint, 2)
+}

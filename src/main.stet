@@ -32,7 +32,7 @@ data Options {
   bits: MinBits?,          // list answers that need at least N extra bits
   rounding: Rounding?,     // whose boundaries count, by default any
   exhaustive: Bool,        // skip nothing, and check each input individually
-  judge: cli.FileOrDash?,  // judge the lines of inputs and results in FILE, or - for standard input
+  judge: cli.FileOrDash?,  // judge the lines of inputs and results in FILE
   mode: Mode?,             // how the judged routine should round, by default nearest
 }
 

@@ -1,11 +1,12 @@
 #!/usr/bin/env python3
-"""Compares whole listings with a reference that shares nothing with the program.
+"""Compares whole listings and verdicts with a reference that shares nothing with the program.
 
 The reference takes each input in turn, gets 120 digits of its answer from Python's decimal module,
 and rounds them with exact fractions.
 """
 import math
 import os
+import random
 import struct
 import subprocess
 from decimal import Decimal, getcontext
@@ -104,6 +105,89 @@ def check_around(function, rounding, min_bits, x, formats=("binary32", "binary64
         check(function, format, rounding, min_bits, center - radius, center + radius)
 
 
+def encode(format, x):
+    code = {"binary16": "e", "binary64": "d"}.get(format, "f")
+    bits = int.from_bytes(struct.pack("<" + code, abs(x)), "little")
+    return (bits >> (16 if format == "bfloat16" else 0)) * (-1 if x < 0 else 1)
+
+
+def right_result(function, format, mode, x):
+    if function.startswith("log") and x <= 0:
+        return -math.inf if x == 0 else math.nan
+    precision, max_exponent = FORMATS[format]
+    y = true_answer(function, x)
+    if y is None:
+        y = TWO ** (5000 if x > 0 else -5000)
+    if y == 0:
+        return 0.0
+
+    ulp = TWO ** (max(floor_log2(abs(y)), 1 - max_exponent) + 1 - precision)
+    to_whole = {"nearest": round, "down": math.floor, "up": math.ceil, "zero": math.trunc}[mode]
+    rounded = to_whole(y / ulp) * ulp
+    if rounded < TWO ** (max_exponent + 1):
+        return float(rounded)
+    return math.inf if mode in ("nearest", "up") else decode(format, encode(format, math.inf) - 1)
+
+
+def expected_mistake(function, format, mode, x, result, right):
+    # Unlike the floats themselves, their spellings tell the zeros apart, and a nan equals itself.
+    if result.hex() == right.hex():
+        return None
+    has_nan = math.isnan(result) or math.isnan(right)
+    off = "-" if has_nan else str(abs(encode(format, result) - encode(format, right)))
+    row = expected_row(function, format, "nearest" if mode == "nearest" else "directed", 1, x)
+    hardness = "out-of-range" if row is None else row[5] if row[0] == "near" else row[0]
+    return ["wrong", (x + 0.0).hex(), result.hex(), right.hex(), off, hardness]
+
+
+def check_verdict(function, format, mode, rng):
+    """Judges a faulty routine on part of a search's range, and on inputs from all over."""
+    infinity = encode(format, math.inf)
+    first = encode(format, rng.choice([-25.0, 1.0, 4.0, 23.0])) - 40
+    searched = [decode(format, ordinal) for ordinal in range(first, first + 80)]
+    inputs = rng.sample(searched, 60) + [0.0, -0.0, 1.0] + rng.choices(searched, k=5)
+    anywhere = (decode(format, rng.randrange(1 - infinity, infinity)) for _ in range(60))
+    inputs += [x for x in anywhere if function.startswith("log") or abs(x) > 1e-45]
+
+    # These are where an exponential overflows, rounds to zero and vanishes.
+    precision, max_exponent = FORMATS[format]
+    log2_of_base = {"exp": math.log2(math.e), "exp10": math.log2(10)}.get(function, 1)
+    for exponent in [max_exponent + 1, 1 - max_exponent - precision, -max_exponent - precision]:
+        center = encode(format, exponent / log2_of_base)
+        inputs += [decode(format, center + step) for step in range(-3, 4)]
+
+    rng.shuffle(inputs)
+    lines, expected = [], []
+    for x in inputs:
+        right = right_result(function, format, mode, x)
+        ordinal = 0 if math.isnan(right) else encode(format, right)
+        nearby = [decode(format, n) for n in (ordinal - 1, ordinal + 1) if abs(n) <= infinity]
+        wild = rng.choice([-right, -0.0, math.nan, -math.inf])
+        result = rng.choice([right, right, *nearby, wild])
+        in_decimal = rng.random() < 0.5 and math.isfinite(result)
+        lines.append(" ".join(str(Decimal(n)) if in_decimal else n.hex() for n in (x, result)))
+        expected += filter(None, [expected_mistake(function, format, mode, x, result, right)])
+
+    wrong = len(expected)
+    rounding = rng.choice(["any", "nearest", "directed"])
+    rows = [expected_row(function, format, rounding, 3, x) for x in searched if x not in inputs]
+    for kind in ("near", "exact", "tie"):
+        expected += [["missing", row[1].hex()] for row in rows if row and row[0] == kind]
+
+    command = [os.environ["PROGRAM"], function, "--judge", "-", "--format", format, "--mode", mode]
+    command += ["--from", searched[0].hex(), "--to", searched[-1].hex()]
+    command += ["--bits", "3", "--rounding", rounding]
+    ran = subprocess.run(command, input="\n".join(lines), capture_output=True, text=True)
+    found = [
+        [float.fromhex(word).hex() if "0x" in word else word for word in line.split()]
+        for line in ran.stdout.splitlines()
+    ]
+    for found_row, row in zip(found + [None], expected + [None]):
+        assert found_row == row, f"{command}: found {found_row}, expected {row}"
+    summary = f"hardround: results {len(inputs)}, wrong {wrong}, missing {len(expected) - wrong}\n"
+    assert (ran.returncode, ran.stderr) == (3, summary), f"{command}: {ran.stderr}"
+
+
 check("exp2", "binary16", "any", 1, -0x7BFF, 0x7BFF)
 check("exp10", "binary16", "nearest", 9, -0x7BFF, 0x7BFF)
 check("log", "binary16", "directed", 9, -5, 0x7BFF)
@@ -127,3 +211,9 @@ for function in ["log", "log2", "log10"]:
         check_around(function, "any", 3, x, ["binary64"], 200)
 check_around("exp", "nearest", 50, 1.5 * 2.0**-52, ["binary64"], 400)
 check_around("exp10", "directed", 5, -1e-60, ["binary64"], 400)
+
+rng = random.Random(1)
+for function in ["exp", "exp2", "exp10", "log", "log2", "log10"]:
+    for format in FORMATS:
+        for mode in ["nearest", "down", "up", "zero"]:
+            check_verdict(function, format, mode, rng)
