@@ -10,6 +10,13 @@ pub fn Missing.new() -> Missing { Missing {} }
 
 // Returns the missing near misses, which the caller writes.
 pub fn Missing.add(edit self, verdict: Verdict, findings: Findings) -> List<Int> {
+  // The count stays at zero just as long as each input in each section has a result.
+  claim (@count == 0)
+    == (old @count == 0
+      and (every input in findings.near_misses.inputs { verdict.has_result(input) })
+      and (every case in findings.exact_answers { verdict.has_result(case.input) })
+      and (every case in findings.ties { verdict.has_result(case.input) }))
+
   near = verdict.lacking(findings.near_misses.kept_inputs())
   exact = verdict.lacking(findings.exact_answers.map(case => Int(case.input)))
   ties = verdict.lacking(findings.ties.map(case => Int(case.input)))

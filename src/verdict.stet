@@ -10,15 +10,33 @@ pub type Verdict {
   // Only a search needs the inputs. Without one, a right result takes no memory.
   keeps_inputs: Bool,
   inputs: Set<Int> = Set(),
+  // Every result that has been judged.
+  pub readonly entries: ProofOnly<List<Entry>> = proof_only([]),
+}
+  claim @mistakes == @entries.filter_map(entry => @judge.check(entry))
+  claim @result_count == @entries.size
+  claim if @keeps_inputs {
+    every input: Int {
+      @inputs.has(input) == @entries.any(entry => entry.input == input)
+    }
+  }
+
+pub spec fn Verdict.has_result(self, input: Int) -> Bool {
+  @entries.any(entry => entry.input == input)
 }
 
 pub fn Verdict.new(judge: Judge, keeps_inputs: Bool) -> Verdict { Verdict { judge, keeps_inputs } }
 
 // Judges more results, on all cores.
 pub fn Verdict.add(edit self, entries: [Entry]) {
+  claim @entries == old @entries + entries
+
   checks = parallel.map(entries, entry => @judge.check(entry))
-  @mistakes.append(checks.filter_map(mistake => mistake))
+  found = checks.filter_map(mistake => mistake)
+  prove found == entries.filter_map(entry => @judge.check(entry))
+  @mistakes.append(found)
   @result_count += entries.size
+  @entries = proof_only(@entries + entries)
   if @keeps_inputs {
     for entry in entries { @inputs.add(entry.input) }
   }
@@ -27,12 +45,16 @@ pub fn Verdict.add(edit self, entries: [Entry]) {
 // Returns those that have no result, in the same order.
 pub fn Verdict.lacking(self, listed: [Int]) -> List<Int> {
   require @keeps_inputs
+  claim result == listed.filter(input => not @has_result(input))
 
   listed.filter(input => not @inputs.has(input))
 }
 
 // The count of missing inputs is none if there was no search.
 pub fn Verdict.exit_code(self, missing: Size?) -> u8 {
+  claim (result == 0)
+    == ((missing else 0) == 0 and every entry in @entries { @judge.check(entry) is none })
+
   if @mistakes.is_empty() and missing is none | some(0) { 0 } else { 3 }
 }
 
