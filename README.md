@@ -2,7 +2,7 @@
 
 Finds the inputs whose exponential or logarithm is hardest to round, and prints them with their
 correct answers, as test cases for a math library. It skips nearly all inputs by Lefèvre's method,
-and lists just what checking each one would.
+and lists just what checking each one would. It then judges a routine's results for them.
 
 Build it with `stet release -o out/hardround`, and then:
 
@@ -42,6 +42,68 @@ sixtieth as many inputs a second. A search needs under 3 MB, or up to about 25 M
 which comes out at tens of millions of lines a second. Where every answer needs the long series,
 as exp's do below about 2^-110, it's one or two million.
 
+## From search to verdict
+This tests a C library's `expf`. First search, and keep the list's inputs:
+
+    $ search="--format binary32 --from -1e39 --to 1e39 --bits 28 --rounding nearest"
+    $ out/hardround exp $search | awk '!/^#/ { print $2 }' > inputs.txt
+
+Then run the routine on each, and log the input and its result:
+
+    $ cat run.c
+    #include <math.h>
+    #include <stdio.h>
+    int main(void) {
+      float x;
+      while (scanf("%a", &x) == 1) printf("%a %a\n", x, expf(x));
+    }
+    $ cc run.c -o run -lm && ./run < inputs.txt > results.txt
+
+Judge the log, with the same search, so that one that was cut short can't pass:
+
+    $ out/hardround exp --judge results.txt $search
+    wrong -0x1.d2259ap+3 0x1.fa6634p-22 0x1.fa6636p-22 1 29
+    wrong -0x1.c1c4b8p-10 0x1.ff1f50p-1 0x1.ff1f4ep-1 1 28
+    hardround: results 7, wrong 2, missing 0
+    $ head -n 5 results.txt | out/hardround exp --judge - $search
+    wrong -0x1.d2259ap+3 0x1.fa6634p-22 0x1.fa6636p-22 1 29
+    wrong -0x1.c1c4b8p-10 0x1.ff1f50p-1 0x1.ff1f4ep-1 1 28
+    missing 0x1.fdff02p-17
+    missing 0x0p+0
+    hardround: results 5, wrong 2, missing 2
+
+| Argument | Meaning |
+|-|-|
+| `--judge FILE` | The results, or `-` for standard input |
+| `--mode` | How the routine should round: `nearest` (the default, with ties to even), `down`, `up` or `zero` |
+| `--from X --to X --bits N` | Also run this search, with any `--rounding` and `--exhaustive`. Give all three or none |
+
+Each line has an input and its result, separated by spaces or tabs. Blank lines are ignored, and so
+are those whose first nonblank character is `#`. Numbers are written as for `--from`, and have to be
+exactly floats of the format, so log them with `%a`. A result may also be `inf` or `nan`, in any
+case and with a sign. Inputs needn't be hard, sorted or distinct.
+
+The right result is the true answer rounded in that mode. NOTES.md gives it for inputs that are out
+of range, and -0 is never right. Each wrong result gets a line, in the file's order:
+
+    wrong INPUT RESULT RIGHT OFF HARDNESS
+
+OFF counts the steps from float to float between RESULT and RIGHT, or is `-` if either is `nan`.
+Each infinity is one step beyond the last float, and the two zeros are in one place. HARDNESS is
+`exact`, `tie`, `out-of-range` or the extra bits, as a search gives them with `--rounding nearest`
+for that mode, and `directed` for the others. With a search, `missing INPUT` follows for each input
+that it lists and the file lacks, in the list's order. The summary is on standard error.
+
+| Exit code | Meaning |
+|-|-|
+| 0 | Nothing is wrong or missing |
+| 3 | Something is |
+| 2 | The command line is bad, or the file is unreadable, has no results or has a bad line. Nothing goes to standard output |
+| 1 | The report couldn't be written |
+
+On four cores, a million binary64 results take about 0.2 s, or 0.7 s in decimal. Each wrong result
+takes about 50 bytes until the file ends, and with a search each distinct input takes about 30.
+
 ## How it works
 1. The range is cut into jobs in which inputs and boundaries are evenly spaced (src/planner.stet).
    They run on all cores, and are printed in order (src/search.stet).
@@ -60,6 +122,10 @@ as exp's do below about 2^-110, it's one or two million.
 4. Survivors are evaluated by multiword series, with more bits until both ends of the error bound
    round the same way. The block's cubic is tried first, then a series in two words
    (src/short_series.stet), and then series of any length (src/series.stet).
+
+Results are read a megabyte at a time (src/results.stet), and judged by those same series, on all
+cores (src/judge.stet, src/verdict.stet). A search then looks up its inputs among them
+(src/missing.stet).
 
 ## What's proved
 No single proof says that the list is right. These cover its parts, and each says where it stops.
@@ -113,6 +179,20 @@ tested.
   boundary and extra bits for every answer within the cubic's error bound, and passes the threshold
   just when that answer does. Which boundary the cubic is near is found in floats, and only tested.
 
+**Judging**
+- Given the answer that's found for an input, a result is called wrong exactly when it isn't that
+  answer rounded in the mode, or what NOTES.md gives for one that's out of range. The RIGHT that
+  goes with it is that result. **That the answer is the true one rests on the series, as above.**
+- A result that passes is less than an ulp from an answer that's in range, and never on the side
+  that its mode forbids. Under `nearest` it's within half an ulp. -0 never passes, and `nan` passes
+  only for a logarithm of a negative number.
+- Of the results that are handed to the verdict, each is counted, and just the wrong ones are kept,
+  in order. The verdict's exit code is 0 just when none is wrong and the count of missing inputs is
+  zero. That count stays at zero just as long as each near miss, exact answer and tie that the
+  search hands on has a result.
+- Reading the file, passing its results and the search's findings to that code, OFF, HARDNESS and
+  printing the report are only tested. So is the list itself, wherever this page says so.
+
 ## What's only tested
 Everything that's named above, and reading and printing numbers.
 - The vector filter is compared with the plain sieve, on curves with a step planted at the edge of
@@ -125,3 +205,5 @@ Everything that's named above, and reading and printing numbers.
 - Whole listings are compared with `--exhaustive`, which uses the long series alone, with an
   independent reference (test/reference.py, which needs Python 3), and with checksums of the plain
   sieve's lists. Published hard cases are found among 2^40 inputs each (test/large.sh).
+- Verdicts are compared with the same reference, for each function, format and mode, on a faulty
+  routine's results. A million are judged, whole and cut short (test/judging.sh).
