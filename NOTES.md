@@ -1,8 +1,13 @@
 # Notes
 
 ## Questions about the spec
-None is open. SPEC.md is a short brief, so these five were decided here, and the owner has settled
-them as they stand.
+One is open.
+- **Does `--exhaustive` still skip nothing once `--limit` has cut the list off?** No. Checking each
+  remaining input would be hunting for near misses that won't be printed. So from there on it finds
+  the exact answers, the ties and the inputs that are out of range as any other search does.
+
+SPEC.md is a short brief, so these five were decided here, and the owner has settled them as they
+stand.
 - **Which boundaries count?** Rounding to nearest changes at the midpoints between floats, and
   rounding up, down or toward zero changes at the floats themselves. Both count, unless the tester
   chooses one kind.
@@ -22,15 +27,19 @@ The owner has also settled that the vector filter and the error bounds may stay 
 proved, for as long as README.md says so.
 
 ## Rules that must always hold
-1. No hard input is missed: a stretch is skipped only when its error bound shows that it holds none.
+1. No hard input is missed: a stretch is skipped only when its error bound shows that it holds none,
+   or when its near misses would all be beyond `--limit`.
 2. The list is the one that I'd get by checking each input individually: the same inputs, in
-   rising order, once each.
+   rising order, once each. With `--limit N`, its near misses are exactly the first N of those, and
+   it says that more were left out just when there were more.
 3. Every answer that's printed is correctly rounded, and its count of extra bits is exact.
-4. An exactly representable answer is always listed, and never among the near misses.
-5. Every float in the range that I asked for is searched, and none outside it.
+4. An exactly representable answer is always listed, whatever the limit, and never among the near
+   misses.
+5. Every float in the range that I asked for is searched, and none outside it. Beyond the limit,
+   that's only for exact answers, ties and inputs that are out of range.
 6. A result is called wrong exactly when it isn't the right result in that mode.
 7. When results are judged with a search, exit code 0 means that every input on its list has a
-   result, and every result is right.
+   result, and every result is right. A near miss that the limit left out isn't on that list.
 
 ## Other rules
 - A range's ends are rounded inward to floats, and may lie beyond the format's range. A range with
@@ -47,7 +56,11 @@ proved, for as long as README.md says so.
 - A tie's nearest float is the even one.
 - Floats are printed with a leading 1, even if they're subnormal.
 - Near misses are printed as they're found. Exact answers and ties come at the end, so a list that
-  was cut short lacks them.
+  was interrupted lacks them.
+- `--limit` counts near misses alone. A limited list still has all of the range's exact answers and
+  ties.
+- A limited search goes on until it finds one near miss too many, since it has to say whether there
+  were more. If there's no such one, it takes as long as it would with no limit.
 - The summary's `evaluated` counts the inputs that weren't skipped. It measures the work done, and
   isn't part of the answer.
 
@@ -61,6 +74,9 @@ proved, for as long as README.md says so.
 - An input can't be `inf` or `nan`. A comment after a result, a byte-order mark and a carriage
   return that no newline follows each make a bad line. A comment needn't be UTF-8.
 - `--mode` doesn't choose the search's boundaries, which are `any` unless `--rounding` is given.
-  `--rounding` and `--exhaustive` are a search's options, and don't change how results are judged.
+  `--rounding`, `--exhaustive` and `--limit` are a search's options, and don't change how results
+  are judged.
+- `--limit` counts the list's near misses, whether or not they have results. An exact answer or a
+  tie can be missing whatever the limit. The search doesn't look for one near miss too many.
 - Nothing is printed until the whole file has been read. Missing near misses are then printed as
   they're found, and missing exact answers and ties at the end.
