@@ -62,12 +62,12 @@ pub fn Examiner.examine(self, job: Job) -> Outcome {
 fn Examiner.examine_whole(self, job: Job) -> Findings? {
   claim if result is some(findings) { findings.are_for(job.span.first, job.span.last + 1) }
   claim before Examiner.skip(_, skipped) {
-    skipped == job.span and (job.task is :out_of_range | :clear or @is_flat(skipped))
+    skipped == job.span and (job.task is :out_of_range | :clear | :unwanted or @is_flat(skipped))
   }
 
   match job.task {
     :out_of_range => Findings { ..@skip(job.span), out_of_range: job.span.size() }
-    :clear => @skip(job.span)
+    :clear | :unwanted => @skip(job.span)
     :filter(ulp_exponent, block_size) if job.span.size() > few_inputs =>
       @filter(job.span, ulp_exponent, block_size)
     :evaluate | :filter(_, _) => @evaluate_each(job.span)

@@ -82,11 +82,18 @@ fn print_cases(wanted: Search) {
   if range.size() <= inputs_for_one_core { cores.at_most(1) }
   empty = Report.new(query, range)
   io.write_stdout(empty.opening())
-  report = search.fold(query, method, range, empty, (edit so_far, findings) => {
-    so_far.add(findings)
-    lines = findings.near_misses.bytes()
-    if not lines.is_empty() { io.write_stdout(lines) }
-  })
+  report = search.fold(
+    query,
+    method,
+    range,
+    empty,
+    _ => true,
+    (edit so_far, findings) => {
+      so_far.add(findings)
+      lines = findings.near_misses.bytes()
+      if not lines.is_empty() { io.write_stdout(lines) }
+    },
+  )
 
   io.write_stdout(report.closing())
   io.print_error("hardround: {report.summary()}")
@@ -106,10 +113,17 @@ fn read_results(judge: Judge, file: Path?, keeps_inputs: Bool) -> Verdict {
 // Returns how many inputs are missing.
 fn print_missing(verdict: Verdict, wanted: Search) -> Size {
   query = Query { ..wanted.query, detail: :inputs }
-  all = search.fold(query, wanted.method, wanted.range, Missing.new(), (edit so_far, findings) => {
-    near_misses = so_far.add(verdict, findings)
-    if not near_misses.is_empty() { io.write_stdout(missing.lines(query.format, near_misses)) }
-  })
+  all = search.fold(
+    query,
+    wanted.method,
+    wanted.range,
+    Missing.new(),
+    _ => true,
+    (edit so_far, findings) => {
+      near_misses = so_far.add(verdict, findings)
+      if not near_misses.is_empty() { io.write_stdout(missing.lines(query.format, near_misses)) }
+    },
+  )
 
   io.write_stdout(all.closing(query.format))
   all.count

@@ -20,6 +20,7 @@ pub type Method = filtered | exhaustive
 pub type Task =
   | out_of_range  // Every answer is undefined, overflows or vanishes.
   | clear         // No answer is near a boundary.
+  | unwanted      // Every answer is in range, and no more near misses are wanted.
   | evaluate
   | filter(ulp_exponent: Int, block_size: Int)  // Inputs and boundaries are evenly spaced.
 
@@ -33,6 +34,7 @@ spec fn is_sound(query: Query, job: Job) -> Bool {
     :out_of_range => first is not :finite(_) and last == first
     :clear =>
       first is :finite(low) and last is :finite(high) and query.lists_nothing_between(low, high)
+    :unwanted => first is :finite(_) and last is :finite(_)
     :evaluate => true
     :filter(ulp_exponent, _) => any run: Span {
       job.span.is_part_of(run) and is_even(query, run, ulp_exponent)
@@ -63,6 +65,7 @@ pub type Planner {
   run: EvenRun? = none,
   // This is lowered when a job has too many cases, and then slowly rises again.
   max_job_size: Int = Int.max_value(),
+  pub readonly is_hunting: Bool = true,
 }
   claim if @run is some(run) { is_even(@query, run.span, run.ulp_exponent) }
 
@@ -79,6 +82,9 @@ pub fn Planner.new(query: Query, method: Method, range: Span) -> Planner {
 pub fn Planner.go_back(edit self, rest: Span, max_job_size: Int) {
   (@rest, @run, @max_job_size) = (rest, none, max_job_size)
 }
+
+// From now on, plans only to find exact answers and ties, and to count what's out of range.
+pub fn Planner.stop_hunting(edit self) { @is_hunting = false }
 
 // Returns none at the end of the range.
 pub fn Planner.next(edit self) -> Job? {
@@ -107,7 +113,9 @@ spec fn Planner.spares_exact_answers(self, job: Job) -> Bool {
 fn Planner.first_job(edit self, rest: Span) -> Job {
   claim result.span.is_prefix_of(rest), is_sound(@query, result), @spares_exact_answers(result)
 
-  if @method is :exhaustive or rest.size() <= few_inputs { return evaluation(rest) }
+  if (@method is :exhaustive and @is_hunting) or rest.size() <= few_inputs {
+    return evaluation(rest)
+  }
 
   // An exact answer is listed even where floats aren't boundaries, so no filter may see one.
   span = @before_exact_answer(rest) else return evaluation(rest.prefix(1))
@@ -117,6 +125,13 @@ fn Planner.first_job(edit self, rest: Span) -> Job {
     return Job {
       span: span.prefix_while(last => @query.answer(last) == first),
       task: :out_of_range,
+    }
+  }
+
+  if not @is_hunting {
+    return Job {
+      span: span.prefix_while(last => @query.answer(last) is :finite(_)),
+      task: :unwanted,
     }
   }
 

@@ -31,15 +31,18 @@ spec fn follow_one_another(parts: [(Int, Int)], first: Int, end: Int) -> Bool {
     }
 }
 
-// An earlier job had too many cases to finish, so the jobs that were planned after it can't be
-// used.
-data OutOfTurn<S> { progress: Progress<S> }
+// The jobs that were planned ahead can't be used, since an earlier one had too many cases to
+// finish, or found the last near miss that's wanted.
+data Replan<S> { progress: Progress<S> }
 
+// Once `wants_more` is false, near misses are no longer hunted for, though a few may still turn up.
+// The rest of the range's exact answers, ties and inputs that are out of range are all passed on.
 pub fn fold<S: Owned + Copy, E: Copy>(
   query: Query,
   method: Method,
   range: Span,
   take initial: S,
+  wants_more: concurrent fn(S) -> Bool,
   add: concurrent fn(edit S, Findings) fails E,
 ) -> S fails E {
   examiner = Examiner { query, method }
@@ -47,6 +50,8 @@ pub fn fold<S: Owned + Copy, E: Copy>(
   var planner = Planner.new(query, method, range)
   while progress.rest() is some(rest) {
     planner.go_back(rest, progress.job_size)
+    if not wants_more(progress.total) { planner.stop_hunting() }
+    is_hunting = planner.is_hunting
     (after, _) = cores.fold_stream(
       copy planner,
       Planner.next,
@@ -54,10 +59,11 @@ pub fn fold<S: Owned + Copy, E: Copy>(
       progress,
       job => examiner.examine(job),
       (edit so_far, take outcome) => {
-        if not so_far.is_next(outcome.findings) { fail OutOfTurn { progress: so_far } }
+        if not so_far.is_next(outcome.findings) { fail Replan { progress: so_far } }
         so_far.pass_on(outcome, add)
+        if is_hunting and not wants_more(so_far.total) { fail Replan { progress: so_far } }
       },
-    ) catch OutOfTurn(stopped) {
+    ) catch Replan(stopped) {
       progress = stopped.progress
       continue
     }

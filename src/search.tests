@@ -2,6 +2,7 @@ import random
 import ./cases { Case, Query, Rounding }
 import ./formats { Format, binary64 }
 import ./functions { Function }
+import ./planner { cases_per_job }
 import ./taylor { input_below }
 
 // All that a search finds.
@@ -13,14 +14,21 @@ data Found {
   out_of_range: i128 = 0,
 }
 
-fn run(query: Query, range: Span, method: Method) -> Found {
-  fold(query, method, range, Found {}, (edit all, findings) => {
-    for line in findings.near_misses.bytes().utf8_lossy().lines() { all.near_misses.push(line) }
-    all.exact_answers.extend(findings.exact_answers)
-    all.ties.extend(findings.ties)
-    all.evaluated += findings.evaluated
-    all.out_of_range += findings.out_of_range
-  })
+fn run(query: Query, range: Span, method: Method, wanted: Int = Int.max_value()) -> Found {
+  fold(
+    query,
+    method,
+    range,
+    Found {},
+    all => all.near_misses.size < wanted,
+    (edit all, findings) => {
+      for line in findings.near_misses.bytes().utf8_lossy().lines() { all.near_misses.push(line) }
+      all.exact_answers.extend(findings.exact_answers)
+      all.ties.extend(findings.ties)
+      all.evaluated += findings.evaluated
+      all.out_of_range += findings.out_of_range
+    },
+  )
 }
 
 test "every input is visited once, in order" {
@@ -40,10 +48,17 @@ fn expect_same_as_exhaustive(query: Query, range: Span) {
 // A search that keeps only inputs has those of these lines, and writes none of its own.
 fn expect_inputs_of(lines: [Text], query: Query, range: Span) {
   bare = Query { ..query, detail: :inputs }
-  inputs = fold(bare, :filtered, range, List<Int>(), (edit all, findings) => {
-    expect findings.near_misses.bytes().is_empty()
-    all.extend(findings.near_misses.kept_inputs())
-  })
+  inputs = fold(
+    bare,
+    :filtered,
+    range,
+    List<Int>(),
+    _ => true,
+    (edit all, findings) => {
+      expect findings.near_misses.bytes().is_empty()
+      all.extend(findings.near_misses.kept_inputs())
+    },
+  )
 
   expect inputs.size == lines.size
   for i, input in inputs {
@@ -162,4 +177,32 @@ test "a search goes on when the job that's cut short is its last" {
   crossing = binary64(F64(3).ldexp(-31).log1p())
   query = Query { function: :exp, format: :binary64, rounding: :any, min_bits: 17 }
   expect_same_as_exhaustive(query, Span { first: crossing - 17_000, last: crossing })
+}
+
+test "a search that stops hunting still has every exact answer, tie and input out of range" {
+  format = each(Format.binary16, :bfloat16)
+  query = Query { function: each(Function.all), format, rounding: each(Rounding.all), min_bits: 6 }
+  range = Span { first: 1 - format.infinity(), last: format.infinity() - 1 }
+  whole = run(query, range, :filtered)
+  for wanted in [0, 1, 100] {
+    found = run(query, range, :filtered, wanted)
+    expect found.near_misses[..wanted] == whole.near_misses[..wanted]
+    expect found.exact_answers == whole.exact_answers and found.ties == whole.ties
+    expect found.out_of_range == whole.out_of_range and found.evaluated < whole.evaluated
+  }
+}
+
+test "either method gets through 2^63 inputs at once, when no more near misses are wanted" {
+  query = Query { function: :exp2, format: :binary64, rounding: :any, min_bits: 8 }
+
+  // The range starts among near misses, so that an exhaustive search soon has one.
+  range = Span { first: binary64(-1075.0) - 20_000, last: binary64(1e300) }
+  found = run(query, range, each(Method.all), wanted: 1)
+  expect found.exact_answers.map(case => case.input)
+    == List.filled_by(2098, i => binary64(F64(i - 1074)))
+  expect found.ties.map(case => case.input) == [binary64(-1075.0)]
+  expect found.out_of_range == range.last - binary64(1024.0) + 1
+
+  // Besides those 2,099 inputs, only the first job's were evaluated.
+  expect not found.near_misses.is_empty() and found.evaluated - 2099 < 3 * cases_per_job
 }
