@@ -47,7 +47,7 @@ pub type Listing {
   template: Template = Template { keys: (no_key, no_key) },
   buffer: List<u8> = [],
   size: Size = 0,
-  pub readonly line_count: Int = 0,
+  pub readonly count: Int = 0,
   // The inputs that have been added. Keeping them beside the lines would slow a long list down.
   pub readonly inputs: ProofOnly<List<Int>> = proof_only([]),
   kept: List<Int> = [],
@@ -68,6 +68,15 @@ pub fn Listing.new(format: Format, detail: Detail = :lines) -> Listing {
 
 pub fn Listing.bytes(self) -> [u8] { @buffer[..@size] }
 
+pub fn Listing.first_lines(self, count: Size) -> [u8] {
+  require @detail is :lines, count <= @count
+
+  if count == @count { return @bytes() }
+  var end = 0
+  for _ in 0..count { end += @bytes()[end..].find_or_end('\n') + 1 }
+  @bytes()[..end]
+}
+
 pub fn Listing.kept_inputs(self) -> [Int] {
   require @detail is :inputs
   claim result == @inputs
@@ -84,7 +93,7 @@ pub fn Listing.append(edit self, later: Listing) {
   @buffer.truncate(@size)
   @buffer.extend(later.bytes())
   @size = @buffer.size
-  @line_count += later.line_count
+  @count += later.count
 }
 
 // Makes room for this many more lines of the usual length.
@@ -98,8 +107,9 @@ pub inline fn Listing.add(edit self, miss: NearMiss) {
   claim @inputs == old @inputs + [miss.input]
 
   @inputs = proof_only(@inputs + [miss.input])
+  @count += 1
   if @detail is :inputs { return @kept.push(miss.input) }
-  if @buffer.size - @size < line_room { @make_room(1 + @line_count / 2) }
+  if @buffer.size - @size < line_room { @make_room(1 + @count / 2) }
   (down, up) = (miss.down, miss.down + 1)
   is_like_last = (@key(miss.input) == @template.keys.0)
     & (@key(down) == @template.keys.1)
@@ -155,7 +165,6 @@ inline fn Listing.finish_line(edit self, miss: NearMiss) {
   at = @size + @template.size
   @buffer[at..at + ending_room].copy_from(ending.bytes)
   @size = at + ending.size
-  @line_count += 1
 }
 
 // Returns up to eight digits, with the first in the lowest byte.

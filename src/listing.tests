@@ -40,5 +40,9 @@ test "it writes the plain version's lines" (format: Format, seed: u64) {
     expected.add(plain_line(format, input, answer, boundary, extra_bits))
   }
 
-  expect listing.bytes().utf8() == expected and listing.line_count == 20
+  expect listing.bytes().utf8() == expected and listing.count == 20
+  for count in 0..=20 {
+    expect listing.first_lines(count).utf8()
+      == expected.lines()[..count].map(line => "{line}\n").join("")
+  }
 }

@@ -10,6 +10,7 @@ import ./judge { Judge, Mode }
 import ./literal
 import ./missing { Missing }
 import ./planner { Method }
+import ./quota { Limit }
 import ./report { Report }
 import ./results { BadLine }
 import ./search
@@ -31,6 +32,7 @@ data Options {
   to: Text?,               // the highest input to search
   bits: MinBits?,          // list answers that need at least N extra bits
   rounding: Rounding?,     // whose boundaries count, by default any
+  limit: Limit?,           // list only the first N near misses
   exhaustive: Bool,        // skip nothing, and check each input individually
   judge: cli.FileOrDash?,  // judge the lines of inputs and results in FILE
   mode: Mode?,             // how the judged routine should round, by default nearest
@@ -43,6 +45,7 @@ Options is cli.Cli {
   to as "--to X",
   bits as "--bits N",
   rounding as "--rounding",
+  limit as "--limit N",
   judge as "--judge FILE",
   mode as "--mode"
 }
@@ -57,7 +60,7 @@ table UsageError | message: LogLine {
   mode_alone     | "--mode needs --judge"
 }
 
-data Search { query: Query, range: Span, method: Method }
+data Search { query: Query, range: Span, method: Method, limit: Limit? }
 
 fn Options.has_search(self) -> Bool {
   (@from, @to, @bits, @rounding, @exhaustive) != (none, none, none, none, false)
@@ -74,26 +77,19 @@ fn Options.search(self) -> Search {
     query: Query { function: @function, format: @format, rounding: @rounding else :any, min_bits },
     range: Span { first: from.up, last: to.down },
     method: if @exhaustive { :exhaustive } else { :filtered },
+    limit: @limit,
   }
 }
 
 fn print_cases(wanted: Search) {
-  Search { query, range, method } = wanted
+  Search { query, range, method, limit } = wanted
   if range.size() <= inputs_for_one_core { cores.at_most(1) }
-  empty = Report.new(query, range)
+  empty = Report.new(query, range, limit)
   io.write_stdout(empty.opening())
-  report = search.fold(
-    query,
-    method,
-    range,
-    empty,
-    _ => true,
-    (edit so_far, findings) => {
-      so_far.add(findings)
-      lines = findings.near_misses.bytes()
-      if not lines.is_empty() { io.write_stdout(lines) }
-    },
-  )
+  report = search.fold(query, method, range, empty, Report.wants_more, (edit so_far, findings) => {
+    lines = findings.near_misses.first_lines(so_far.add(findings))
+    if not lines.is_empty() { io.write_stdout(lines) }
+  })
 
   io.write_stdout(report.closing())
   io.print_error("hardround: {report.summary()}")

@@ -54,6 +54,84 @@ test "the range's ends are rounded inward" with scenarios {
   })
 }
 
+test "a limit ends a list of trillions, and says that there were more" with scenarios {
+  with_tool(() => {
+    result = run_command("exp --from 1 --to 2 --bits 12 --limit 3{each("", " --exhaustive")}")
+    expect result.exit_code == 0 and result.stderr.contains("near misses 3,")
+    expect result.stderr.contains("inputs 4503599627370497, out of range 0,")
+    expect result.stdout == """
+      # exp in binary64, from 0x1.0000000000000p+0 to 0x1.0000000000000p+1, any rounding, at least 12 extra bits
+      # Near misses: input nearest down up extra_bits boundary
+      near 0x1.000000000007bp+0 0x1.5bf0a8b145810p+1 0x1.5bf0a8b145810p+1 0x1.5bf0a8b145811p+1 13 midpoint
+      near 0x1.000000000024cp+0 0x1.5bf0a8b145a89p+1 0x1.5bf0a8b145a88p+1 0x1.5bf0a8b145a89p+1 12 midpoint
+      near 0x1.0000000000464p+0 0x1.5bf0a8b145d61p+1 0x1.5bf0a8b145d60p+1 0x1.5bf0a8b145d61p+1 14 float
+      # More near misses were left out
+      # Exact answers: input answer
+      # Exact ties: input nearest down up
+
+      """
+  })
+}
+
+test "a list that just fits its limit is unchanged, and one more near miss is marked"
+    with scenarios {
+  with_tool(() => {
+    command = "exp --format binary16 --from 1 --to 100 --bits 11 --rounding nearest"
+    (six, five) = (run_command("{command} --limit 6"), run_command("{command} --limit 5"))
+    expect six == run_command(command) and six == run_command("{command} --limit {Int.max_value()}")
+    expect six.exit_code == 0 and six.stderr.contains("near misses 6,")
+    expect six.stdout == """
+      # exp in binary16, from 0x1.000p+0 to 0x1.900p+6, nearest rounding, at least 11 extra bits
+      # Near misses: input nearest down up extra_bits boundary
+      near 0x1.904p+0 0x1.31cp+2 0x1.318p+2 0x1.31cp+2 11 midpoint
+      near 0x1.c0cp+0 0x1.718p+2 0x1.714p+2 0x1.718p+2 11 midpoint
+      near 0x1.e14p+0 0x1.a38p+2 0x1.a34p+2 0x1.a38p+2 11 midpoint
+      near 0x1.50cp+2 0x1.81cp+7 0x1.818p+7 0x1.81cp+7 11 midpoint
+      near 0x1.d60p+2 0x1.82cp+10 0x1.828p+10 0x1.82cp+10 11 midpoint
+      near 0x1.5f0p+3 0x1.c58p+15 0x1.c54p+15 0x1.c58p+15 12 midpoint
+      # Exact answers: input answer
+      # Exact ties: input nearest down up
+
+      """
+    expect five.exit_code == 0 and five.stderr.contains("inputs 6721, out of range 3253,")
+    sixth = "near 0x1.5f0p+3 0x1.c58p+15 0x1.c54p+15 0x1.c58p+15 12 midpoint"
+    expect five.stdout == six.stdout.replace(sixth, "# More near misses were left out")
+  })
+}
+
+test "an exhaustive search has a limit too" with scenarios {
+  with_tool(() => {
+    search = "log --format binary16 --from 1 --to 1000 --bits 10 --rounding directed"
+    result = run_command("{search} --limit 2 --exhaustive")
+    expect result.exit_code == 0 and result.stderr.contains("near misses 2,")
+    expect result.stdout == """
+      # log in binary16, from 0x1.000p+0 to 0x1.f40p+9, directed rounding, at least 10 extra bits
+      # Near misses: input nearest down up extra_bits boundary
+      near 0x1.004p+0 0x1.ffcp-11 0x1.ffcp-11 0x1.000p-10 11 float
+      near 0x1.b94p+0 0x1.16cp-1 0x1.16cp-1 0x1.170p-1 10 float
+      # More near misses were left out
+      # Exact answers: input answer
+      exact 0x1.000p+0 0x0p+0
+      # Exact ties: input nearest down up
+
+      """
+  })
+}
+
+test "exact answers and ties beyond the limit are still listed" with scenarios {
+  with_tool(() => {
+    result = run_command("exp10 --from 21.5 --to 1e9 --bits 3 --limit 1{each("", " --exhaustive")}")
+    expect result.stderr.ends_with("near misses 1, exact answers 1, exact ties 1\n")
+    expect result.stdout.lines()[3..] == [
+      "# More near misses were left out",
+      "# Exact answers: input answer",
+      "exact 0x1.6000000000000p+4 0x1.0f0cf064dd592p+73",
+      "# Exact ties: input nearest down up",
+      "tie 0x1.7000000000000p+4 0x1.52d02c7e14af6p+76 0x1.52d02c7e14af6p+76 0x1.52d02c7e14af7p+76",
+    ]
+  })
+}
+
 fn refusal(message: Str) -> CommandResult {
   CommandResult { exit_code: 2, stderr: "hardround: {message} (see --help)\n" }
 }
@@ -74,6 +152,17 @@ test "a bad command line is refused" with scenarios {
     expect run_command("exp --from 1 --to 2") == refusal("--bits is needed")
     expect run_command("exp --from 1 --to 1 --bits 9 --mode nearest")
       == refusal("--mode needs --judge")
+  })
+}
+
+test "a limit is read as --bits is" with scenarios {
+  with_tool(() => {
+    command = "exp --from 1 --to 2"
+    expect run_command("{command} --bits 12 --limit 0") == refusal("--limit must be at least 1")
+    bad = each("-1", "1.5", "1e3", "0x10", "many", "9223372036854775808")
+    for_bits = run_command("{command} --bits {bad}")
+    expect run_command("{command} --bits 12 --limit {bad}")
+      == CommandResult { exit_code: 2, stderr: for_bits.stderr.replace("--bits", "--limit") }
   })
 }
 

@@ -3,19 +3,22 @@
 import ./cases { Case, Query }
 import ./findings { Findings }
 import ./formats { Format }
+import ./quota { Limit, Quota }
 import ./span { Span }
 
 pub type Report {
   query: Query,
   range: Span,
-  near_count: Int = 0,
+  quota: Quota,
   exact: List<Case> = [],
   ties: List<Case> = [],
   evaluated: Int = 0,
   out_of_range: i128 = 0,
 }
 
-pub fn Report.new(query: Query, range: Span) -> Report { Report { query, range } }
+pub fn Report.new(query: Query, range: Span, limit: Limit?) -> Report {
+  Report { query, range, quota: Quota.new(limit) }
+}
 
 pub fn Report.opening(self) -> Text {
   format = @query.format
@@ -26,18 +29,23 @@ pub fn Report.opening(self) -> Text {
     + "# Near misses: input nearest down up extra_bits boundary\n"
 }
 
-// Keeps all but the near misses' lines, which the caller writes.
-pub fn Report.add(edit self, findings: Findings) {
-  @near_count += findings.near_misses.line_count
+// It takes one near miss beyond the limit to know that there were more.
+pub fn Report.wants_more(self) -> Bool { not @quota.has_left_out }
+
+// Keeps all but the near misses' lines, and returns how many of those the caller is to write.
+pub fn Report.add(edit self, findings: Findings) -> Size {
   @exact.extend(findings.exact_answers)
   @ties.extend(findings.ties)
   @evaluated += findings.evaluated
   @out_of_range += findings.out_of_range
+  @quota.admit(findings.near_misses)
 }
 
 pub fn Report.closing(self) -> Text {
   format = @query.format
-  var lines = "# Exact answers: input answer\n"
+  var lines = ""
+  if @quota.has_left_out { lines.add("# More near misses were left out\n") }
+  lines.add("# Exact answers: input answer\n")
   for case in @exact {
     lines.add("exact {format.hex(case.input)} {format.hex(case.answer.nearest())}\n")
   }
@@ -49,7 +57,7 @@ pub fn Report.closing(self) -> Text {
 
 pub fn Report.summary(self) -> Text {
   "inputs {@range.size()}, out of range {@out_of_range}, evaluated {@evaluated}, "
-    + "near misses {@near_count}, exact answers {@exact.size}, exact ties {@ties.size}"
+    + "near misses {@quota.listed_count}, exact answers {@exact.size}, exact ties {@ties.size}"
 }
 
 fn roundings(format: Format, case: Case) -> Text {
