@@ -63,7 +63,7 @@ table UsageError | message: LogLine {
 data Search { query: Query, range: Span, method: Method, limit: Limit? }
 
 fn Options.has_search(self) -> Bool {
-  (@from, @to, @bits, @rounding, @exhaustive) != (none, none, none, none, false)
+  (@from, @to, @bits, @rounding, @limit, @exhaustive) != (none, none, none, none, none, false)
 }
 
 fn Options.search(self) -> Search {
@@ -113,8 +113,8 @@ fn print_missing(verdict: Verdict, wanted: Search) -> Size {
     query,
     wanted.method,
     wanted.range,
-    Missing.new(),
-    _ => true,
+    Missing.new(wanted.limit),
+    Missing.wants_more,
     (edit so_far, findings) => {
       near_misses = so_far.add(verdict, findings)
       if not near_misses.is_empty() { io.write_stdout(missing.lines(query.format, near_misses)) }

@@ -400,7 +400,7 @@ test "a wrong result outside the list fails a file that lacks nothing" with scen
 test "part of a search, or a bad one, is refused before anything is judged" with scenarios {
   with_tool(() => {
     expect run_command(
-      "exp --judge - {each("--rounding any", "--exhaustive", "--to 1", "--bits 9")}",
+      "exp --judge - {each("--rounding any", "--exhaustive", "--to 1", "--bits 9", "--limit 5")}",
       "0 2",
     ) == refusal("--from is needed")
     expect run_command("exp --judge - --from 1", "0 2") == refusal("--to is needed")
@@ -414,5 +414,49 @@ test "a file with no results is refused with a search too" with scenarios {
   with_tool(() => {
     expect run_command(small_search, "# Nothing ran.\n")
       == CommandResult { exit_code: 2, stderr: "hardround: the file has no results\n" }
+  })
+}
+
+const log2_search = "log2 --format binary16 --from 4.5 --to 7.5 --bits 8 --rounding nearest"
+
+test "the options that made a limited list pass its results" with scenarios {
+  with_tool(() => {
+    write_file("results.txt", "0x1.2f0p+2 0x1.1f4p+1\n0x1.47cp+2 0x1.2dcp+1\n")
+    expect run_command("{log2_search} --limit 2 --judge results.txt")
+      == CommandResult { exit_code: 0, stderr: "hardround: results 2, wrong 0, missing 0\n" }
+  })
+}
+
+test "a result beyond the limit is judged, but doesn't stand in for a listed one" with scenarios {
+  with_tool(() => {
+    write_file(
+      "results.txt",
+      "0x1.2f0p+2 0x1.1f4p+1\n0x1.5dcp+2 0x1.398p+1\n0x1.6c4p+2 0x1.414p+1\n",
+    )
+    expect run_command("{log2_search} --limit 3 --judge results.txt") == CommandResult {
+      exit_code: 3,
+      stdout: "wrong 0x1.6c4p+2 0x1.414p+1 0x1.410p+1 1 9\nmissing 0x1.47cp+2\n",
+      stderr: "hardround: results 3, wrong 1, missing 1\n",
+    }
+  })
+}
+
+test "exact answers and ties beyond the limit can still be missing" with scenarios {
+  with_tool(() => {
+    search = "exp10 --from 21.5 --to 1e9 --bits 1 --limit 1{each("", " --exhaustive")}"
+    expect run_command("{search} --judge -", "0 1").stdout == """
+      missing 0x1.5800000000000p+4
+      missing 0x1.6000000000000p+4
+      missing 0x1.7000000000000p+4
+
+      """
+  })
+}
+
+// The range begins at a near miss, and the next is trillions of inputs away.
+test "judging doesn't hunt for one near miss beyond the limit" with scenarios {
+  with_tool(() => {
+    search = "exp --from 0x1.001e6892695eep+0 --to 2 --bits 46 --exhaustive --limit 1"
+    expect run_command("{search} --judge -", "0 1").stdout == "missing 0x1.001e6892695eep+0\n"
   })
 }

@@ -11,6 +11,15 @@ pub type Quota {
 
 pub fn Quota.new(limit: Limit?) -> Quota { Quota { limit } }
 
+// Those of the next near misses that are within the limit.
+pub spec fn Quota.share_of(self, inputs: [Int]) -> [Int] {
+  if @limit is some(limit) and 0 <= limit - @listed_count < inputs.size {
+    inputs[..limit - @listed_count]
+  } else {
+    inputs
+  }
+}
+
 // Takes the next near misses, and returns how many of them are listed, from the first on.
 pub fn Quota.admit(edit self, near_misses: Listing) -> Size {
   count = if @limit is some(limit) {
@@ -23,3 +32,5 @@ pub fn Quota.admit(edit self, near_misses: Listing) -> Size {
   if count < near_misses.count { @has_left_out = true }
   count
 }
+
+pub fn Quota.has_room(self) -> Bool { @listed_count != @limit }
