@@ -70,6 +70,31 @@ same_as_sieve 3398405133 exp --from 0x1p-4 --to 0x1.1p-4 --bits 44
 same_as_sieve 3972537868 exp10 --from 2 --to 0x1.001p1 --bits 27
 same_as_sieve 875962180 log10 --from 0 --to 0x1p-1038 --bits 30
 
+# limited LIMIT OUT_OF_RANGE EXACT_ANSWERS TIES ARGUMENT...
+limited() {
+  limit=$1 counts="out of range $2, .*, near misses $1, exact answers $3, exact ties $4"
+  shift 4
+  "$PROGRAM" "$@" 2> /dev/null | head -n $((limit + 2)) > expected
+  echo '# More near misses were left out' >> expected
+  timeout 10 "$PROGRAM" "$@" --limit "$limit" > found 2> message
+  head -n $((limit + 3)) found | cmp - expected
+  grep -q "$counts\$" message
+}
+
+# These lists have trillions of near misses, and with a limit each ends in well under a second.
+limited 1000 0 0 0 exp --from 1 --to 2 --bits 12
+limited 1000 0 0 0 exp --from 1 --to 2 --bits 12 --exhaustive
+limited 1000000 0 0 0 exp --from 1 --to 2 --bits 12
+limited 1000 0 1 0 exp --from -1 --to 1 --bits 12
+
+# Here the limit is passed among jobs that are cut short.
+limited 20000 0 0 0 exp --from 0x1.7fffffep-30 --to 1 --bits 17
+
+# The floats from 2^10 up overflow exp2, and those up to zero have no logarithm.
+limited 1000 $((1014 << 52)) 2024 0 exp2 --from -1000 --to 1e999 --bits 12
+limited 1000 $((2047 << 52)) 2098 0 log2 --from -1e999 --to 1e999 --bits 12
+limited 1000 0 23 1 exp10 --from -300 --to 300 --bits 12 --rounding nearest
+
 # A reader that stops early gets the same exit code as a full disk.
 { "$PROGRAM" exp --from 1 --to 2 --bits 10 2> message || echo $? > code; } | head -n 9 > found
 test "$(cat code)" = 1

@@ -7,6 +7,7 @@ and rounds them with exact fractions.
 import math
 import os
 import random
+import re
 import struct
 import subprocess
 from decimal import Decimal, getcontext
@@ -82,10 +83,10 @@ def check(function, format, rounding, min_bits, first, last):
     command = [os.environ["PROGRAM"], function, "--format", format, "--rounding", rounding]
     command += ["--bits", str(min_bits)]
     command += ["--from", decode(format, first).hex(), "--to", decode(format, last).hex()]
-    output = subprocess.run(command, check=True, capture_output=True, text=True).stdout
+    ran = subprocess.run(command, check=True, capture_output=True, text=True)
     found = [
         [float.fromhex(word) if "0x" in word or word == "inf" else word for word in line.split()]
-        for line in output.splitlines()
+        for line in ran.stdout.splitlines()
         if not line.startswith("#")
     ]
 
@@ -95,6 +96,26 @@ def check(function, format, rounding, min_bits, first, last):
     assert expected, f"nothing to compare: {command}"
     for found_row, row in zip(found + [None], expected + [None]):
         assert found_row == row, f"{command}: found {found_row}, expected {row}"
+    check_limits(command, ran)
+
+
+def check_limits(command, whole):
+    """A limited list is the whole one, which has been checked, less its later near misses."""
+    lines = whole.stdout.splitlines()
+    count = sum(line.startswith("near") for line in lines)
+    for limit in {n for n in (1, count // 2, count - 1, count, count + 1) if n >= 1}:
+        marker = ["# More near misses were left out"] if limit < count else []
+        expected = lines[: 2 + min(limit, count)] + marker + lines[2 + count :]
+        summary = whole.stderr.replace(f"near misses {count},", f"near misses {min(limit, count)},")
+        for method in ([], ["--exhaustive"]):
+            limited = command + ["--limit", str(limit)] + method
+            ran = subprocess.run(limited, check=True, capture_output=True, text=True)
+            assert ran.stdout.splitlines() == expected, limited
+            assert without_work(ran.stderr) == without_work(summary), limited
+
+
+def without_work(summary):
+    return re.sub(r"evaluated \d+", "evaluated", summary)
 
 
 def check_around(function, rounding, min_bits, x, formats=("binary32", "binary64"), radius=1500):
@@ -140,7 +161,7 @@ def expected_mistake(function, format, mode, x, result, right):
     return ["wrong", (x + 0.0).hex(), result.hex(), right.hex(), off, hardness]
 
 
-def check_verdict(function, format, mode, rng):
+def check_verdict(function, format, mode, rng, limit=None):
     """Judges a faulty routine on part of a search's range, and on inputs from all over."""
     infinity = encode(format, math.inf)
     first = encode(format, rng.choice([-25.0, 1.0, 4.0, 23.0])) - 40
@@ -170,13 +191,15 @@ def check_verdict(function, format, mode, rng):
 
     wrong = len(expected)
     rounding = rng.choice(["any", "nearest", "directed"])
-    rows = [expected_row(function, format, rounding, 3, x) for x in searched if x not in inputs]
+    rows = [expected_row(function, format, rounding, 3, x) for x in searched]
     for kind in ("near", "exact", "tie"):
-        expected += [["missing", row[1].hex()] for row in rows if row and row[0] == kind]
+        listed = [row[1] for row in rows if row and row[0] == kind]
+        listed = listed[:limit] if kind == "near" else listed
+        expected += [["missing", x.hex()] for x in listed if x not in inputs]
 
     command = [os.environ["PROGRAM"], function, "--judge", "-", "--format", format, "--mode", mode]
     command += ["--from", searched[0].hex(), "--to", searched[-1].hex()]
-    command += ["--bits", "3", "--rounding", rounding]
+    command += ["--bits", "3", "--rounding", rounding] + (["--limit", str(limit)] if limit else [])
     ran = subprocess.run(command, input="\n".join(lines), capture_output=True, text=True)
     found = [
         [float.fromhex(word).hex() if "0x" in word else word for word in line.split()]
@@ -217,3 +240,8 @@ for function in ["exp", "exp2", "exp10", "log", "log2", "log10"]:
     for format in FORMATS:
         for mode in ["nearest", "down", "up", "zero"]:
             check_verdict(function, format, mode, rng)
+
+for function in ["exp", "exp2", "exp10", "log", "log2", "log10"]:
+    for format in FORMATS:
+        for limit in [1, 10, 30]:
+            check_verdict(function, format, "nearest", rng, limit)
