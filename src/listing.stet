@@ -52,7 +52,7 @@ pub type Listing {
   pub readonly inputs: ProofOnly<List<Int>> = proof_only([]),
   kept: List<Int> = [],
 }
-  claim if @detail is :inputs { @kept == @inputs }
+  claim @count == @inputs.size, if @detail is :inputs { @kept == @inputs }
 
 pub fn Listing.new(format: Format, detail: Detail = :lines) -> Listing {
   claim result.inputs.is_empty()

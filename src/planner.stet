@@ -99,6 +99,8 @@ pub fn Planner.next(edit self) -> Job? {
   }
 
   claim if result is some(job) { is_sound(@query, job) and @spares_exact_answers(job) }
+  claim @is_hunting == old @is_hunting,
+    if result is some(job) and job.task is :unwanted { not @is_hunting }
 
   rest = try @rest
   job = @first_job(rest)
@@ -112,6 +114,7 @@ spec fn Planner.spares_exact_answers(self, job: Job) -> Bool {
 
 fn Planner.first_job(edit self, rest: Span) -> Job {
   claim result.span.is_prefix_of(rest), is_sound(@query, result), @spares_exact_answers(result)
+  claim if result.task is :unwanted { not @is_hunting }
 
   if (@method is :exhaustive and @is_hunting) or rest.size() <= few_inputs {
     return evaluation(rest)
@@ -158,7 +161,7 @@ fn evaluation(rest: Span) -> Job { Job { span: rest.prefix(cases_per_job), task:
 
 fn Planner.filtering(edit self, span: Span, first: Answer) -> Job {
   proved require first == @query.answer(span.first)
-  claim result.span.is_prefix_of(span), is_sound(@query, result)
+  claim result.span.is_prefix_of(span), is_sound(@query, result), result.task is not :unwanted
 
   run = if @run is some(known) and known.span.has(span.first) {
     known

@@ -7,9 +7,22 @@ pub type Quota {
   pub readonly limit: Limit?,
   pub readonly listed_count: Int = 0,
   pub readonly has_left_out: Bool = false,
+  // The inputs of every near miss so far, and of those that are listed.
+  pub readonly found: ProofOnly<List<Int>> = proof_only([]),
+  pub readonly listed: ProofOnly<List<Int>> = proof_only([]),
 }
+  claim @listed_count == @listed.size, @has_left_out == (@listed.size < @found.size)
+  claim if @limit is some(limit) and limit < @found.size {
+    @listed == @found[..limit]
+  } else {
+    @listed == @found
+  }
 
-pub fn Quota.new(limit: Limit?) -> Quota { Quota { limit } }
+pub fn Quota.new(limit: Limit?) -> Quota {
+  claim result.limit == limit, result.found.is_empty()
+
+  Quota { limit }
+}
 
 // Those of the next near misses that are within the limit.
 pub spec fn Quota.share_of(self, inputs: [Int]) -> [Int] {
@@ -22,15 +35,26 @@ pub spec fn Quota.share_of(self, inputs: [Int]) -> [Int] {
 
 // Takes the next near misses, and returns how many of them are listed, from the first on.
 pub fn Quota.admit(edit self, near_misses: Listing) -> Size {
+  claim result <= near_misses.count,
+    near_misses.inputs[..result] == (old self).share_of(near_misses.inputs)
+  claim @limit == old @limit, @found == old @found + near_misses.inputs
+  claim @listed == old @listed + near_misses.inputs[..result]
+
   count = if @limit is some(limit) {
     min(near_misses.count, limit - @listed_count)
   } else {
     near_misses.count
   }
 
+  @found = proof_only(@found + near_misses.inputs)
+  @listed = proof_only(@listed + near_misses.inputs[..count])
   @listed_count += count
   if count < near_misses.count { @has_left_out = true }
   count
 }
 
-pub fn Quota.has_room(self) -> Bool { @listed_count != @limit }
+pub fn Quota.has_room(self) -> Bool {
+  claim result == not (@limit is some(limit) and @found.size >= limit)
+
+  @listed_count != @limit
+}

@@ -9,7 +9,7 @@ import ./span { Span }
 pub type Report {
   query: Query,
   range: Span,
-  quota: Quota,
+  pub readonly quota: Quota,
   exact: List<Case> = [],
   ties: List<Case> = [],
   evaluated: Int = 0,
@@ -30,10 +30,21 @@ pub fn Report.opening(self) -> Text {
 }
 
 // It takes one near miss beyond the limit to know that there were more.
-pub fn Report.wants_more(self) -> Bool { not @quota.has_left_out }
+pub fn Report.wants_more(self) -> Bool {
+  claim result == not (@quota.limit is some(limit) and @quota.found.size > limit)
+
+  not @quota.has_left_out
+}
 
 // Keeps all but the near misses' lines, and returns how many of those the caller is to write.
 pub fn Report.add(edit self, findings: Findings) -> Size {
+  claim @quota.found == old @quota.found + findings.near_misses.inputs
+  claim result <= findings.near_misses.count,
+    @quota.listed == old @quota.listed + findings.near_misses.inputs[..result]
+
+  // The limit never costs an exact answer or a tie.
+  claim @exact == old @exact + findings.exact_answers, @ties == old @ties + findings.ties
+
   @exact.extend(findings.exact_answers)
   @ties.extend(findings.ties)
   @evaluated += findings.evaluated
