@@ -84,15 +84,15 @@ fn Options.search(self) -> Search {
 fn print_cases(wanted: Search) {
   Search { query, range, method, limit } = wanted
   if range.size() <= inputs_for_one_core { cores.at_most(1) }
-  empty = Report.new(query, range, limit)
-  io.write_stdout(empty.opening())
+  empty = Report.new(query, limit)
+  io.write_stdout(empty.opening(range))
   report = search.fold(query, method, range, empty, Report.wants_more, (edit so_far, findings) => {
     lines = findings.near_misses.first_lines(so_far.add(findings))
     if not lines.is_empty() { io.write_stdout(lines) }
   })
 
   io.write_stdout(report.closing())
-  io.print_error("hardround: {report.summary()}")
+  io.print_error("hardround: {report.summary(range)}")
 }
 
 fn read_results(judge: Judge, file: Path?, keeps_inputs: Bool) -> Verdict {

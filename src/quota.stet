@@ -5,13 +5,12 @@ pub type Limit = Int where it >= 1
 
 pub type Quota {
   pub readonly limit: Limit?,
-  pub readonly listed_count: Int = 0,
-  pub readonly has_left_out: Bool = false,
+  found_count: Int = 0,
   // The inputs of every near miss so far, and of those that are listed.
   pub readonly found: ProofOnly<List<Int>> = proof_only([]),
   pub readonly listed: ProofOnly<List<Int>> = proof_only([]),
 }
-  claim @listed_count == @listed.size, @has_left_out == (@listed.size < @found.size)
+  claim @found_count == @found.size
   claim if @limit is some(limit) and limit < @found.size {
     @listed == @found[..limit]
   } else {
@@ -24,10 +23,28 @@ pub fn Quota.new(limit: Limit?) -> Quota {
   Quota { limit }
 }
 
+pub fn Quota.listed_count(self) -> Int {
+  claim result == @listed.size
+
+  if @limit is some(limit) { min(@found_count, limit) } else { @found_count }
+}
+
+pub fn Quota.has_left_out(self) -> Bool {
+  claim result == (@listed.size < @found.size)
+
+  @listed_count() < @found_count
+}
+
+pub fn Quota.has_room(self) -> Bool {
+  claim result == not (@limit is some(limit) and @found.size >= limit)
+
+  @listed_count() != @limit
+}
+
 // Those of the next near misses that are within the limit.
 pub spec fn Quota.share_of(self, inputs: [Int]) -> [Int] {
-  if @limit is some(limit) and 0 <= limit - @listed_count < inputs.size {
-    inputs[..limit - @listed_count]
+  if @limit is some(limit) and 0 <= limit - @listed.size < inputs.size {
+    inputs[..limit - @listed.size]
   } else {
     inputs
   }
@@ -41,20 +58,13 @@ pub fn Quota.admit(edit self, near_misses: Listing) -> Size {
   claim @listed == old @listed + near_misses.inputs[..result]
 
   count = if @limit is some(limit) {
-    min(near_misses.count, limit - @listed_count)
+    min(near_misses.count, limit - @listed_count())
   } else {
     near_misses.count
   }
 
   @found = proof_only(@found + near_misses.inputs)
   @listed = proof_only(@listed + near_misses.inputs[..count])
-  @listed_count += count
-  if count < near_misses.count { @has_left_out = true }
+  @found_count += near_misses.count
   count
-}
-
-pub fn Quota.has_room(self) -> Bool {
-  claim result == not (@limit is some(limit) and @found.size >= limit)
-
-  @listed_count != @limit
 }

@@ -6,9 +6,9 @@ import ./formats { Format }
 import ./quota { Limit, Quota }
 import ./span { Span }
 
+// This is kept small. It passes from core to core with each job, and some searches have very many.
 pub type Report {
   query: Query,
-  range: Span,
   pub readonly quota: Quota,
   exact: List<Case> = [],
   ties: List<Case> = [],
@@ -16,15 +16,15 @@ pub type Report {
   out_of_range: i128 = 0,
 }
 
-pub fn Report.new(query: Query, range: Span, limit: Limit?) -> Report {
-  Report { query, range, quota: Quota.new(limit) }
+pub fn Report.new(query: Query, limit: Limit?) -> Report {
+  Report { query, quota: Quota.new(limit) }
 }
 
-pub fn Report.opening(self) -> Text {
+pub fn Report.opening(self, range: Span) -> Text {
   format = @query.format
   threshold = @query.min_bits.with_noun("extra bit", "extra bits")
   "# {@query.function.name} in {format.name}, "
-    + "from {format.hex(@range.first)} to {format.hex(@range.last)}, "
+    + "from {format.hex(range.first)} to {format.hex(range.last)}, "
     + "{@query.rounding.name} rounding, at least {threshold}\n"
     + "# Near misses: input nearest down up extra_bits boundary\n"
 }
@@ -33,7 +33,7 @@ pub fn Report.opening(self) -> Text {
 pub fn Report.wants_more(self) -> Bool {
   claim result == not (@quota.limit is some(limit) and @quota.found.size > limit)
 
-  not @quota.has_left_out
+  not @quota.has_left_out()
 }
 
 // Keeps all but the near misses' lines, and returns how many of those the caller is to write.
@@ -55,7 +55,7 @@ pub fn Report.add(edit self, findings: Findings) -> Size {
 pub fn Report.closing(self) -> Text {
   format = @query.format
   var lines = ""
-  if @quota.has_left_out { lines.add("# More near misses were left out\n") }
+  if @quota.has_left_out() { lines.add("# More near misses were left out\n") }
   lines.add("# Exact answers: input answer\n")
   for case in @exact {
     lines.add("exact {format.hex(case.input)} {format.hex(case.answer.nearest())}\n")
@@ -66,9 +66,9 @@ pub fn Report.closing(self) -> Text {
   lines
 }
 
-pub fn Report.summary(self) -> Text {
-  "inputs {@range.size()}, out of range {@out_of_range}, evaluated {@evaluated}, "
-    + "near misses {@quota.listed_count}, exact answers {@exact.size}, exact ties {@ties.size}"
+pub fn Report.summary(self, range: Span) -> Text {
+  "inputs {range.size()}, out of range {@out_of_range}, evaluated {@evaluated}, "
+    + "near misses {@quota.listed_count()}, exact answers {@exact.size}, exact ties {@ties.size}"
 }
 
 fn roundings(format: Format, case: Case) -> Text {
