@@ -22,6 +22,7 @@ Build it with `stet release -o out/hardround`, and then:
 | `--bits N` | List answers that need at least N extra bits |
 | `--format` | `binary16`, `bfloat16`, `binary32` or `binary64` (the default) |
 | `--rounding` | Which boundaries count: `nearest` (midpoints between floats), `directed` (the floats themselves) or `any` (the default) |
+| `--limit N` | List only the first N near misses |
 | `--exhaustive` | Skip nothing. The list is the same, and it takes 2 µs an input on each core |
 
 A near miss has its answer rounded to nearest, down and up. It needs n extra bits if it's at least
@@ -41,6 +42,24 @@ as long. Where the function curves more for each input it's slower: exp near 700
 sixtieth as many inputs a second. A search needs under 3 MB, or up to about 25 MB for a long list,
 which comes out at tens of millions of lines a second. Where every answer needs the long series,
 as exp's do below about 2^-110, it's one or two million.
+
+## A limit on a long list
+A low `--bits` can give trillions of near misses. `--limit N` prints the first N, and adds a line if
+there were more:
+
+    $ out/hardround exp --from 1 --to 2 --bits 12 --limit 2
+    # exp in binary64, from 0x1.0000000000000p+0 to 0x1.0000000000000p+1, any rounding, at least 12 extra bits
+    # Near misses: input nearest down up extra_bits boundary
+    near 0x1.000000000007bp+0 0x1.5bf0a8b145810p+1 0x1.5bf0a8b145810p+1 0x1.5bf0a8b145811p+1 13 midpoint
+    near 0x1.000000000024cp+0 0x1.5bf0a8b145a89p+1 0x1.5bf0a8b145a88p+1 0x1.5bf0a8b145a89p+1 12 midpoint
+    # More near misses were left out
+    # Exact answers: input answer
+    # Exact ties: input nearest down up
+    hardround: inputs 4503599627370497, out of range 0, evaluated 4089, near misses 2, exact answers 0, exact ties 0
+
+The hunt ends at the first near miss that's left out, even with `--exhaustive`, so this takes a few
+milliseconds. The exact answers, the ties, `inputs` and `out of range` are still those of the whole
+range. `near misses` counts those that were printed, and the exit code is 0 either way.
 
 ## From search to verdict
 This tests a C library's `expf`. First search, and keep the list's inputs:
@@ -76,7 +95,7 @@ Judge the log, with the same search, so that one that was cut short can't pass:
 |-|-|
 | `--judge FILE` | The results, or `-` for standard input |
 | `--mode` | How the routine should round: `nearest` (the default, with ties to even), `down`, `up` or `zero` |
-| `--from X --to X --bits N` | Also run this search, with any `--rounding` and `--exhaustive`. Give all three or none |
+| `--from X --to X --bits N` | Also run this search, with any `--rounding`, `--limit` and `--exhaustive`. Give all three or none |
 
 Each line has an input and its result, separated by spaces or tabs. Blank lines are ignored, and so
 are those whose first nonblank character is `#`. Numbers are written as for `--from`, and have to be
@@ -92,7 +111,8 @@ OFF counts the steps from float to float between RESULT and RIGHT, or is `-` if 
 Each infinity is one step beyond the last float, and the two zeros are in one place. HARDNESS is
 `exact`, `tie`, `out-of-range` or the extra bits, as a search gives them with `--rounding nearest`
 for that mode, and `directed` for the others. With a search, `missing INPUT` follows for each input
-that it lists and the file lacks, in the list's order. The summary is on standard error.
+that it lists and the file lacks, in the list's order. A near miss that `--limit` left out is never
+missing, though a result for it is still judged. The summary is on standard error.
 
 | Exit code | Meaning |
 |-|-|
@@ -106,7 +126,9 @@ takes about 50 bytes until the file ends, and with a search each distinct input 
 
 ## How it works
 1. The range is cut into jobs in which inputs and boundaries are evenly spaced (src/planner.stet).
-   They run on all cores, and are printed in order (src/search.stet).
+   They run on all cores, and are printed in order (src/search.stet). Beyond a limit
+   (src/quota.stet), the rest is planned again, with just the inputs whose answers may be exact or
+   ties left to evaluate.
 2. A job is cut into blocks (src/examiner.stet). Each is approximated by a 128-bit fixed-point
    cubic, with an error bound (src/taylor.stet).
 3. The cubic is approximated by a line on each short stretch, and Euclid's steps rule the stretch
@@ -151,8 +173,9 @@ tested.
   its step is within the tolerance. **The error bound itself is only tested.**
 - The planner skips a span as out of range only if both its ends are, in the same way. It skips one
   as flat only if no number between its ends' answers would be listed. It has one filtered only if
-  its inputs are evenly spaced, within a run whose ends' answers have one sign and one ulp. All
-  three rely on each function being increasing, which is taken from mathematics.
+  its inputs are evenly spaced, within a run whose ends' answers have one sign and one ulp. It skips
+  one as beyond the limit only if it has been told to stop hunting, and both its ends are in range.
+  All four rely on each function being increasing, which is taken from mathematics.
 - A job, or a part that it's cut into, is skipped whole only if the planner said so, or if its own
   ends show it to be flat in the same way.
 - The planner has each input on its list of exact candidates evaluated, and never skipped or
@@ -167,6 +190,13 @@ tested.
   the answer that's found for it should be listed, it's added to the right list. Adding a case, or
   joining two parts' lists, loses none. Giving each block's curve to a filter and its steps to that
   code, and printing the lists, are only tested.
+
+**The limit**
+- Of the near misses that the search hands on, those that count as listed are exactly the first N,
+  or all of them if there's no limit. The report holds that some were left out, and wants no more,
+  just when it has been handed more than N. It keeps every exact answer and tie that it's handed.
+- Telling the planner to stop only then, cutting the printed lines at that count, and printing the
+  line about those left out are only tested.
 
 **Answers**
 - Given an exact number, its roundings and extra bits are the ones that this page defines, and it's
@@ -189,7 +219,7 @@ tested.
 - Of the results that are handed to the verdict, each is counted, and just the wrong ones are kept,
   in order. The verdict's exit code is 0 just when none is wrong and the count of missing inputs is
   zero. That count stays at zero just as long as each near miss, exact answer and tie that the
-  search hands on has a result.
+  search hands on has a result, apart from the near misses after the first `--limit`.
 - Reading the file, passing its results and the search's findings to that code, OFF, HARDNESS and
   printing the report are only tested. So is the list itself, wherever this page says so.
 
@@ -207,3 +237,5 @@ Everything that's named above, and reading and printing numbers.
   sieve's lists. Published hard cases are found among 2^40 inputs each (test/large.sh).
 - Verdicts are compared with the same reference, for each function, format and mode, on a faulty
   routine's results. A million are judged, whole and cut short (test/judging.sh).
+- Limited lists are compared with the whole ones that the reference has checked, by both methods,
+  with limits at and around each list's length. Limited verdicts are compared with the reference.
