@@ -195,8 +195,8 @@ tested.
 - Of the near misses that the search hands on, those that count as listed are exactly the first N,
   or all of them if there's no limit. The report holds that some were left out, and wants no more,
   just when it has been handed more than N. It keeps every exact answer and tie that it's handed.
-- Telling the planner to stop only then, cutting the printed lines at that count, and printing the
-  line about those left out are only tested.
+- Reading N and passing it on, telling the planner when to stop, cutting the printed lines at that
+  count, printing the line about those left out and the summary's counts are only tested.
 
 **Answers**
 - Given an exact number, its roundings and extra bits are the ones that this page defines, and it's
