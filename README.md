@@ -176,10 +176,11 @@ tested.
   its inputs are evenly spaced, within a run whose ends' answers have one sign and one ulp. It skips
   one as beyond the limit only if it has been told to stop hunting, and both its ends are in range.
   All four rely on each function being increasing, which is taken from mathematics.
-- A job, or a part that it's cut into, is skipped whole only if the planner said so, or if its own
-  ends show it to be flat in the same way.
-- The planner has each input on its list of exact candidates evaluated, and never skipped or
-  filtered. That the list has every exact answer and tie is only tested.
+- A job is skipped whole only if it's marked to be, or if its own ends show it to be flat in the
+  same way. That a job's halves keep the planner's mark is only tested.
+- The planner has a list of the inputs whose answers may be exact or ties. It marks each of them to
+  be evaluated, and never skipped or filtered, even beyond the limit. That the list is complete is
+  only tested.
 
 **Each input once, in order**
 - Jobs, their halves and their blocks each begin where the last one ended. They cover just what they
@@ -188,21 +189,22 @@ tested.
 - Within each part, the cases of each kind are for inputs in that part, in rising order, once each.
 - Each input that's to be evaluated, and each step that a block's filter leaves, is looked at. If
   the answer that's found for it should be listed, it's added to the right list. Adding a case, or
-  joining two parts' lists, loses none. Giving each block's curve to a filter and its steps to that
-  code, and printing the lists, are only tested.
+  joining two parts' lists, loses none. **That nothing else is added is only tested.** So are giving
+  each block's curve to a filter and its steps to that code, and printing the lists.
 
 **The limit**
-- Of the near misses that the search hands on, those that count as listed are exactly the first N,
-  or all of them if there's no limit. The report holds that some were left out, and wants no more,
-  just when it has been handed more than N. It keeps every exact answer and tie that it's handed.
-- Reading N and passing it on, telling the planner when to stop, cutting the printed lines at that
-  count, printing the line about those left out and the summary's counts are only tested.
+- Of the near misses that the search finds, exactly the first N are chosen for the list, or all of
+  them if there's no limit. It's recorded that some were left out just when more than N were found.
+  Every exact answer and tie that's found is kept.
+- The rest is only tested: reading N and passing it on, stopping the hunt at the right time, and
+  printing the chosen lines, `# More near misses were left out` and the summary.
 
 **Answers**
 - Given an exact number, its roundings and extra bits are the ones that this page defines, and it's
   out of range just when NOTES.md says so. What's read off a two-word estimate is right for every
-  number within that estimate's error. **The series and their error bounds are only tested,** and so
-  is the loop that adds bits until both ends of the bound agree.
+  number within that estimate's error. **The series and their error bounds are only tested.** So are
+  the loop that adds bits until both ends of the bound agree, and the answers that need no series:
+  exact ones, a huge input's exponential and the logarithm of a number that isn't positive.
 - Such a number is classed as exact, a tie or a near miss just when it is one, so none with enough
   extra bits is left out. A near miss gets the nearest boundary that counts.
 - A near miss that's read off the cubic, as most of a long list's are, has the right roundings,
@@ -212,14 +214,16 @@ tested.
 **Judging**
 - Given the answer that's found for an input, a result is called wrong exactly when it isn't that
   answer rounded in the mode, or what NOTES.md gives for one that's out of range. The RIGHT that
-  goes with it is that result. **That the answer is the true one rests on the series, as above.**
+  goes with it is that result. **That the answer is the true one is only tested, as above.**
 - A result that passes is less than an ulp from an answer that's in range, and never on the side
   that its mode forbids. Under `nearest` it's within half an ulp. -0 never passes, and `nan` passes
   only for a logarithm of a negative number.
 - Of the results that are handed to the verdict, each is counted, and just the wrong ones are kept,
   in order. The verdict's exit code is 0 just when none is wrong and the count of missing inputs is
-  zero. That count stays at zero just as long as each near miss, exact answer and tie that the
-  search hands on has a result, apart from the near misses after the first `--limit`.
+  zero.
+- With no `--limit`, that count is zero just when each near miss, exact answer and tie that the
+  search finds has a result. With one, that's still proved of exact answers and ties. **That just
+  the first N near misses need results is only tested.**
 - Reading the file, passing its results and the search's findings to that code, OFF, HARDNESS and
   printing the report are only tested. So is the list itself, wherever this page says so.
 
