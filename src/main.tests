@@ -308,6 +308,15 @@ test "a bad line is refused, and the wrong results before it aren't printed" wit
   })
 }
 
+test "a carriage return in a comment makes a bad line, unless a newline follows" with scenarios {
+  with_tool(() => {
+    (log, number) = each(("0 1\n# 50%\r1 2\n", 2), ("# log\r\n0 1\r\n\r\n# end\r", 4))
+    message =
+      "hardround: line {number}: the comment has a carriage return with no newline after it\n"
+    expect run_command("exp --judge -", log) == CommandResult { exit_code: 2, stderr: message }
+  })
+}
+
 test "lines are counted across the pieces that a long file is read in" with scenarios {
   with_tool(() => {
     long = "0 2\r\n\n#{"-".repeat(1000)}\n".repeat(2500)
