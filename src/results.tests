@@ -58,6 +58,54 @@ test "what's printed reads back" (format: Format, input_draw: Int, result_draw: 
   }
 }
 
+type Content = result(input: u8) | blank | comment(List<u8>)
+data LineDraw { is_indented: Bool, content: Content, has_return: Bool }
+type LogDraw = List<LineDraw> where it.size <= 6
+
+// Returns a good log, and the results that were written to it.
+fn write_log(lines: LogDraw, has_last_ending: Bool) -> (List<u8>, List<Entry>) {
+  var text = List<u8>(), written = List<Entry>()
+  for i, line in lines {
+    if line.is_indented { text.extend(" \t") }
+    match line.content {
+      :result(input) => {
+        text.extend("{Format.binary16.hex(input)} 2")
+        written.push(Entry { input, value: :float(0x4000) })
+      }
+      :blank => {}
+      :comment(bytes) => text.extend(concat(["#", bytes.filter(b => b != '\r' and b != '\n')]))
+    }
+
+    if i + 1 < lines.size or has_last_ending {
+      text.extend(if line.has_return { "\r\n" } else { "\n" })
+    }
+  }
+
+  (text, written)
+}
+
+fn bad_line_in(text: [u8]) -> Int? {
+  _ = read_half(text) catch bad { return bad.number }
+  none
+}
+
+test "every result is read, unless a lone carriage return anywhere has its line refused" (
+  lines: LogDraw,
+  has_last_ending: Bool,
+) {
+  (text, written) = write_log(lines, has_last_ending)
+  expect read_half(text) == written
+  for at in 0..=text.size {
+    (before, after) = (text[..at], text[at..])
+    changed = concat([before, "\r", after])
+    if after.starts_with("\n") and not before.ends_with("\r") {
+      expect read_half(changed) == written
+    } else {
+      expect bad_line_in(changed) == before.count(b => b == '\n') + 1
+    }
+  }
+}
+
 test "any bytes are read or refused" (format: Format, text: List<u8>) {
   _ = parse(format, text, 0) catch bad { expect 1 <= bad.number <= text.count(b => b == '\n') + 1 }
 }
