@@ -40,6 +40,7 @@ proved, for as long as README.md says so.
 6. A result is called wrong exactly when it isn't the right result in that mode.
 7. When results are judged with a search, exit code 0 means that every input on its list has a
    result, and every result is right. A near miss that the limit left out isn't on that list.
+8. Judging never exits with 0 after passing over a result that I gave it.
 
 ## Other rules
 - A range's ends are rounded inward to floats, and may lie beyond the format's range. A range with
@@ -71,8 +72,8 @@ proved, for as long as README.md says so.
 - A right result of zero is +0, so a result of -0 is always wrong. A `nan`'s sign is ignored.
 - Each line is judged and counted, even if it repeats an input. An input with a wrong result isn't
   also missing.
-- An input can't be `inf` or `nan`. A comment after a result, a byte-order mark and a carriage
-  return that no newline follows each make a bad line. A comment needn't be UTF-8.
+- An input can't be `inf` or `nan`. A comment after a result and a byte-order mark each make a bad
+  line. A comment needn't be UTF-8.
 - `--mode` doesn't choose the search's boundaries, which are `any` unless `--rounding` is given.
   `--rounding`, `--exhaustive` and `--limit` are a search's options, and don't change how results
   are judged.

@@ -102,6 +102,9 @@ are those whose first nonblank character is `#`. Numbers are written as for `--f
 exactly floats of the format, so log them with `%a`. A result may also be `inf` or `nan`, in any
 case and with a sign. Inputs needn't be hard, sorted or distinct.
 
+Lines end with a newline, or a carriage return and a newline. Any other carriage return makes a bad
+line, even in a comment or at the file's end. Only newlines count in numbering the lines.
+
 The right result is the true answer rounded in that mode. NOTES.md gives it for inputs that are out
 of range, and -0 is never right. Each wrong result gets a line, in the file's order:
 
@@ -241,5 +244,7 @@ Everything that's named above, and reading and printing numbers.
   sieve's lists. Published hard cases are found among 2^40 inputs each (test/large.sh).
 - Verdicts are compared with the same reference, for each function, format and mode, on a faulty
   routine's results. A million are judged, whole and cut short (test/judging.sh).
+- Drawn logs are read back, to check that no result is passed over, with a carriage return put at
+  each place in turn.
 - Limited lists are compared with the whole ones that the reference has checked, by both methods,
   with limits at and around each list's length. Limited verdicts are compared with the reference.

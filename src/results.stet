@@ -13,6 +13,7 @@ pub table Problem | message: LogLine {
   not_a_pair      | "expected an input and its result"
   bad_input       | "the input isn't exactly a finite float of the format"
   bad_result      | "the result isn't inf, nan or exactly a float of the format"
+  bad_comment     | "the comment has a carriage return with no newline after it"
 }
 
 pub data BadLine { number: Int, problem: Problem }
@@ -45,7 +46,12 @@ pub fn parse(format: Format, text: [u8], lines_before: Int) -> List<Entry> fails
 // Returns none for a blank line or a comment.
 fn parse_line(format: Format, line: [u8]) -> Entry? {
   trimmed = line.trim_chars(blanks)
-  if trimmed.is_empty() or trimmed.starts_with("#") { return none }
+  if trimmed.is_empty() { return none }
+  if trimmed.starts_with("#") {
+    // What follows a carriage return looks like a line of its own, and could be a result.
+    if trimmed.find('\r') is not none { fail Problem.bad_comment }
+    return none
+  }
 
   gap = trimmed.find_in(blanks) else fail Problem.not_a_pair
   (first, second) = (trimmed[..gap], trimmed[trimmed.skip(gap, blanks)..])
