@@ -155,6 +155,49 @@ test "a bad command line is refused" with scenarios {
   })
 }
 
+test "a second log or range is refused, and doesn't replace the first" with scenarios {
+  with_tool(() => {
+    write_file("bad.txt", "1 2\n")
+    write_file("good.txt", "0 1\n")
+    expect run_command("exp --judge {each("bad.txt", "absent.txt", "-")} --judge good.txt")
+      == refusal("--judge was given twice")
+    expect run_command("exp --format binary16 --from 1 --to 2 --from 3 --to 4 --bits 12")
+      == refusal("--from was given twice")
+  })
+}
+
+test "no option takes a value twice, even the same one, however it's spelled" with scenarios {
+  with_tool(() => {
+    options = [
+      ("--format", "binary64"),
+      ("--from", "0"),
+      ("--to", "0"),
+      ("--bits", "12"),
+      ("--rounding", "any"),
+      ("--limit", "1"),
+      ("--judge", "-"),
+      ("--mode", "nearest"),
+    ]
+
+    gap = each(" ", "=")
+    once = "exp {options.map(((name, value)) => "{name}{gap}{value}").join(" ")}"
+    expect run_command(once, "0 1").exit_code == 0
+    for (name, value) in options {
+      for again in ["{name} {value}", "{name}={value}"] {
+        expect run_command("{once} {again}", "0 1") == refusal("{name} was given twice")
+      }
+    }
+  })
+}
+
+test "--exhaustive may be repeated" with scenarios {
+  with_tool(() => {
+    command = "log --format binary32 --from 3 --to 3.001 --bits 12 --exhaustive"
+    twice = run_command("{command} --exhaustive")
+    expect twice.exit_code == 0 and twice == run_command(command)
+  })
+}
+
 test "a limit is read as --bits is" with scenarios {
   with_tool(() => {
     command = "exp --from 1 --to 2"
