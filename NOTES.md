@@ -40,7 +40,7 @@ proved, for as long as README.md says so.
 6. A result is called wrong exactly when it isn't the right result in that mode.
 7. When results are judged with a search, exit code 0 means that every input on its list has a
    result, and every result is right. A near miss that the limit left out isn't on that list.
-8. Judging never exits with 0 after passing over a result that I gave it.
+8. Judging never exits with 0 after passing over a result or a file that I gave it.
 
 ## Other rules
 - A range's ends are rounded inward to floats, and may lie beyond the format's range. A range with

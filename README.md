@@ -29,7 +29,8 @@ A near miss has its answer rounded to nearest, down and up. It needs n extra bit
 2^-n ulp from the boundary, but less than twice that. So a routine whose error is below 2^-n ulp is
 sure to be on the right side. Answers that are exactly a float, or exactly a midpoint, have their
 own sections. The last line is a summary, on standard error. The exit code is 2 for a bad command
-line, and 1 if the list couldn't be written.
+line, and 1 if the list couldn't be written. Giving any option but `--exhaustive` twice makes a bad
+command line, even with the same value.
 
 Near zero, exp is so close to 1 that every input is a near miss of that float. Use `--rounding
 nearest` to leave those out, as in this search of all of binary32:
@@ -93,7 +94,7 @@ Judge the log, with the same search, so that one that was cut short can't pass:
 
 | Argument | Meaning |
 |-|-|
-| `--judge FILE` | The results, or `-` for standard input |
+| `--judge FILE` | The one file of results, or `-` for standard input |
 | `--mode` | How the routine should round: `nearest` (the default, with ties to even), `down`, `up` or `zero` |
 | `--from X --to X --bits N` | Also run this search, with any `--rounding`, `--limit` and `--exhaustive`. Give all three or none |
 

@@ -171,6 +171,6 @@ fn run(options: Options) -> u8 fails UsageError {
 }
 
 fn main() -> u8 {
-  options = cli.read<Options>("hardround") catch e { return cli.report(e) }
+  options = cli.read<Options>("hardround", reject_repeats: true) catch e { return cli.report(e) }
   run(options) catch e { cli.report(cli.invalid("hardround", e.message)) }
 }
