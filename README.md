@@ -84,13 +84,13 @@ Judge the log, with the same search, so that one that was cut short can't pass:
     $ out/hardround exp --judge results.txt $search
     wrong -0x1.d2259ap+3 0x1.fa6634p-22 0x1.fa6636p-22 1 29
     wrong -0x1.c1c4b8p-10 0x1.ff1f50p-1 0x1.ff1f4ep-1 1 28
-    hardround: results 7, wrong 2, missing 0
+    hardround: results 7, wrong 2, missing 0, listed 7
     $ head -n 5 results.txt | out/hardround exp --judge - $search
     wrong -0x1.d2259ap+3 0x1.fa6634p-22 0x1.fa6636p-22 1 29
     wrong -0x1.c1c4b8p-10 0x1.ff1f50p-1 0x1.ff1f4ep-1 1 28
     missing 0x1.fdff02p-17
     missing 0x0p+0
-    hardround: results 5, wrong 2, missing 2
+    hardround: results 5, wrong 2, missing 2, listed 7
 
 | Argument | Meaning |
 |-|-|
@@ -116,7 +116,11 @@ Each infinity is one step beyond the last float, and the two zeros are in one pl
 `exact`, `tie`, `out-of-range` or the extra bits, as a search gives them with `--rounding nearest`
 for that mode, and `directed` for the others. With a search, `missing INPUT` follows for each input
 that it lists and the file lacks, in the list's order. A near miss that `--limit` left out is never
-missing, though a result for it is still judged. The summary is on standard error.
+missing, though a result for it is still judged.
+
+The summary is on standard error. With a search it ends with `listed`, the number of inputs on the
+list, whether or not they have results: the near misses within any `--limit`, the exact answers and
+the ties. Check it, since a mistyped range or `--bits` can list too few.
 
 | Exit code | Meaning |
 |-|-|

@@ -15,7 +15,7 @@ import ./report { Report }
 import ./results { BadLine }
 import ./search
 import ./span { Span }
-import ./verdict { Verdict }
+import ./verdict { Coverage, Verdict }
 
 // Starting the other cores takes longer than evaluating this many inputs.
 const inputs_for_one_core = 256
@@ -106,8 +106,7 @@ fn read_results(judge: Judge, file: Path?, keeps_inputs: Bool) -> Verdict {
   verdict
 }
 
-// Returns how many inputs are missing.
-fn print_missing(verdict: Verdict, wanted: Search) -> Size {
+fn print_missing(verdict: Verdict, wanted: Search) -> Coverage {
   query = Query { ..wanted.query, detail: :inputs }
   all = search.fold(
     query,
@@ -122,7 +121,7 @@ fn print_missing(verdict: Verdict, wanted: Search) -> Size {
   )
 
   io.write_stdout(all.closing(query.format))
-  all.count
+  Coverage { listed: all.listed_count, missing: all.count }
 }
 
 // Returns the exit code.
@@ -131,9 +130,9 @@ fn print_verdict(verdict: Verdict, wanted: Search?) -> u8 {
     io.write_stdout(mistakes.map(mistake => mistake.line(verdict.judge.format)).join(""))
   }
 
-  missing_count = wanted.map(given => print_missing(verdict, given))
-  io.print_error("hardround: {verdict.summary(missing_count)}")
-  verdict.exit_code(missing_count)
+  coverage = wanted.map(given => print_missing(verdict, given))
+  io.print_error("hardround: {verdict.summary(coverage)}")
+  verdict.exit_code(coverage)
 }
 
 fn judge_file(judge: Judge, file: Path?, wanted: Search?) -> u8 {

@@ -384,7 +384,8 @@ test "inputs that the file lacks follow the wrong results, in the list's order" 
     write_file("results.txt", "-0x1.8f8p+4 0\n-24.015625 0x1p-24\n3 8\n")
     result =
       run_command("exp2 --judge results.txt --format binary16 --from -25 --to -23.97 --bits 7")
-    expect (result.exit_code, result.stderr) == (3, "hardround: results 3, wrong 1, missing 4\n")
+    expect (result.exit_code, result.stderr)
+      == (3, "hardround: results 3, wrong 1, missing 4, listed 6\n")
     expect result.stdout == """
       wrong -0x1.8f8p+4 0x0p+0 0x1.000p-24 1 7
       missing -0x1.8fcp+4
@@ -402,7 +403,8 @@ test "a file that has the whole list, and is right, passes" with scenarios {
     result = run_command(
       "log2 --judge results.txt --format bfloat16 --from 2 --to 4 --bits 8 --rounding nearest"
     )
-    expect (result.exit_code, result.stderr) == (0, "hardround: results 3, wrong 0, missing 0\n")
+    expect (result.exit_code, result.stderr)
+      == (0, "hardround: results 3, wrong 0, missing 0, listed 3\n")
     expect result.stdout == ""
   })
 }
@@ -428,7 +430,7 @@ test "any one missing input fails the file, whichever section it's in" with scen
       == CommandResult {
         exit_code: 3,
         stdout: "missing {right[lost].0}\n",
-        stderr: "hardround: results 6, wrong 0, missing 1\n",
+        stderr: "hardround: results 6, wrong 0, missing 1, listed 6\n",
       }
   })
 }
@@ -436,7 +438,7 @@ test "any one missing input fails the file, whichever section it's in" with scen
 test "--rounding chooses the search's boundaries, and --mode doesn't" with scenarios {
   with_tool(() => {
     command = "{small_search} --mode {each(Mode.all).name}"
-    expect run_command(command, "0 1").stderr.ends_with("wrong 0, missing 6\n")
+    expect run_command(command, "0 1").stderr.ends_with("wrong 0, missing 6, listed 6\n")
     expect run_command("{command} --rounding directed", "0 1").stdout
       == "missing -0x1.804p+4\nmissing -0x1.7fcp+4\nmissing -0x1.800p+4\n"
   })
@@ -445,7 +447,8 @@ test "--rounding chooses the search's boundaries, and --mode doesn't" with scena
 test "a wrong result outside the list fails a file that lacks nothing" with scenarios {
   with_tool(() => {
     result = run_command("exp --judge - --from 0 --to 0 --bits 9", "-0 1\n1 3\n")
-    expect (result.exit_code, result.stderr) == (3, "hardround: results 2, wrong 1, missing 0\n")
+    expect (result.exit_code, result.stderr)
+      == (3, "hardround: results 2, wrong 1, missing 0, listed 1\n")
   })
 }
 
@@ -474,8 +477,10 @@ const log2_search = "log2 --format binary16 --from 4.5 --to 7.5 --bits 8 --round
 test "the options that made a limited list pass its results" with scenarios {
   with_tool(() => {
     write_file("results.txt", "0x1.2f0p+2 0x1.1f4p+1\n0x1.47cp+2 0x1.2dcp+1\n")
-    expect run_command("{log2_search} --limit 2 --judge results.txt")
-      == CommandResult { exit_code: 0, stderr: "hardround: results 2, wrong 0, missing 0\n" }
+    expect run_command("{log2_search} --limit 2 --judge results.txt") == CommandResult {
+      exit_code: 0,
+      stderr: "hardround: results 2, wrong 0, missing 0, listed 2\n",
+    }
   })
 }
 
@@ -488,7 +493,7 @@ test "a result beyond the limit is judged, but doesn't stand in for a listed one
     expect run_command("{log2_search} --limit 3 --judge results.txt") == CommandResult {
       exit_code: 3,
       stdout: "wrong 0x1.6c4p+2 0x1.414p+1 0x1.410p+1 1 9\nmissing 0x1.47cp+2\n",
-      stderr: "hardround: results 3, wrong 1, missing 1\n",
+      stderr: "hardround: results 3, wrong 1, missing 1, listed 3\n",
     }
   })
 }
@@ -502,6 +507,23 @@ test "exact answers and ties beyond the limit can still be missing" with scenari
       missing 0x1.7000000000000p+4
 
       """
+  })
+}
+
+test "the summary counts the listed inputs, whether or not they have results" with scenarios {
+  with_tool(() => {
+    search = "exp10 --format binary16 --from 1 --to 5 --bits 9 --limit 1"
+    expect run_command("{search} --judge -", "1 10\n2 100\n2 100\n0 1\n") == CommandResult {
+      exit_code: 3,
+      stdout: "missing 0x1.080p+0\nmissing 0x1.800p+1\nmissing 0x1.000p+2\n",
+      stderr: "hardround: results 4, wrong 0, missing 3, listed 5\n",
+    }
+
+    one_tie = "exp2 --format binary16 --from -25 --to -25 --bits 30"
+    expect run_command("{one_tie} --judge -", "# one tie\r\n-25 0\r\n") == CommandResult {
+      exit_code: 0,
+      stderr: "hardround: results 1, wrong 0, missing 0, listed 1\n",
+    }
   })
 }
 

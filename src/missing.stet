@@ -8,6 +8,7 @@ import ./verdict { Verdict }
 pub type Missing {
   pub readonly quota: Quota,
   pub readonly count: Size = 0,
+  pub readonly listed_count: Size = 0,
   exact: List<Int> = [],
   ties: List<Int> = [],
 }
@@ -29,11 +30,19 @@ pub fn Missing.add(edit self, verdict: Verdict, findings: Findings) -> List<Int>
       and (every case in findings.exact_answers { verdict.has_result(case.input) })
       and (every case in findings.ties { verdict.has_result(case.input) }))
 
+  // Each input on the list is counted, whether or not it has a result.
+  claim @listed_count
+    == old @listed_count
+      + (old @quota).share_of(findings.near_misses.inputs).size
+      + findings.exact_answers.size
+      + findings.ties.size
+
   listed = findings.near_misses.kept_inputs()[..@quota.admit(findings.near_misses)]
   near = verdict.lacking(listed)
   exact = verdict.lacking(findings.exact_answers.map(case => Int(case.input)))
   ties = verdict.lacking(findings.ties.map(case => Int(case.input)))
   @count += near.size + exact.size + ties.size
+  @listed_count += listed.size + findings.exact_answers.size + findings.ties.size
   @exact.append(exact)
   @ties.append(ties)
   near

@@ -3,6 +3,9 @@ import parallel
 import ./judge { Judge, Mistake }
 import ./results { Entry }
 
+// How many inputs a search lists, and how many of those have no result.
+pub data Coverage { listed: Size, missing: Size }
+
 pub type Verdict {
   pub readonly judge: Judge,
   pub readonly result_count: Int = 0,
@@ -50,15 +53,16 @@ pub fn Verdict.lacking(self, listed: [Int]) -> List<Int> {
   listed.filter(input => not @inputs.has(input))
 }
 
-// The count of missing inputs is none if there was no search.
-pub fn Verdict.exit_code(self, missing: Size?) -> u8 {
+// The coverage is none if there was no search.
+pub fn Verdict.exit_code(self, coverage: Coverage?) -> u8 {
   claim (result == 0)
-    == ((missing else 0) == 0 and every entry in @entries { @judge.check(entry) is none })
+    == ((coverage?.missing else 0) == 0 and every entry in @entries { @judge.check(entry) is none })
 
-  if @mistakes.is_empty() and missing is none | some(0) { 0 } else { 3 }
+  if @mistakes.is_empty() and coverage?.missing is none | some(0) { 0 } else { 3 }
 }
 
-pub fn Verdict.summary(self, missing: Size?) -> Text {
+pub fn Verdict.summary(self, coverage: Coverage?) -> Text {
   counts = "results {@result_count}, wrong {@mistakes.size}"
-  if missing is some(count) { "{counts}, missing {count}" } else { counts }
+  Coverage { listed, missing } = coverage else return counts
+  "{counts}, missing {missing}, listed {listed}"
 }

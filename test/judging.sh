@@ -19,19 +19,22 @@ count=$(wc -l < list)
 test "$count" -gt 1000000
 awk '{ print $2, $3 }' list > results
 exits 0 "results $count, wrong 0" exp --judge results
-exits 0 "results $count, wrong 0, missing 0" exp --judge results $search
+exits 0 "results $count, wrong 0, missing 0, listed $count" exp --judge results $search
 test ! -s report
 
 # A log that was cut short fails.
-head -n 1000000 results | exits 3 "results 1000000, wrong 0, missing $((count - 1000000))" \
-  exp --judge - $search
+head -n 1000000 results \
+  | exits 3 "results 1000000, wrong 0, missing $((count - 1000000)), listed $count" \
+    exp --judge - $search
 awk 'NR > 1000000 { print "missing", $2 }' list | cmp - report
 
 # That log is whole for a list that's limited to it, even in a range with trillions more.
 wide="--from 1 --to 2 --bits 14"
 head -n 1000000 results > first
-exits 0 "results 1000000, wrong 0, missing 0" exp --judge first $wide --limit 1000000
-exits 3 "results 1000000, wrong 0, missing 1" exp --judge first $wide --limit 1000001
+exits 0 "results 1000000, wrong 0, missing 0, listed 1000000" \
+  exp --judge first $wide --limit 1000000
+exits 3 "results 1000000, wrong 0, missing 1, listed 1000001" \
+  exp --judge first $wide --limit 1000001
 awk 'NR == 1000001 { print "missing", $2 }' list | cmp - report
 
 # Rounded down, every result is wrong for a routine that should round up.

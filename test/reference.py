@@ -189,12 +189,13 @@ def check_verdict(function, format, mode, rng, limit=None):
         lines.append(" ".join(str(Decimal(n)) if in_decimal else n.hex() for n in (x, result)))
         expected += filter(None, [expected_mistake(function, format, mode, x, result, right)])
 
-    wrong = len(expected)
+    wrong, listed_count = len(expected), 0
     rounding = rng.choice(["any", "nearest", "directed"])
     rows = [expected_row(function, format, rounding, 3, x) for x in searched]
     for kind in ("near", "exact", "tie"):
         listed = [row[1] for row in rows if row and row[0] == kind]
         listed = listed[:limit] if kind == "near" else listed
+        listed_count += len(listed)
         expected += [["missing", x.hex()] for x in listed if x not in inputs]
 
     command = [os.environ["PROGRAM"], function, "--judge", "-", "--format", format, "--mode", mode]
@@ -207,7 +208,8 @@ def check_verdict(function, format, mode, rng, limit=None):
     ]
     for found_row, row in zip(found + [None], expected + [None]):
         assert found_row == row, f"{command}: found {found_row}, expected {row}"
-    summary = f"hardround: results {len(inputs)}, wrong {wrong}, missing {len(expected) - wrong}\n"
+    summary = f"hardround: results {len(inputs)}, wrong {wrong}, missing {len(expected) - wrong}"
+    summary += f", listed {listed_count}\n"
     assert (ran.returncode, ran.stderr) == (3, summary), f"{command}: {ran.stderr}"
 
 
