@@ -452,6 +452,37 @@ test "a wrong result outside the list fails a file that lacks nothing" with scen
   })
 }
 
+test "no log passes a search that lists no input, though the search alone succeeds" with scenarios {
+  with_tool(() => {
+    // These overflow, vanish, have no logarithm, and have no answer that's hard enough.
+    (range, log) = each(
+      ("exp --from 1000 --to 2000 --bits 12", "0 1\n"),
+      ("exp2 --from -3000 --to -2000 --bits 12", "0 1\n"),
+      ("log --from -2 --to 0 --bits 12", "1 0\n"),
+      ("exp --format binary16 --from 1 --to 2 --bits 30", "0 1\n"),
+    )
+    search = "{range}{each("", " --limit 1")}"
+    expect run_command(search).exit_code == 0
+    expect run_command("{search} --judge -", log) == CommandResult {
+      exit_code: 3,
+      stderr: "hardround: the search lists no input\n"
+        + "hardround: results 1, wrong 0, missing 0, listed 0\n",
+    }
+  })
+}
+
+test "wrong results are still reported when the search lists no input" with scenarios {
+  with_tool(() => {
+    command = "exp --judge - --format binary16 --from 1 --to 2 --bits 30{each("", " --exhaustive")}"
+    expect run_command(command, "0 1\n1 2\n") == CommandResult {
+      exit_code: 3,
+      stdout: "wrong 0x1.000p+0 0x1.000p+1 0x1.5c0p+1 368 2\n",
+      stderr: "hardround: the search lists no input\n"
+        + "hardround: results 2, wrong 1, missing 0, listed 0\n",
+    }
+  })
+}
+
 test "part of a search, or a bad one, is refused before anything is judged" with scenarios {
   with_tool(() => {
     expect run_command(
