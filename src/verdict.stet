@@ -58,6 +58,9 @@ pub fn Verdict.exit_code(self, coverage: Coverage?) -> u8 {
   claim (result == 0)
     == ((coverage?.missing else 0) == 0 and every entry in @entries { @judge.check(entry) is none })
 
+  // No log passes a search without a result for something that it lists.
+  claim if result == 0 and coverage is some(search) { search.listed - search.missing >= 1 }
+
   if @mistakes.is_empty() and coverage?.missing is none | some(0) { 0 } else { 3 }
 }
 
