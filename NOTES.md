@@ -38,8 +38,9 @@ proved, for as long as README.md says so.
 5. Every float in the range that I asked for is searched, and none outside it. Beyond the limit,
    that's only for exact answers, ties and inputs that are out of range.
 6. A result is called wrong exactly when it isn't the right result in that mode.
-7. When results are judged with a search, exit code 0 means that every input on its list has a
-   result, and every result is right. A near miss that the limit left out isn't on that list.
+7. When results are judged with a search, exit code 0 means that its list has at least one input,
+   that each has a result, and that every result is right. A near miss that the limit left out isn't
+   on that list.
 8. Judging never exits with 0 after passing over a result or a file that I gave it.
 
 ## Other rules

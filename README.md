@@ -120,12 +120,13 @@ missing, though a result for it is still judged.
 
 The summary is on standard error. With a search it ends with `listed`, the number of inputs on the
 list, whether or not they have results: the near misses within any `--limit`, the exact answers and
-the ties. Check it, since a mistyped range or `--bits` can list too few.
+the ties. Check it, since a mistyped range or `--bits` can list too few. If it's 0, the log fails,
+and the line before says `hardround: the search lists no input`.
 
 | Exit code | Meaning |
 |-|-|
-| 0 | Nothing is wrong or missing |
-| 3 | Something is |
+| 0 | Every result is right. With a search, it lists at least one input, and each has a result |
+| 3 | A result is wrong or missing, or the search lists no input |
 | 2 | The command line is bad, or the file is unreadable, has no results or has a bad line. Nothing goes to standard output |
 | 1 | The report couldn't be written |
 
@@ -227,13 +228,15 @@ tested.
   that its mode forbids. Under `nearest` it's within half an ulp. -0 never passes, and `nan` passes
   only for a logarithm of a negative number.
 - Of the results that are handed to the verdict, each is counted, and just the wrong ones are kept,
-  in order. The verdict's exit code is 0 just when none is wrong and the count of missing inputs is
-  zero.
-- With no `--limit`, that count is zero just when each near miss, exact answer and tie that the
-  search finds has a result. With one, that's still proved of exact answers and ties. **That just
-  the first N near misses need results is only tested.**
-- Reading the file, passing its results and the search's findings to that code, OFF, HARDNESS and
-  printing the report are only tested. So is the list itself, wherever this page says so.
+  in order. The verdict's exit code is 0 just when none is wrong and, with a search, the count of
+  listed inputs is at least one and the count of missing inputs is zero.
+- With no `--limit`, each near miss, exact answer and tie that the search finds adds one to the
+  listed count, and the missing count is zero just when each has a result. With one, that's still
+  proved of exact answers and ties. **That just the first N near misses are counted and need results
+  is only tested.**
+- Reading the command line and the file, passing the results, the search's findings and the two
+  counts to that code, OFF, HARDNESS and printing the report are only tested. So is the list itself,
+  wherever this page says so.
 
 ## What's only tested
 Everything that's named above, and reading and printing numbers.

@@ -131,6 +131,7 @@ fn print_verdict(verdict: Verdict, wanted: Search?) -> u8 {
   }
 
   coverage = wanted.map(given => print_missing(verdict, given))
+  if coverage?.listed == 0 { io.print_error("hardround: the search lists no input") }
   io.print_error("hardround: {verdict.summary(coverage)}")
   verdict.exit_code(coverage)
 }

@@ -56,12 +56,14 @@ pub fn Verdict.lacking(self, listed: [Int]) -> List<Int> {
 // The coverage is none if there was no search.
 pub fn Verdict.exit_code(self, coverage: Coverage?) -> u8 {
   claim (result == 0)
-    == ((coverage?.missing else 0) == 0 and every entry in @entries { @judge.check(entry) is none })
+    == ((if coverage is some(search) { search.listed >= 1 and search.missing == 0 })
+      and every entry in @entries { @judge.check(entry) is none })
 
   // No log passes a search without a result for something that it lists.
   claim if result == 0 and coverage is some(search) { search.listed - search.missing >= 1 }
 
-  if @mistakes.is_empty() and coverage?.missing is none | some(0) { 0 } else { 3 }
+  if coverage is some(search) and (search.listed == 0 or search.missing > 0) { return 3 }
+  if @mistakes.is_empty() { 0 } else { 3 }
 }
 
 pub fn Verdict.summary(self, coverage: Coverage?) -> Text {

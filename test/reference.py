@@ -210,6 +210,8 @@ def check_verdict(function, format, mode, rng, limit=None):
         assert found_row == row, f"{command}: found {found_row}, expected {row}"
     summary = f"hardround: results {len(inputs)}, wrong {wrong}, missing {len(expected) - wrong}"
     summary += f", listed {listed_count}\n"
+    if listed_count == 0:
+        summary = "hardround: the search lists no input\n" + summary
     assert (ran.returncode, ran.stderr) == (3, summary), f"{command}: {ran.stderr}"
 
 
