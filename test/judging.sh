@@ -22,6 +22,14 @@ exits 0 "results $count, wrong 0" exp --judge results
 exits 0 "results $count, wrong 0, missing 0, listed $count" exp --judge results $search
 test ! -s report
 
+# No comment's CR LF is split between the pieces that a file is read in. A lone CR is still found.
+awk '{ printf "# %d\r\n%s\r\n", NR, $0 }' results > commented
+exits 0 "results $count, wrong 0" exp --judge - < commented
+printf '# 100%%\r1 2\n' >> commented
+exits 2 "line $((2 * count + 1)): the comment has a carriage return with no newline after it" \
+  exp --judge commented
+test ! -s report
+
 # A log that was cut short fails.
 head -n 1000000 results \
   | exits 3 "results 1000000, wrong 0, missing $((count - 1000000)), listed $count" \
