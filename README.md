@@ -37,12 +37,24 @@ nearest` to leave those out, as in this search of all of binary32:
 
     $ out/hardround exp --format binary32 --from -1e39 --to 1e39 --bits 28 --rounding nearest
 
-On four cores with AVX-512, that and the first example each take about a hundredth of a second, and
-exp's 2^52 binary64 inputs from 1 to 2 take three seconds. With only AVX2, such a search takes twice
-as long. Where the function curves more for each input it's slower: exp near 700 covers about a
-sixtieth as many inputs a second. A search needs under 3 MB, or up to about 25 MB for a long list,
-which comes out at tens of millions of lines a second. Where every answer needs the long series,
-as exp's do below about 2^-110, it's one or two million.
+That and the first example each take a few hundredths of a second at most.
+
+## Time and memory
+These are for a release on four cores with AVX-512, with the output discarded.
+
+| Command | Time | Memory |
+|-|-|-|
+| `hardround exp --from 1 --to 2 --bits 50` | 5 to 7 s for its 2^52 inputs, and up to 15 s on a busy machine | 4 MB |
+| `hardround exp --from 700 --to 704 --bits 50` | 3 to 4 s for its 2^45 inputs | 4 MB |
+| `hardround exp --from 0x1p-34 --to 0x1p-30 --bits 20` | A very long list, at about 60 million lines a second | 65 to 75 MB after 15 s, and 83 MB after five minutes |
+
+A search is slower where the function curves more for each input, as in the second row. With only
+AVX2, one like the first takes twice as long. Where every answer needs the long series, as exp's do
+below about 2^-110, a list comes out at one or two million lines a second.
+
+For a long list, allow 100 MB on four cores. The third row took the most of two dozen that were
+tried. Its memory levels off with time, but grows with the number of cores: it took 9 MB on one, and
+38 MB on two.
 
 ## A limit on a long list
 A low `--bits` can give trillions of near misses. `--limit N` prints the first N, and adds a line if
