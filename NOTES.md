@@ -1,12 +1,9 @@
 # Notes
 
 ## Questions about the spec
-One is open.
-- **Does `--exhaustive` still skip nothing once `--limit` has cut the list off?** No. Checking each
-  remaining input would be hunting for near misses that won't be printed. So from there on it finds
-  the exact answers, the ties and the inputs that are out of range as any other search does.
+None is open.
 
-SPEC.md is a short brief, so these five were decided here, and the owner has settled them as they
+SPEC.md is a short brief, so these seven were decided here, and the owner has settled them as they
 stand.
 - **Which boundaries count?** Rounding to nearest changes at the midpoints between floats, and
   rounding up, down or toward zero changes at the floats themselves. Both count, unless the tester
@@ -22,6 +19,11 @@ stand.
   lets Euclid's steps choose each stretch, so that its line's slope is a fraction. It keeps a line's
   height in floats, taken from the fixed-point cubic, with their rounding added to the error bound.
   The inputs that a line leaves are narrowed by the curve's quadratic term before they're evaluated.
+- **Does a limited search stop at its last listed near miss?** No. It goes on until it knows whether
+  there were more. If there are none, it takes as long as it would with no limit.
+- **Does `--exhaustive` still check each input once `--limit` has cut the list off?** It needn't,
+  since that would be hunting for near misses that won't be printed. From there on it finds the
+  exact answers, the ties and the inputs that are out of range as any other search does.
 
 The owner has also settled that the vector filter and the error bounds may stay tested and not
 proved, for as long as README.md says so.
@@ -61,8 +63,6 @@ proved, for as long as README.md says so.
   was interrupted lacks them.
 - `--limit` counts near misses alone. A limited list still has all of the range's exact answers and
   ties.
-- A limited search goes on until it finds one near miss too many, since it has to say whether there
-  were more. If there's no such one, it takes as long as it would with no limit.
 - The summary's `evaluated` counts the inputs that weren't skipped. It measures the work done, and
   isn't part of the answer.
 
@@ -80,5 +80,8 @@ proved, for as long as README.md says so.
   are judged.
 - `--limit` counts the list's near misses, whether or not they have results. An exact answer or a
   tie can be missing whatever the limit. The search doesn't look for one near miss too many.
+- `--help` prints the help and exits with 0, even beside `--judge`. That isn't a verdict, and has no
+  summary.
+- A file that's refused exits with 2 before any search is run, even one that would list no input.
 - Nothing is printed until the whole file has been read. Missing near misses are then printed as
   they're found, and missing exact answers and ties at the end.

@@ -23,7 +23,7 @@ Build it with `stet release -o out/hardround`, and then:
 | `--format` | `binary16`, `bfloat16`, `binary32` or `binary64` (the default) |
 | `--rounding` | Which boundaries count: `nearest` (midpoints between floats), `directed` (the floats themselves) or `any` (the default) |
 | `--limit N` | List only the first N near misses |
-| `--exhaustive` | Skip nothing. The list is the same, and it takes 2 µs an input on each core |
+| `--exhaustive` | Check each input, until `--limit` cuts the list off. Beyond that it needn't, and finds exact answers and ties as any search does. The list is the same, and it takes 2 µs an input on each core |
 
 A near miss has its answer rounded to nearest, down and up. It needs n extra bits if it's at least
 2^-n ulp from the boundary, but less than twice that. So a routine whose error is below 2^-n ulp is
@@ -73,6 +73,9 @@ there were more:
 The hunt ends at the first near miss that's left out, even with `--exhaustive`, so this takes a few
 milliseconds. The exact answers, the ties, `inputs` and `out of range` are still those of the whole
 range. `near misses` counts those that were printed, and the exit code is 0 either way.
+
+A search goes on until it knows whether there were more. So if there are no more, it takes as long
+as it would with no limit.
 
 ## From search to verdict
 This tests a C library's `expf`. First search, and keep the list's inputs:

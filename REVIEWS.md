@@ -1,4 +1,6 @@
 # Reviews
+The owner has decided each point below that was left to them. README.md and NOTES.md say what holds
+now.
 
 ## 2027-01-09, at 7221c8d
 **No bug was found.**
