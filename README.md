@@ -37,7 +37,7 @@ nearest` to leave those out, as in this search of all of binary32:
 
     $ out/hardround exp --format binary32 --from -1e39 --to 1e39 --bits 28 --rounding nearest
 
-That and the first example each take a few hundredths of a second at most.
+That and the first example each take a few hundredths of a second.
 
 ## Time and memory
 These are for a release on four cores with AVX-512, with the output discarded.
