@@ -145,6 +145,9 @@ and the line before says `hardround: the search lists no input`.
 | 2 | The command line is bad, or the file is unreadable, has no results or has a bad line. Nothing goes to standard output |
 | 1 | The report couldn't be written |
 
+`--help` prints the help and exits with 0, even beside `--judge`. That isn't a verdict, and it has no
+summary.
+
 On four cores, a million binary64 results take about 0.2 s, or 0.7 s in decimal. Each wrong result
 takes about 50 bytes until the file ends, and with a search each distinct input takes about 30.
 
