@@ -11,16 +11,7 @@ pub type Rounding = any | nearest | directed
 pub type Boundary = midpoint | float
 pub type MinBits = Int where it >= 1
 
-// What a search keeps of each near miss: its line of the list, or just its input.
-pub type Detail = lines | inputs
-
-pub data Query {
-  function: Function,
-  format: Format,
-  rounding: Rounding,
-  min_bits: MinBits,
-  detail: Detail = :lines,
-}
+pub data Query { function: Function, format: Format, rounding: Rounding, min_bits: MinBits }
 
 pub fn Query.answer(self, input: Ordinal) -> Answer { @function.answer(@format, input) }
 

@@ -6,6 +6,7 @@ import ./findings { Findings }
 import ./formats { Ordinal }
 import ./functions { Answer }
 import ./gaps { Survivors }
+import ./near_misses { NearMisses }
 import ./planner { Job, Method, cases_per_job, few_inputs }
 import ./span { Span }
 import ./taylor { Approximation, Block }
@@ -13,14 +14,15 @@ import ./taylor { Approximation, Block }
 // This bounds the cases that a job can hold in memory.
 const max_survivors = 2 * cases_per_job
 
-pub data Examiner { query: Query, method: Method }
+// It keeps near misses as an N.
+pub data Examiner<N: NearMisses> { query: Query, method: Method }
 
 // A job that stopped early says how many inputs a job can take on there.
-pub data Outcome { findings: Findings, next_job_size: Int? = none }
+pub data Outcome<N: NearMisses> { findings: Findings<N>, next_job_size: Int? = none }
 
 // A job may have far more cases than was expected, as where a flat function runs along a boundary.
 // Then it's cut into halves, and stops once it has enough.
-pub fn Examiner.examine(self, job: Job) -> Outcome {
+pub fn Examiner.examine(self, job: Job) -> Outcome<N> {
   spec end = result.findings.end
   claim result.findings.are_for(job.span.first, end), job.span.first < end <= job.span.last + 1
   claim (result.next_job_size is none) == (end == job.span.last + 1)
@@ -28,7 +30,7 @@ pub fn Examiner.examine(self, job: Job) -> Outcome {
   if @examine_whole(job) is some(findings) { return Outcome { findings } }
 
   // Each pending part is named by its last input, and begins where the search has got to by then.
-  var all = Findings.new(@query, job.span.first)
+  var all = Findings<N>.new(@query, job.span.first)
   var pending: List<Ordinal> = [job.span.last, job.span.split().0.last]
   while pending.last() is some(last) {
     invariant if pending.is_empty() {
@@ -59,7 +61,7 @@ pub fn Examiner.examine(self, job: Job) -> Outcome {
 }
 
 // Returns none if the job has to be cut in two.
-fn Examiner.examine_whole(self, job: Job) -> Findings? {
+fn Examiner.examine_whole(self, job: Job) -> Findings<N>? {
   claim if result is some(findings) { findings.are_for(job.span.first, job.span.last + 1) }
   claim before Examiner.skip(_, skipped) {
     skipped == job.span and (job.task is :out_of_range | :clear | :unwanted or @is_flat(skipped))
@@ -81,11 +83,11 @@ spec fn Examiner.is_flat(self, span: Span) -> Bool {
     and @query.lists_nothing_between(low, high)
 }
 
-fn Examiner.skip(self, span: Span) -> Findings {
-  Findings { ..Findings.new(@query, span.first), end: span.last + 1 }
+fn Examiner.skip(self, span: Span) -> Findings<N> {
+  Findings { ..Findings<N>.new(@query, span.first), end: span.last + 1 }
 }
 
-fn Examiner.filter(self, span: Span, ulp_exponent: Int, block_size: Int) -> Findings? {
+fn Examiner.filter(self, span: Span, ulp_exponent: Int, block_size: Int) -> Findings<N>? {
   claim if result is some(findings) { findings.are_for(span.first, span.last + 1) }
 
   if @query.stays_clear(@answer(span.first), @answer(span.last)) { return @skip(span) }
@@ -98,7 +100,7 @@ fn Examiner.filter(self, span: Span, ulp_exponent: Int, block_size: Int) -> Find
   spacing = size.ceil_div(block_count)
   blocks = try @cut_into_blocks(span, spacing, ulp_exponent)
 
-  var findings = Findings.new(@query, span.first)
+  var findings = Findings<N>.new(@query, span.first)
   if is_in_lanes {
     found = farey.near_steps(blocks.map(block => block.curve), max_survivors) catch _ {
       return none
@@ -160,21 +162,26 @@ fn Examiner.cut_into_blocks(
 }
 
 // If the input's answer is to be listed, it's among the findings.
-spec fn Examiner.has_evaluated(self, findings: Findings, input: Ordinal) -> Bool {
+spec fn Examiner.has_evaluated(self, findings: Findings<N>, input: Ordinal) -> Bool {
   if @answer(input) is :finite(answer) { findings.cover(@query, input, answer) }
 }
 
 // The same, for an answer that may have been read off the cubic.
-spec fn Examiner.has_read(self, findings: Findings, block: Approximation, step: Int) -> Bool {
+spec fn Examiner.has_read(self, findings: Findings<N>, block: Approximation, step: Int) -> Bool {
   if block.near_miss(step) is some(miss) {
-    not @query.lists(miss) or findings.near_misses.inputs.has(block.first + step)
+    not @query.lists(miss) or findings.near_misses.inputs().has(block.first + step)
   } else {
     @has_evaluated(findings, block.first + step)
   }
 }
 
 // The cubic is a series in two words, and is usually close enough to give the answer.
-simd fn Examiner.evaluate_steps(self, block: Approximation, steps: [Int], edit findings: Findings) {
+simd fn Examiner.evaluate_steps(
+  self,
+  block: Approximation,
+  steps: [Int],
+  edit findings: Findings<N>,
+) {
   proved require findings.are_for(findings.first, block.first),
     rise_within(steps, 0, block.curve.count)
   claim findings.are_for(old findings.first, block.first + block.curve.count)
@@ -198,11 +205,11 @@ fn Examiner.answer(self, input: Ordinal) -> Answer {
   @query.answer(input)
 }
 
-fn Examiner.evaluate_each(self, span: Span) -> Findings {
+fn Examiner.evaluate_each(self, span: Span) -> Findings<N> {
   claim result.are_for(span.first, span.last + 1)
   claim every input in span.first..span.last + 1 { @has_evaluated(result, input) }
 
-  var findings = Findings { ..Findings.new(@query, span.first), evaluated: Int(span.size()) }
+  var findings = Findings { ..Findings<N>.new(@query, span.first), evaluated: Int(span.size()) }
   for input in span.first..span.last + 1 {
     invariant every done in span.first..input { @has_evaluated(findings, done) }
 
@@ -213,7 +220,7 @@ fn Examiner.evaluate_each(self, span: Span) -> Findings {
   findings
 }
 
-fn Examiner.evaluate(self, input: Ordinal, edit findings: Findings) {
+fn Examiner.evaluate(self, input: Ordinal, edit findings: Findings<N>) {
   proved require findings.rise_to(input)
   claim findings.rise_to(input + 1), findings.keep(old findings), @has_evaluated(findings, input)
 

@@ -1,5 +1,6 @@
 // These jobs are larger than the planner would make them, so that they have to be cut.
 import ./formats { binary64 }
+import ./lines { Lines }
 
 // Takes a filter's job up again wherever it stops. Returns its lines, and how often it stopped.
 fn examine_all(query: Query, whole: Span, block_size: Int) -> (Text, Int) {
@@ -8,7 +9,7 @@ fn examine_all(query: Query, whole: Span, block_size: Int) -> (Text, Int) {
   var lines = "", span = whole, stops = 0
   loop {
     job = Job { span, task: :filter(ulp_exponent, block_size) }
-    outcome = Examiner { query, method: :filtered }.examine(job)
+    outcome = Examiner<Lines> { query, method: :filtered }.examine(job)
     lines.add(outcome.findings.near_misses.bytes().utf8_lossy())
     if outcome.next_job_size is none { return (lines, stops) }
     span = Span { ..span, first: outcome.findings.end }
@@ -17,7 +18,7 @@ fn examine_all(query: Query, whole: Span, block_size: Int) -> (Text, Int) {
 }
 
 fn plain_lines(query: Query, span: Span) -> Text {
-  outcome = Examiner { query, method: :exhaustive }.examine(Job { span, task: :evaluate })
+  outcome = Examiner<Lines> { query, method: :exhaustive }.examine(Job { span, task: :evaluate })
   outcome.findings.near_misses.bytes().utf8_lossy()
 }
 

@@ -2,14 +2,14 @@
 import ./cases { Case, NearMiss, Query }
 import ./curves { rise_within }
 import ./formats { Ordinal }
-import ./listing { Listing }
+import ./near_misses { NearMisses }
 import ./rounding { Position }
 
-pub data Findings {
+pub data Findings<N: NearMisses> {
   // The inputs from `first` up to `end` have been searched.
   first: Ordinal,
   end: Int,
-  near_misses: Listing,
+  near_misses: N,
   exact_answers: List<Case> = [],
   ties: List<Case> = [],
   // How many inputs weren't skipped.
@@ -21,7 +21,7 @@ pub data Findings {
 // Each list's inputs are from `first` up to `end`, in rising order and once each.
 pub spec fn Findings.rise_to(self, end: Int) -> Bool {
   @first <= end
-    and rise_within(@near_misses.inputs, @first, end)
+    and rise_within(@near_misses.inputs(), @first, end)
     and rise_within(@exact_answers.map(case => case.input), @first, end)
     and rise_within(@ties.map(case => case.input), @first, end)
 }
@@ -34,7 +34,7 @@ pub spec fn Findings.are_for(self, first: Int, end: Int) -> Bool {
 // If this answer is to be listed, it's in the right list.
 pub spec fn Findings.cover(self, query: Query, input: Ordinal, answer: Position) -> Bool {
   match query.classify(answer) {
-    some(:near(_, _)) => @near_misses.inputs.has(input)
+    some(:near(_, _)) => @near_misses.inputs().has(input)
     some(:exact) => @exact_answers.has(Case { input, answer })
     some(:tie) => @ties.has(Case { input, answer })
     none => true
@@ -42,16 +42,16 @@ pub spec fn Findings.cover(self, query: Query, input: Ordinal, answer: Position)
 }
 
 // No case has been lost since then.
-pub spec fn Findings.keep(self, earlier: Findings) -> Bool {
-  (every input in earlier.near_misses.inputs { @near_misses.inputs.has(input) })
+pub spec fn Findings.keep(self, earlier: Findings<N>) -> Bool {
+  (every input in earlier.near_misses.inputs() { @near_misses.inputs().has(input) })
     and (every case in earlier.exact_answers { @exact_answers.has(case) })
     and (every case in earlier.ties { @ties.has(case) })
 }
 
-pub fn Findings.new(query: Query, first: Ordinal) -> Findings {
+pub fn Findings.new(query: Query, first: Ordinal) -> Findings<N> {
   claim result.are_for(first, first)
 
-  Findings { first, end: first, near_misses: Listing.new(query.format, query.detail) }
+  Findings { first, end: first, near_misses: N.empty(query.format) }
 }
 
 pub fn Findings.add(edit self, query: Query, input: Ordinal, answer: Position) {
@@ -67,7 +67,7 @@ pub fn Findings.add(edit self, query: Query, input: Ordinal, answer: Position) {
   }
 }
 
-pub fn Findings.append(edit self, later: Findings) {
+pub fn Findings.append(edit self, later: Findings<N>) {
   proved require @rise_to(@end), later.are_for(@end, later.end)
   claim @are_for(old @first, later.end), @keep(old self), @keep(later)
 

@@ -4,11 +4,14 @@ import io
 import streams
 import system
 import ./cases { MinBits, Query, Rounding }
+import ./examiner { Examiner }
 import ./formats { Format }
 import ./functions { Function }
 import ./judge { Judge, Mode }
 import ./literal
+import ./lines { Lines }
 import ./missing { Missing }
+import ./near_misses { Inputs }
 import ./planner { Method }
 import ./quota { Limit }
 import ./report { Report }
@@ -86,7 +89,8 @@ fn print_cases(wanted: Search) {
   if range.size() <= inputs_for_one_core { cores.at_most(1) }
   empty = Report.new(query, limit)
   io.write_stdout(empty.opening(range))
-  report = search.fold(query, method, range, empty, Report.wants_more, (edit so_far, findings) => {
+  examiner = Examiner<Lines> { query, method }
+  report = search.fold(examiner, range, empty, Report.wants_more, (edit so_far, findings) => {
     lines = findings.near_misses.first_lines(so_far.add(findings))
     if not lines.is_empty() { io.write_stdout(lines) }
   })
@@ -107,10 +111,9 @@ fn read_results(judge: Judge, file: Path?, keeps_inputs: Bool) -> Verdict {
 }
 
 fn print_missing(verdict: Verdict, wanted: Search) -> Coverage {
-  query = Query { ..wanted.query, detail: :inputs }
+  query = wanted.query
   all = search.fold(
-    query,
-    wanted.method,
+    Examiner<Inputs> { query, method: wanted.method },
     wanted.range,
     Missing.new(wanted.limit),
     Missing.wants_more,

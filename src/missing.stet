@@ -2,6 +2,7 @@
 // written as they're found, and exact answers and ties wait for the end.
 import ./findings { Findings }
 import ./formats { Format }
+import ./near_misses { Inputs }
 import ./quota { Limit, Quota }
 import ./verdict { Verdict }
 
@@ -19,12 +20,12 @@ pub fn Missing.new(limit: Limit?) -> Missing { Missing { quota: Quota.new(limit)
 pub fn Missing.wants_more(self) -> Bool { @quota.has_room() }
 
 // Returns the missing near misses, which the caller writes.
-pub fn Missing.add(edit self, verdict: Verdict, findings: Findings) -> List<Int> {
+pub fn Missing.add(edit self, verdict: Verdict, findings: Findings<Inputs>) -> List<Int> {
   // The count stays at zero just as long as each input in each section has a result, apart
   // from the near misses that are beyond the limit.
   claim (@count == 0)
     == (old @count == 0
-      and (every input in (old @quota).share_of(findings.near_misses.inputs) {
+      and (every input in (old @quota).share_of(findings.near_misses.inputs()) {
         verdict.has_result(input)
       })
       and (every case in findings.exact_answers { verdict.has_result(case.input) })
@@ -33,11 +34,11 @@ pub fn Missing.add(edit self, verdict: Verdict, findings: Findings) -> List<Int>
   // Each input on the list is counted, whether or not it has a result.
   claim @listed_count
     == old @listed_count
-      + (old @quota).share_of(findings.near_misses.inputs).size
+      + (old @quota).share_of(findings.near_misses.inputs()).size
       + findings.exact_answers.size
       + findings.ties.size
 
-  listed = findings.near_misses.kept_inputs()[..@quota.admit(findings.near_misses)]
+  listed = findings.near_misses.all[..@quota.admit(findings.near_misses)]
   near = verdict.lacking(listed)
   exact = verdict.lacking(findings.exact_answers.map(case => Int(case.input)))
   ties = verdict.lacking(findings.ties.map(case => Int(case.input)))

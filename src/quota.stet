@@ -1,5 +1,5 @@
 // Counts a search's near misses as they're found, and says which are within `--limit`.
-import ./listing { Listing }
+import ./near_misses { NearMisses }
 
 pub type Limit = Int where it >= 1
 
@@ -51,20 +51,20 @@ pub spec fn Quota.share_of(self, inputs: [Int]) -> [Int] {
 }
 
 // Takes the next near misses, and returns how many of them are listed, from the first on.
-pub fn Quota.admit(edit self, near_misses: Listing) -> Size {
-  claim result <= near_misses.count,
-    near_misses.inputs[..result] == (old self).share_of(near_misses.inputs)
-  claim @limit == old @limit, @found == old @found + near_misses.inputs
-  claim @listed == old @listed + near_misses.inputs[..result]
+pub fn Quota.admit(edit self, near_misses: any NearMisses) -> Size {
+  claim result <= near_misses.count(),
+    near_misses.inputs()[..result] == (old self).share_of(near_misses.inputs())
+  claim @limit == old @limit, @found == old @found + near_misses.inputs()
+  claim @listed == old @listed + near_misses.inputs()[..result]
 
   count = if @limit is some(limit) {
-    min(near_misses.count, limit - @listed_count())
+    min(near_misses.count(), limit - @listed_count())
   } else {
-    near_misses.count
+    near_misses.count()
   }
 
-  @found = proof_only(@found + near_misses.inputs)
-  @listed = proof_only(@listed + near_misses.inputs[..count])
-  @found_count += near_misses.count
+  @found = proof_only(@found + near_misses.inputs())
+  @listed = proof_only(@listed + near_misses.inputs()[..count])
+  @found_count += near_misses.count()
   count
 }

@@ -3,6 +3,7 @@
 import ./cases { Case, Query }
 import ./findings { Findings }
 import ./formats { Format }
+import ./lines { Lines }
 import ./quota { Limit, Quota }
 import ./span { Span }
 
@@ -37,10 +38,10 @@ pub fn Report.wants_more(self) -> Bool {
 }
 
 // Keeps all but the near misses' lines, and returns how many of those the caller is to write.
-pub fn Report.add(edit self, findings: Findings) -> Size {
-  claim @quota.found == old @quota.found + findings.near_misses.inputs
-  claim result <= findings.near_misses.count,
-    @quota.listed == old @quota.listed + findings.near_misses.inputs[..result]
+pub fn Report.add(edit self, findings: Findings<Lines>) -> Size {
+  claim @quota.found == old @quota.found + findings.near_misses.inputs()
+  claim result <= findings.near_misses.count(),
+    @quota.listed == old @quota.listed + findings.near_misses.inputs()[..result]
 
   // The limit never costs an exact answer or a tie.
   claim @exact == old @exact + findings.exact_answers, @ties == old @ties + findings.ties

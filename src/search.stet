@@ -3,10 +3,10 @@
 // The cores keep working while a job's findings are written, but only a few jobs ahead. A job holds
 // a limited number of cases, so a search needs little memory however many it finds.
 import cores
-import ./cases { Query }
 import ./examiner { Examiner, Outcome }
 import ./findings { Findings }
-import ./planner { Method, Planner }
+import ./near_misses { NearMisses }
+import ./planner { Planner }
 import ./span { Span }
 
 // How far a search has got.
@@ -37,17 +37,15 @@ data Replan<S> { progress: Progress<S> }
 
 // Once `wants_more` is false, near misses are no longer hunted for, though a few may still turn up.
 // The rest of the range's exact answers, ties and inputs that are out of range are all passed on.
-pub fn fold<S: Owned + Copy, E: Copy>(
-  query: Query,
-  method: Method,
+pub fn fold<N: NearMisses, S: Owned + Copy, E: Copy>(
+  examiner: Examiner<N>,
   range: Span,
   take initial: S,
   wants_more: concurrent fn(S) -> Bool,
-  add: concurrent fn(edit S, Findings) fails E,
+  add: concurrent fn(edit S, Findings<N>) fails E,
 ) -> S fails E {
-  examiner = Examiner { query, method }
   var progress = Progress { total: initial, range, next: range.first }
-  var planner = Planner.new(query, method, range)
+  var planner = Planner.new(examiner.query, examiner.method, range)
   while progress.rest() is some(rest) {
     planner.go_back(rest, progress.job_size)
     if not wants_more(progress.total) { planner.stop_hunting() }
@@ -78,11 +76,15 @@ fn Progress.rest(self) -> Span? {
   if @next <= @range.last { Span { ..@range, first: @next } } else { none }
 }
 
-fn Progress.is_next(self, findings: Findings) -> Bool {
+fn Progress.is_next<S, N: NearMisses>(self, findings: Findings<N>) -> Bool {
   findings.first == @next and @next < findings.end <= @range.last + 1
 }
 
-fn Progress.pass_on<S, E>(edit self, outcome: Outcome, add: fn(edit S, Findings) fails E) {
+fn Progress.pass_on<S, N: NearMisses, E>(
+  edit self,
+  outcome: Outcome<N>,
+  add: fn(edit S, Findings<N>) fails E,
+) {
   proved require @is_next(outcome.findings)
 
   add(edit @total, outcome.findings)

@@ -2,7 +2,9 @@ import random
 import ./cases { Case, Query, Rounding }
 import ./formats { Format, binary64 }
 import ./functions { Function }
-import ./planner { cases_per_job }
+import ./lines { Lines }
+import ./near_misses { Inputs }
+import ./planner { Method, cases_per_job }
 import ./taylor { input_below }
 
 // All that a search finds.
@@ -16,8 +18,7 @@ data Found {
 
 fn run(query: Query, range: Span, method: Method, wanted: Int = Int.max_value()) -> Found {
   fold(
-    query,
-    method,
+    Examiner<Lines> { query, method },
     range,
     Found {},
     all => all.near_misses.size < wanted,
@@ -45,19 +46,14 @@ fn expect_same_as_exhaustive(query: Query, range: Span) {
   expect_inputs_of(filtered.near_misses, query, range)
 }
 
-// A search that keeps only inputs has those of these lines, and writes none of its own.
+// A search that keeps only inputs has those of these lines.
 fn expect_inputs_of(lines: [Text], query: Query, range: Span) {
-  bare = Query { ..query, detail: :inputs }
   inputs = fold(
-    bare,
-    :filtered,
+    Examiner<Inputs> { query, method: :filtered },
     range,
     List<Int>(),
     _ => true,
-    (edit all, findings) => {
-      expect findings.near_misses.bytes().is_empty()
-      all.extend(findings.near_misses.kept_inputs())
-    },
+    (edit all, findings) => all.extend(findings.near_misses.all),
   )
 
   expect inputs.size == lines.size

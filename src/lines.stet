@@ -2,8 +2,9 @@
 //
 // Neighboring floats differ only in their last digits. So a line is copied from an earlier one, and
 // just those digits are worked out.
-import ./cases { Boundary, Detail, NearMiss }
+import ./cases { Boundary, NearMiss }
 import ./formats { Format, Ordinal }
+import ./near_misses { NearMisses }
 
 // A line has "near ", four floats that each take up to 25 bytes with their spaces, and an ending.
 const floats_room = 112
@@ -37,84 +38,70 @@ data Template {
 // No float has this key.
 const no_key = Int.min_value()
 
-// Lines, followed by room for more, or else just their inputs.
-pub type Listing {
+// The lines are the first `size` bytes of the buffer, and the rest is room for more.
+pub type Lines {
   format: Format,
-  detail: Detail,
   // How many of a float's bits are in its last digits, and which of eight bytes those take.
   last_bits: Int where 1 <= it <= 32,
   digit_mask: u64,
   template: Template = Template { keys: (no_key, no_key) },
   buffer: List<u8> = [],
   size: Size = 0,
-  pub readonly count: Int = 0,
+  line_count: Int = 0,
   // The inputs that have been added. Keeping them beside the lines would slow a long list down.
-  pub readonly inputs: ProofOnly<List<Int>> = proof_only([]),
-  kept: List<Int> = [],
+  added: ProofOnly<List<Int>> = proof_only([]),
 }
-  claim @count == @inputs.size, if @detail is :inputs { @kept == @inputs }
+  claim @line_count == @added.size
 
-pub fn Listing.new(format: Format, detail: Detail = :lines) -> Listing {
-  claim result.inputs.is_empty()
+pub Lines is NearMisses {
+  spec fn inputs(self) -> [Int] { @added }
 
-  last_bits = min(format.precision - 1, 32)
-  Listing {
-    format,
-    detail,
-    last_bits,
-    digit_mask: u64.max_value() >> (64 - 8 * last_bits.ceil_div(4)),
+  fn empty(format: Format) -> Lines {
+    last_bits = min(format.precision - 1, 32)
+    Lines { format, last_bits, digit_mask: u64.max_value() >> (64 - 8 * last_bits.ceil_div(4)) }
+  }
+
+  fn count(self) -> Int { @line_count }
+
+  fn make_room(edit self, count: Size) {
+    if count > 0 {
+      @buffer.grow_to(@size + count * (48 + @format.precision) + line_room, 0)
+    }
+  }
+
+  inline fn add(edit self, miss: NearMiss) {
+    @added = proof_only(@added + [miss.input])
+    @line_count += 1
+    @write(miss)
+  }
+
+  fn append(edit self, later: Lines) {
+    @added = proof_only(@added + later.added)
+    @buffer.truncate(@size)
+    @buffer.extend(later.bytes())
+    @size = @buffer.size
+    @line_count += later.line_count
   }
 }
 
-pub fn Listing.bytes(self) -> [u8] { @buffer[..@size] }
+pub fn Lines.bytes(self) -> [u8] { @buffer[..@size] }
 
-pub fn Listing.first_lines(self, count: Size) -> [u8] {
-  require @detail is :lines, count <= @count
+pub fn Lines.first_lines(self, count: Size) -> [u8] {
+  require count <= @line_count
 
-  if count == @count { return @bytes() }
+  if count == @line_count { return @bytes() }
   var end = 0
   for _ in 0..count { end += @bytes()[end..].find_or_end('\n') + 1 }
   @bytes()[..end]
 }
 
-pub fn Listing.kept_inputs(self) -> [Int] {
-  require @detail is :inputs
-  claim result == @inputs
-
-  @kept
-}
-
-pub fn Listing.append(edit self, later: Listing) {
-  require later.detail == @detail
-  claim @inputs == old @inputs + later.inputs
-
-  @inputs = proof_only(@inputs + later.inputs)
-  @kept.extend(later.kept)
-  @buffer.truncate(@size)
-  @buffer.extend(later.bytes())
-  @size = @buffer.size
-  @count += later.count
-}
-
-// Makes room for this many more lines of the usual length.
-pub fn Listing.make_room(edit self, lines: Size) {
-  if lines > 0 and @detail is :lines {
-    @buffer.grow_to(@size + lines * (48 + @format.precision) + line_room, 0)
-  }
-}
-
-pub inline fn Listing.add(edit self, miss: NearMiss) {
-  claim @inputs == old @inputs + [miss.input]
-
-  @inputs = proof_only(@inputs + [miss.input])
-  @count += 1
-  if @detail is :inputs { return @kept.push(miss.input) }
-  if @buffer.size - @size < line_room { @make_room(1 + @count / 2) }
+inline fn Lines.write(edit self, miss: NearMiss) {
+  if @buffer.size - @size < line_room { @make_room(1 + @line_count / 2) }
   (down, up) = (miss.down, miss.down + 1)
   is_like_last = (@key(miss.input) == @template.keys.0)
     & (@key(down) == @template.keys.1)
     & (@key(up) == @template.keys.1)
-  if not is_like_last { return @add_afresh(miss) }
+  if not is_like_last { return @write_afresh(miss) }
 
   (down_digits, up_digits) = (@last_digits(down), @last_digits(up))
   if_up = u64.wrap(-Int(miss.rounds_up))
@@ -129,10 +116,10 @@ pub inline fn Listing.add(edit self, miss: NearMiss) {
   @finish_line(miss)
 }
 
-inline fn Listing.key(self, float: Ordinal) -> Int { (float.abs() >> @last_bits) ^ (float >> 63) }
+inline fn Lines.key(self, float: Ordinal) -> Int { (float.abs() >> @last_bits) ^ (float >> 63) }
 
 // Spells out each float, and keeps the result as the template.
-fn Listing.add_afresh(edit self, miss: NearMiss) {
+fn Lines.write_afresh(edit self, miss: NearMiss) {
   floats = [miss.input, miss.down + Int(miss.rounds_up), miss.down, miss.down + 1]
   var text = "near ", template = Template { keys: (@key(miss.input), @key(miss.down)) }
   for i, float in floats {
@@ -155,7 +142,7 @@ fn Listing.add_afresh(edit self, miss: NearMiss) {
   @finish_line(miss)
 }
 
-inline fn Listing.finish_line(edit self, miss: NearMiss) {
+inline fn Lines.finish_line(edit self, miss: NearMiss) {
   ending = if 0 <= miss.extra_bits < 64 {
     common_endings[2 * miss.extra_bits + Int(miss.boundary)]
   } else {
@@ -168,7 +155,7 @@ inline fn Listing.finish_line(edit self, miss: NearMiss) {
 }
 
 // Returns up to eight digits, with the first in the lowest byte.
-inline fn Listing.last_digits(self, float: Ordinal) -> u64 {
+inline fn Lines.last_digits(self, float: Ordinal) -> u64 {
   bits = u64(u32.wrap(float.abs() <<% (32 - @last_bits)))
   halves = (bits | (bits << 16)) & 0x0000_ffff_0000_ffff
   bytes = (halves | (halves <<% 8)) & 0x00ff_00ff_00ff_00ff

@@ -14,7 +14,7 @@ pub fn plain_line(
 }
 
 test "it writes the plain version's lines" (format: Format, seed: u64) {
-  var rng = random.new(seed), listing = Listing.new(format), expected = ""
+  var rng = random.new(seed), lines = Lines.empty(format), expected = ""
   last = format.infinity() - 1
   var input = 0, truncated = 0
   for _ in 0..20 {
@@ -36,13 +36,13 @@ test "it writes the plain version's lines" (format: Format, seed: u64) {
     }
 
     (boundary, extra_bits) = (Boundary.all[rng.below(2)], 1 + rng.below(1 << rng.below(12)))
-    listing.add(NearMiss.of(input, answer, boundary, extra_bits))
+    lines.add(NearMiss.of(input, answer, boundary, extra_bits))
     expected.add(plain_line(format, input, answer, boundary, extra_bits))
   }
 
-  expect listing.bytes().utf8() == expected and listing.count == 20
+  expect lines.bytes().utf8() == expected and lines.count() == 20
   for count in 0..=20 {
-    expect listing.first_lines(count).utf8()
+    expect lines.first_lines(count).utf8()
       == expected.lines()[..count].map(line => "{line}\n").join("")
   }
 }
