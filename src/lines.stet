@@ -82,18 +82,16 @@ pub Lines is NearMisses {
     @size = @buffer.size
     @line_count += later.line_count
   }
+
+  fn keep_first(edit self, count: Size) {
+    if count == @line_count { return }
+    var end = 0
+    for _ in 0..count { end += @buffer[end..@size].find_or_end('\n') + 1 }
+    (@size, @line_count, @added) = (end, count, proof_only(@added[..count]))
+  }
 }
 
 pub fn Lines.bytes(self) -> [u8] { @buffer[..@size] }
-
-pub fn Lines.first_lines(self, count: Size) -> [u8] {
-  require count <= @line_count
-
-  if count == @line_count { return @bytes() }
-  var end = 0
-  for _ in 0..count { end += @bytes()[end..].find_or_end('\n') + 1 }
-  @bytes()[..end]
-}
 
 inline fn Lines.write(edit self, miss: NearMiss) {
   if @buffer.size - @size < line_room { @make_room(1 + @line_count / 2) }

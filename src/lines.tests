@@ -42,7 +42,9 @@ test "it writes the plain version's lines" (format: Format, seed: u64) {
 
   expect lines.bytes().utf8() == expected and lines.count() == 20
   for count in 0..=20 {
-    expect lines.first_lines(count).utf8()
-      == expected.lines()[..count].map(line => "{line}\n").join("")
+    var first = copy lines
+    first.keep_first(count)
+    expect first.bytes().utf8() == expected.lines()[..count].map(line => "{line}\n").join("")
+    expect first.count() == count
   }
 }

@@ -3,22 +3,20 @@ import cores
 import io
 import streams
 import system
+import ./case_list { Part, Search }
 import ./cases { MinBits, Query, Rounding }
-import ./examiner { Examiner }
+import ./coverage { Coverage }
 import ./formats { Format }
 import ./functions { Function }
 import ./judge { Judge, Mode }
 import ./literal
 import ./lines { Lines }
-import ./missing { Missing }
 import ./near_misses { Inputs }
-import ./planner { Method }
 import ./quota { Limit }
-import ./report { Report }
+import ./report
 import ./results { BadLine }
-import ./search
 import ./span { Span }
-import ./verdict { Coverage, Verdict }
+import ./verdict { Verdict }
 
 // Starting the other cores takes longer than evaluating this many inputs.
 const inputs_for_one_core = 256
@@ -63,8 +61,6 @@ table UsageError | message: LogLine {
   mode_alone     | "--mode needs --judge"
 }
 
-data Search { query: Query, range: Span, method: Method, limit: Limit? }
-
 fn Options.has_search(self) -> Bool {
   (@from, @to, @bits, @rounding, @limit, @exhaustive) != (none, none, none, none, none, false)
 }
@@ -84,19 +80,15 @@ fn Options.search(self) -> Search {
   }
 }
 
-fn print_cases(wanted: Search) {
-  Search { query, range, method, limit } = wanted
-  if range.size() <= inputs_for_one_core { cores.at_most(1) }
-  empty = Report.new(query, limit)
-  io.write_stdout(empty.opening(range))
-  examiner = Examiner<Lines> { query, method }
-  report = search.fold(examiner, range, empty, Report.wants_more, (edit so_far, findings) => {
-    lines = findings.near_misses.first_lines(so_far.add(findings))
-    if not lines.is_empty() { io.write_stdout(lines) }
+fn print_cases(search: Search) {
+  if search.range.size() <= inputs_for_one_core { cores.at_most(1) }
+  io.write_stdout(report.opening(search))
+  (list, _) = search.run(:past_limit, (), (edit _: (), part: Part<Lines>) => {
+    if part.near_misses.count() > 0 { io.write_stdout(part.near_misses.bytes()) }
   })
 
-  io.write_stdout(report.closing())
-  io.print_error("hardround: {report.summary(range)}")
+  io.write_stdout(report.closing(search.query.format, list))
+  io.print_error("hardround: {report.summary(search.range, list)}")
 }
 
 fn read_results(judge: Judge, file: Path?, keeps_inputs: Bool) -> Verdict {
@@ -110,21 +102,19 @@ fn read_results(judge: Judge, file: Path?, keeps_inputs: Bool) -> Verdict {
   verdict
 }
 
-fn print_missing(verdict: Verdict, wanted: Search) -> Coverage {
-  query = wanted.query
-  all = search.fold(
-    Examiner<Inputs> { query, method: wanted.method },
-    wanted.range,
-    Missing.new(wanted.limit),
-    Missing.wants_more,
-    (edit so_far, findings) => {
-      near_misses = so_far.add(verdict, findings)
-      if not near_misses.is_empty() { io.write_stdout(missing.lines(query.format, near_misses)) }
-    },
-  )
+fn missing_lines(format: Format, inputs: [Int]) -> Text {
+  inputs.map(input => "missing {format.hex(input)}\n").join("")
+}
 
-  io.write_stdout(all.closing(query.format))
-  Coverage { listed: all.listed_count, missing: all.count }
+fn print_missing(verdict: Verdict, search: Search) -> Coverage {
+  format = search.query.format
+  (list, all) = search.run(:to_limit, Coverage {}, (edit so_far: Coverage, part: Part<Inputs>) => {
+    near_misses = so_far.add(verdict, part)
+    if not near_misses.is_empty() { io.write_stdout(missing_lines(format, near_misses)) }
+  })
+
+  io.write_stdout(missing_lines(format, coverage.lacking(verdict, list.exact_answers + list.ties)))
+  all
 }
 
 // Returns the exit code.

@@ -22,6 +22,10 @@ pub trait NearMisses: Owned + Copy {
 
   append(edit self, later: Self)
     claim @inputs() == (old self).inputs() + later.inputs()
+
+  keep_first(edit self, count: Size)
+    require count <= @count()
+    claim @inputs() == (old self).inputs()[..count]
 }
 
 pub data Inputs { all: List<Int> }
@@ -33,4 +37,5 @@ pub Inputs is NearMisses {
   fn make_room(edit self, count: Size) { @all.reserve(count) }
   inline fn add(edit self, miss: NearMiss) { @all.push(miss.input) }
   fn append(edit self, later: Inputs) { @all.extend(later.all) }
+  fn keep_first(edit self, count: Size) { @all.truncate(count) }
 }

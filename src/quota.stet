@@ -23,7 +23,8 @@ pub fn Quota.new(limit: Limit?) -> Quota {
   Quota { limit }
 }
 
-pub fn Quota.listed_count(self) -> Int {
+// Returns how many near misses are listed.
+pub fn Quota.near_miss_count(self) -> Int {
   claim result == @listed.size
 
   if @limit is some(limit) { min(@found_count, limit) } else { @found_count }
@@ -32,13 +33,13 @@ pub fn Quota.listed_count(self) -> Int {
 pub fn Quota.has_left_out(self) -> Bool {
   claim result == (@listed.size < @found.size)
 
-  @listed_count() < @found_count
+  @near_miss_count() < @found_count
 }
 
 pub fn Quota.has_room(self) -> Bool {
   claim result == not (@limit is some(limit) and @found.size >= limit)
 
-  @listed_count() != @limit
+  @near_miss_count() != @limit
 }
 
 // Those of the next near misses that are within the limit.
@@ -58,7 +59,7 @@ pub fn Quota.admit(edit self, near_misses: any NearMisses) -> Size {
   claim @listed == old @listed + near_misses.inputs()[..result]
 
   count = if @limit is some(limit) {
-    min(near_misses.count(), limit - @listed_count())
+    min(near_misses.count(), limit - @near_miss_count())
   } else {
     near_misses.count()
   }

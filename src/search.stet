@@ -42,7 +42,7 @@ pub fn fold<N: NearMisses, S: Owned + Copy, E: Copy>(
   range: Span,
   take initial: S,
   wants_more: concurrent fn(S) -> Bool,
-  add: concurrent fn(edit S, Findings<N>) fails E,
+  add: concurrent fn(edit S, take Findings<N>) fails E,
 ) -> S fails E {
   var progress = Progress { total: initial, range, next: range.first }
   var planner = Planner.new(examiner.query, examiner.method, range)
@@ -82,14 +82,15 @@ fn Progress.is_next<S, N: NearMisses>(self, findings: Findings<N>) -> Bool {
 
 fn Progress.pass_on<S, N: NearMisses, E>(
   edit self,
-  outcome: Outcome<N>,
-  add: fn(edit S, Findings<N>) fails E,
+  take outcome: Outcome<N>,
+  add: fn(edit S, take Findings<N>) fails E,
 ) {
   proved require @is_next(outcome.findings)
 
-  add(edit @total, outcome.findings)
-  @passed_on = proof_only(@passed_on + [(outcome.findings.first, outcome.findings.end)])
-  @next = outcome.findings.end
+  (first, end) = (outcome.findings.first, outcome.findings.end)
+  add(edit @total, take outcome.findings)
+  @passed_on = proof_only(@passed_on + [(first, end)])
+  @next = end
   if outcome.next_job_size is some(size) { @job_size = size }
 }
 

@@ -22,7 +22,7 @@ fn run(query: Query, range: Span, method: Method, wanted: Int = Int.max_value())
     range,
     Found {},
     all => all.near_misses.size < wanted,
-    (edit all, findings) => {
+    (edit all, take findings) => {
       for line in findings.near_misses.bytes().utf8_lossy().lines() { all.near_misses.push(line) }
       all.exact_answers.extend(findings.exact_answers)
       all.ties.extend(findings.ties)
@@ -53,7 +53,7 @@ fn expect_inputs_of(lines: [Text], query: Query, range: Span) {
     range,
     List<Int>(),
     _ => true,
-    (edit all, findings) => all.extend(findings.near_misses.all),
+    (edit all, take findings) => all.extend(findings.near_misses.all),
   )
 
   expect inputs.size == lines.size

@@ -1,10 +1,8 @@
 // What has been made of a file's results so far. Nothing is printed until all of it has been read.
 import parallel
+import ./coverage { Coverage }
 import ./judge { Judge, Mistake }
 import ./results { Entry }
-
-// How many inputs a search lists, and how many of those have no result.
-pub data Coverage { listed: Size, missing: Size }
 
 pub type Verdict {
   pub readonly judge: Judge,
