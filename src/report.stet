@@ -1,10 +1,36 @@
-// The words of a search's report, apart from the lines for near misses.
-import ./case_list { CaseList, Search }
+// Runs a search, and prints its list and its summary.
+import cores
+import io
+import ./case_list { CaseList, Part, Search }
 import ./cases { Case }
 import ./formats { Format }
+import ./lines { Lines }
 import ./span { Span }
 
-pub fn opening(search: Search) -> Text {
+// Starting the other cores takes longer than evaluating this many inputs.
+const inputs_for_one_core = 256
+
+// Returns the exit code.
+pub fn print_search(search: Search) -> u8 {
+  print_list(search) catch e {
+    return io.report(1, "hardround: the list is incomplete: {e}")
+  }
+
+  0
+}
+
+fn print_list(search: Search) {
+  if search.range.size() <= inputs_for_one_core { cores.at_most(1) }
+  io.write_stdout(opening(search))
+  (list, _) = search.run(:past_limit, (), (edit _: (), part: Part<Lines>) => {
+    if part.near_misses.count() > 0 { io.write_stdout(part.near_misses.bytes()) }
+  })
+
+  io.write_stdout(closing(search.query.format, list))
+  io.print_error("hardround: {summary(search.range, list)}")
+}
+
+fn opening(search: Search) -> Text {
   Search { query, range, .. } = search
   threshold = query.min_bits.with_noun("extra bit", "extra bits")
   "# {query.function.name} in {query.format.name}, "
@@ -13,7 +39,7 @@ pub fn opening(search: Search) -> Text {
     + "# Near misses: input nearest down up extra_bits boundary\n"
 }
 
-pub fn closing(format: Format, list: CaseList) -> Text {
+fn closing(format: Format, list: CaseList) -> Text {
   var lines = ""
   if list.quota.has_left_out() { lines.add("# More near misses were left out\n") }
   lines.add("# Exact answers: input answer\n")
@@ -26,7 +52,7 @@ pub fn closing(format: Format, list: CaseList) -> Text {
   lines
 }
 
-pub fn summary(range: Span, list: CaseList) -> Text {
+fn summary(range: Span, list: CaseList) -> Text {
   "inputs {range.size()}, out of range {list.out_of_range}, evaluated {list.evaluated}, "
     + "near misses {list.quota.near_miss_count()}, exact answers {list.exact_answers.size}, "
     + "exact ties {list.ties.size}"
