@@ -4,6 +4,7 @@ import streams
 import system
 import ./case_list { Part, Search }
 import ./coverage { Coverage }
+import ./exit { Exit }
 import ./formats { Format }
 import ./judge { Judge }
 import ./near_misses { Inputs }
@@ -39,28 +40,29 @@ fn print_missing(verdict: Verdict, search: Search) -> Coverage {
   all
 }
 
-// Returns the exit code.
-fn print_verdict(verdict: Verdict, search: Search?) -> u8 {
+fn print_verdict(verdict: Verdict, search: Search?) -> Exit {
   for mistakes in verdict.mistakes.chunks(lines_per_write) {
     io.write_stdout(mistakes.map(mistake => mistake.line(verdict.judge.format)).join(""))
   }
 
   coverage = search.map(given => print_missing(verdict, given))
-  if coverage?.listed == 0 { io.print_error("hardround: the search lists no input") }
+  exit = verdict.exit(coverage)
+  if exit is :nothing_listed { io.print_error("hardround: the search lists no input") }
   io.print_error("hardround: {verdict.summary(coverage)}")
-  verdict.exit_code(coverage)
+  exit
 }
 
-pub fn judge_file(judge: Judge, file: Path?, search: Search?) -> u8 {
+pub fn judge_file(judge: Judge, file: Path?, search: Search?) -> Exit {
   verdict = read_results(judge, file, keeps_inputs: search is not none) catch e {
     return match e {
-      BadLine(bad) => io.report(2, "hardround: line {bad.number}: {bad.problem.message}")
-      else => io.report(2, "hardround: the results can't be read: {e}")
+      BadLine(bad) => Exit.file_refused.because("line {bad.number}: {bad.problem.message}")
+      else => Exit.file_refused.because("the results can't be read: {e}")
     }
   }
 
-  if verdict.result_count == 0 { return io.report(2, "hardround: the file has no results") }
+  if verdict.result_count == 0 { return Exit.file_refused.because("the file has no results") }
+
   print_verdict(verdict, search) catch e {
-    io.report(1, "hardround: the report is incomplete: {e}")
+    Exit.output_lost.because("the report is incomplete: {e}")
   }
 }

@@ -3,6 +3,7 @@ import cores
 import io
 import ./case_list { CaseList, Part, Search }
 import ./cases { Case }
+import ./exit { Exit }
 import ./formats { Format }
 import ./lines { Lines }
 import ./span { Span }
@@ -10,13 +11,12 @@ import ./span { Span }
 // Starting the other cores takes longer than evaluating this many inputs.
 const inputs_for_one_core = 256
 
-// Returns the exit code.
-pub fn print_search(search: Search) -> u8 {
+pub fn print_search(search: Search) -> Exit {
   print_list(search) catch e {
-    return io.report(1, "hardround: the list is incomplete: {e}")
+    return Exit.output_lost.because("the list is incomplete: {e}")
   }
 
-  0
+  :success
 }
 
 fn print_list(search: Search) {

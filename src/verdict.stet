@@ -1,6 +1,7 @@
 // What has been made of a file's results so far. Nothing is printed until all of it has been read.
 import parallel
 import ./coverage { Coverage }
+import ./exit { Exit }
 import ./judge { Judge, Mistake }
 import ./results { Entry }
 
@@ -52,16 +53,20 @@ pub fn Verdict.lacking(self, listed: [Int]) -> List<Int> {
 }
 
 // The coverage is none if there was no search.
-pub fn Verdict.exit_code(self, coverage: Coverage?) -> u8 {
-  claim (result == 0)
+pub fn Verdict.exit(self, coverage: Coverage?) -> Exit {
+  claim (result.code == 0)
     == ((if coverage is some(search) { search.listed >= 1 and search.missing == 0 })
       and every entry in @entries { @judge.check(entry) is none })
 
   // No log passes a search without a result for something that it lists.
-  claim if result == 0 and coverage is some(search) { search.listed - search.missing >= 1 }
+  claim if result.code == 0 and coverage is some(search) { search.listed - search.missing >= 1 }
 
-  if coverage is some(search) and (search.listed == 0 or search.missing > 0) { return 3 }
-  if @mistakes.is_empty() { 0 } else { 3 }
+  if coverage is some(search) {
+    if search.listed == 0 { return :nothing_listed }
+    if search.missing > 0 { return :log_failed }
+  }
+
+  if @mistakes.is_empty() { :success } else { :log_failed }
 }
 
 pub fn Verdict.summary(self, coverage: Coverage?) -> Text {
