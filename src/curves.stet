@@ -1,10 +1,6 @@
 // What the filters search: a cubic, and how near to a whole number it has to be.
-import ./euclid { Width }
+import ./heights { Width, height_unit }
 import ./sieve { Cubic, StepCount, same_curve }
-
-// One, in the units of a height.
-pub const turn = F64(1).ldexp(64)
-pub const height_unit = F64(1).ldexp(-64)
 
 pub data Curve { cubic: Cubic, count: StepCount, tolerance: Width }
 
@@ -53,8 +49,8 @@ pub fn Curve.near_steps_between(self, start: Int, end: Int, limit: Size) -> List
   sieve.near_steps(local, end - start, @tolerance, limit).map(step => start + step)
 }
 
-// Returns a cubic's coefficient, with a relative error below 2^-52.
-pub inline fn to_float(n: i128) -> F64 {
+// Returns n / 2^128, which is a cubic's coefficient in turns. The relative error is below 2^-52.
+pub inline fn in_turns(n: i128) -> F64 {
   magnitude = if n < 0 { 0 -% n } else { n }
   sum = F64(u64.wrap(magnitude >> 64)) + F64(u64.wrap(magnitude)) * height_unit
   if n < 0 { -sum * height_unit } else { sum * height_unit }

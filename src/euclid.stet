@@ -1,23 +1,16 @@
 // Lefèvre's test: can a line come near a whole number within a short stretch?
 //
-// Heights are fractions of 2^64, and wrap around, so a boundary is at 0. A *stride* is a number of
-// steps, and its *rise* is how far the line moves in that many. Euclid's algorithm on the slope
-// finds two strides whose rises are both tiny. All steps are made of those two, so they leave only
-// one step at which the line could be near a boundary.
+// A *stride* is a number of steps, and its *rise* is how far the line moves in that many. Euclid's
+// algorithm on the slope finds two strides whose rises are both tiny. All steps are made of those
+// two, so they leave only one step at which the line could be near a boundary.
 //
 // The next stretch has almost the same slope, so it starts from the same strides. Most stretches
 // then need no division at all.
+import ./heights {
+  Line, Width, Window, enters, is_within, product_bound, stays_out, turn, whole_turns, wrapped,
+}
 
 part proofs/euclid
-
-pub type Radius = Int where 0 <= it <= 1 << 32
-pub type Width = Int where 0 <= it
-
-// The height at a step is value + slope * step.
-pub data Line { value: Int, slope: Int }
-
-// The steps from -radius to radius, and the heights from -width to width.
-pub data Window { radius: Radius, width: Width }
 
 // What's known about the steps at which a line is in a window.
 pub type Sighting = clear | only_at(Int) | unsure
@@ -31,21 +24,7 @@ pub data Strides { first: Stride = 0, second: Stride = 0 }
 // every stretch. But the other stride is then flat enough to rule out most stretches by itself.
 const long_stride_in_radii = 16
 
-const turn = i128(1) << 64
-const half_turn = i128(1) << 63
-
-// Drops whole turns, leaving the remainder that's nearest to zero.
-pub spec fn wrapped(n: Int) -> Int { n - (1 << 64) * whole_turns(n) }
-pub spec fn whole_turns(n: Int) -> Int { (n + (1 << 63)) >> 64 }
-
-pub spec fn enters(line: Line, window: Window, step: Int) -> Bool {
-  -window.radius <= step <= window.radius
-    and -window.width <= wrapped(line.value + line.slope * step) <= window.width
-}
-
-pub spec fn stays_out(line: Line, window: Window) -> Bool {
-  every step: Int { not enters(line, window, step) }
-}
+const half_turn = turn / 2
 
 // If the line is at height y at step t, then stride * y - rise * t = stride * value, give or take
 // whole turns. This bounds the left side, for any y and t in the window. Below half a turn, it
@@ -148,13 +127,6 @@ fn count_clear_with_two(first: Stride, second: Stride, lines: [Line], window: Wi
 
 // Returns the whole turns in a product.
 inline fn turns(a: Int, b: Int) -> Int { Int((i128(a) * b) >> 64) }
-
-// This takes one comparison.
-pub inline fn is_within(n: Int, limit: Width) -> Bool {
-  claim result == (-limit <= n <= limit)
-
-  u64.wrap(n +% limit) <= 2 * u64(limit)
-}
 
 // Takes steps of Euclid's algorithm until both rises are small, or a stride would be too long.
 pub fn Strides.adapt(edit self, slope: Int, window: Window) {

@@ -14,7 +14,8 @@
 // A lane works in single precision, with a bound on all that it loses. It only says where to look,
 // and each step that's reported has been checked against the exact cubic.
 import masks
-import ./curves { Curve, height_unit, rise_within, to_float }
+import ./curves { Curve, rise_within, in_turns }
+import ./heights { height_unit }
 import ./sieve { Cubic, StepCount, TooMany }
 import ./single { Pair, agree, is_within, tiny, u }
 

@@ -1,8 +1,8 @@
 import random { Rng }
 import ./cases { Query, Rounding }
-import ./euclid { Width }
 import ./formats { Format }
 import ./functions { Function }
+import ./heights { Width }
 import ./planner { Planner }
 import ./sieve { draw, planted }
 import ./span { Span }
@@ -107,16 +107,16 @@ data Tilted { bend: F64, twist: F64, rise: F64 }
 
 // The fixed-point cubic has dropped its whole numbers, so they come from a rough answer.
 fn with_whole_part(fraction: i128, rough: F64) -> F64 {
-  to_float(fraction) + (rough - to_float(fraction)).round()
+  in_turns(fraction) + (rough - in_turns(fraction)).round()
 }
 
 fn Tilted.at(curve: Curve, origin: Int, fraction: Fraction) -> Tilted {
   (cubic, t, q) = (upward(curve.cubic), F64(origin), F64(fraction.q))
   local = cubic.from(origin)
   slope = F64(u64.wrap(cubic.c1 >> 64)) * height_unit
-    + t * (2.0 * to_float(cubic.c2) + 3.0 * to_float(cubic.c3) * t)
+    + t * (2.0 * in_turns(cubic.c2) + 3.0 * in_turns(cubic.c3) * t)
   rise = with_whole_part(0 -% local.c1 *% fraction.q, F64(fraction.p) - q * slope) / q
-  Tilted { bend: to_float(local.c2), twist: to_float(local.c3), rise }
+  Tilted { bend: in_turns(local.c2), twist: in_turns(local.c3), rise }
 }
 
 // Returns how far from the origin the slope has risen this much, or else the curve's nearer end.

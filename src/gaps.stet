@@ -4,8 +4,8 @@
 // theorem, the steps at which the line is in its window are apart by one of two strides or by their
 // sum. Euclid's algorithm finds those strides, and then the filter hops from one such step to the
 // next.
-import ./curves { Curve, rise_within, to_float }
-import ./euclid { Line, Radius, Width, is_within, product_bound, wrapped }
+import ./curves { Curve, rise_within, in_turns }
+import ./heights { Line, Radius, Width, is_within, product_bound, wrapped }
 import ./sieve { Bend, Cubic, Fit, TooMany, exact_slope, exact_value, height_of }
 
 part proofs/gaps
@@ -36,7 +36,7 @@ pub fn Survivors.search(edit self, curve: Curve) {
   bend = Bend.of(curve.cubic, curve.count) else return @search_plainly(curve, 0, curve.count)
 
   // Longer stretches are fewer, but have wider windows. This was found by timing.
-  longest = (1.7 / to_float(bend.high - bend.low).cbrt()).to_int_clamped(0, curve.count)
+  longest = (1.7 / in_turns(bend.high - bend.low).cbrt()).to_int_clamped(0, curve.count)
   stretches = curve.count.ceil_div(2 * longest + 1)
   radius: Radius = curve.count.ceil_div(stretches) / 2
   if radius < 8 or curve.tolerance >= max_width { return @search_plainly(curve, 0, curve.count) }

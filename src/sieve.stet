@@ -3,7 +3,8 @@
 // The steps are cut into stretches. Over each, the cubic is replaced by its tangent line, and the
 // window is widened by a bound on their difference, so a line that stays out of the window shows
 // that the cubic does.
-import ./euclid { Line, Radius, Strides, Width, Window, enters, product_bound, stays_out, wrapped }
+import ./euclid { Strides }
+import ./heights { Line, Radius, Width, Window, enters, product_bound, stays_out, wrapped }
 
 part proofs/sieve
 

@@ -1,7 +1,8 @@
 // Approximates a function over a span by a cubic, with a bound on the error.
 import ./cases { Boundary, NearMiss, Query }
-import ./curves { Curve, turn }
+import ./curves { Curve }
 import ./formats { Float, Ordinal }
+import ./heights { height_unit }
 import ./number_line { Point }
 import ./sieve { Cubic, StepCount, exact_value, height_of, max_steps }
 import ./wide { Wide }
@@ -230,7 +231,7 @@ pub fn approximate(query: Query, block: Block) -> Approximation? {
   if 2.0 * error * F64(block.count) > F64(max_false_survivors) { return none }
 
   // From here on, the unit is 2^-64. The error and the height each lose under one.
-  height_error = (try (error * turn).to_int(0, max_error)) + 2
+  height_error = (try (error / height_unit).to_int(0, max_error)) + 2
   if threshold_bits(query) > max_threshold_bits { return none }
 
   // Where only midpoints count, the cubic is half an ulp above the function.

@@ -1,7 +1,6 @@
 import random { Rng }
 import ./ball { Ball }
 import ./cases { Rounding }
-import ./euclid
 import ./formats { Format }
 import ./functions { Function }
 import ./span { Span }
@@ -64,7 +63,7 @@ fn check_block_at(query: Query, input: Ordinal, edit rng: Rng) -> Bool {
     expect (height -% true_fraction(query, at, ulp_exponent)).abs() <= block.error
 
     // No filter leaves a step that's farther from a boundary than this.
-    if not euclid.is_within(height, 3 << 61) { continue }
+    if not heights.is_within(height, 3 << 61) { continue }
     boundary = block.nearest_boundary(step) else continue
     expect (height - true_height(query, at, ulp_exponent, boundary)).abs() <= block.error
     if block.near_miss(step) is some(miss) {

@@ -52,7 +52,7 @@ data Shape {
 // Returns none if the error bounds don't hold for this curve, or would leave all of it in doubt.
 fn Shape.of(curve: Curve) -> Shape? {
   cubic = upward(curve.cubic)
-  (slope, bend, twist) = (cubic.c1, to_float(cubic.c2), to_float(cubic.c3))
+  (slope, bend, twist) = (cubic.c1, in_turns(cubic.c2), in_turns(cubic.c3))
   count = F64(curve.count)
 
   // The coefficient of t^2 changes by at most 1/40 along the curve.
@@ -64,9 +64,9 @@ fn Shape.of(curve: Curve) -> Shape? {
   (numerator, stride, stride_before) =
     fraction_below(u64.wrap(slope >> 64), order.to_int_clamped(1))
   Shape {
-    value: to_float(cubic.c0),
+    value: in_turns(cubic.c0),
     slope_high: F64(Int(u64.wrap(slope >> 64) >> 12)) * (4096.0 * height_unit),
-    slope_low: to_float(slope & ((1 << 76) - 1)),
+    slope_low: in_turns(slope & ((1 << 76) - 1)),
     bend,
     twist,
     count,

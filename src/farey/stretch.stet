@@ -17,7 +17,7 @@ fn Found.search_stretch(
   curve = @curves[index]
 
   // Over this many steps, the cubic term is below 1/32 of the gap between levels.
-  twist = to_float(curve.cubic.c3).abs()
+  twist = in_turns(curve.cubic.c3).abs()
   longest = (0.25 / (twist * F64(stride))).cbrt().to_int_clamped(1, curve.count)
   var at = start
   while at < end {
@@ -44,17 +44,17 @@ fn Found.search_levels(
 
   // Each stride's rise drops a whole number. This checks that this one's is its fraction's own.
   (before, q) = (F64(stride_before), F64(stride))
-  determinant = whole_of(q * to_float(local.c1 *% stride_before) - before * to_float(rise))
+  determinant = whole_of(q * in_turns(local.c1 *% stride_before) - before * in_turns(rise))
   if (determinant - 1) % stride != 0 { return @search_plainly(index, start, end) }
 
   // At t steps from the origin, stride * height is line + bend (t - touch)^2, within `error`.
-  bend = q * to_float(local.c2)
-  touch = -0.5 * to_float(rise) / bend
-  line = to_float(value) - bend * touch * touch
+  bend = q * in_turns(local.c2)
+  touch = -0.5 * in_turns(rise) / bend
+  line = in_turns(value) - bend * touch * touch
   (low, high) = (F64(start - origin) - touch, F64(end - origin) - touch)
   (radius, far) = (F64(end - origin), touch.abs() + F64(end - origin))
   error = 1.01 * q * (F64(curve.tolerance) + 1.0) * height_unit
-    + 1.01 * q * to_float(local.c3).abs() * radius * radius * radius
+    + 1.01 * q * in_turns(local.c3).abs() * radius * radius * radius
     + (1.0 + bend * far * far) * 65_536.0 * height_unit
 
   // These are the levels that the curve can reach.
@@ -64,7 +64,7 @@ fn Found.search_levels(
   last = whole_of((line + bend * farthest * farthest + error).floor())
 
   // A level belongs to the steps that are `on_level` after the origin, give or take whole strides.
-  dropped = whole_of(q * to_float(local.c0) - to_float(value))
+  dropped = whole_of(q * in_turns(local.c0) - in_turns(value))
   var on_level = (-stride_before * (first + dropped)).floor_mod(stride)
   (step_to_next, inverse_bend, inverse_stride) = (stride_before % stride, 1.0 / bend, 1.0 / q)
   slack = 0.001 + far * 65_536.0 * height_unit

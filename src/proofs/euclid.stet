@@ -1,10 +1,6 @@
 // Why the strides' equations hold.
 part of euclid
 
-pub proof fn product_bound(a: Int, b: Int, max_a: Int, max_b: Int) {
-  claim if a.abs() <= max_a and b.abs() <= max_b { (a * b).abs() <= max_a * max_b }
-}
-
 // The equation that `reach` describes.
 proof fn stride_equation(stride: Int, line: Line, window: Window, t: Int) {
   spec y = wrapped(line.value + line.slope * t)
