@@ -14,9 +14,10 @@
 // A lane works in single precision, with a bound on all that it loses. It only says where to look,
 // and each step that's reported has been checked against the exact cubic.
 import masks
-import ./curves { Curve, rise_within, in_turns }
+import ./cubics { Cubic, in_turns }
+import ./curves { Curve, StepCount, TooMany, rise_within }
 import ./heights { height_unit }
-import ./sieve { Cubic, StepCount, TooMany }
+import ./sieve
 import ./single { Pair, agree, is_within, tiny, u }
 
 part farey/lanes, farey/rounding, farey/stretch, farey/walk, proofs/fractions, proofs/lane
@@ -84,7 +85,7 @@ fn Found.add(edit self, index: Size, step: Int) {
 fn Found.search_plainly(edit self, index: Size, start: Int, end: Int) {
   proved require index < @curves.size, 0 <= start, end <= @curves[index].count
 
-  steps = @curves[index].near_steps_between(start, end, @room)
+  steps = sieve.near_steps_between(@curves[index], start, end, @room)
   for step in steps { @add(index, step) }
 }
 

@@ -4,9 +4,11 @@
 // theorem, the steps at which the line is in its window are apart by one of two strides or by their
 // sum. Euclid's algorithm finds those strides, and then the filter hops from one such step to the
 // next.
-import ./curves { Curve, rise_within, in_turns }
+import ./bends { Bend, Fit }
+import ./cubics { Cubic, exact_slope, exact_value, height_of, in_turns }
+import ./curves { Curve, TooMany, rise_within }
 import ./heights { Line, Radius, Width, is_within, product_bound, wrapped }
-import ./sieve { Bend, Cubic, Fit, TooMany, exact_slope, exact_value, height_of }
+import ./sieve
 
 part proofs/gaps
 
@@ -125,7 +127,7 @@ fn Survivors.search_plainly(edit self, curve: Curve, start: Int, end: Int) {
   claim if succeeds { @is_done_to(curve, end) }
 
   spec before = @buffer[..@size]
-  steps = curve.near_steps_between(start, end, @buffer.size - 1 - @size)
+  steps = sieve.near_steps_between(curve, start, end, @buffer.size - 1 - @size)
   @buffer[@size..@size + steps.size].copy_from(steps)
   @size += steps.size
   prove @buffer[..@size] == before + steps

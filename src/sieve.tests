@@ -1,4 +1,5 @@
 import random { Rng }
+import ./curves { max_steps }
 
 // The plain version tries every step, and adds up the terms one by one.
 pub fn plain_near_steps(cubic: Cubic, count: StepCount, tolerance: Width) -> List<Int> {
@@ -59,16 +60,12 @@ test "differences give the same lines as the polynomials do" (
   lift: i128,
 ) {
   var lines = [Line { value: 0, slope: 0 }; 9]
-  cubic.fill_lines(7, spacing, lift, edit lines)
-  for i, line in lines { expect line == cubic.line_at(7 + i * Int(spacing), lift) }
+  fill_lines(cubic, 7, spacing, lift, edit lines)
+  for i, line in lines { expect line == line_at(cubic, 7 + i * Int(spacing), lift) }
 }
 
 test "it gives up past the limit" {
   flat = Cubic { c0: 0, c1: 0, c2: 0, c3: 0 }
   expect near_steps(flat, 3, 0, 3) == [0, 1, 2]
   expect near_steps(flat, max_steps, 0, 3) fails TooMany {}
-}
-
-test "a cubic can be counted from another step" (cubic: Cubic, start: i32, step: i32) {
-  expect cubic.from(start).at(step) == cubic.at(Int(start) + step)
 }

@@ -1,10 +1,10 @@
 // Approximates a function over a span by a cubic, with a bound on the error.
 import ./cases { Boundary, NearMiss, Query }
-import ./curves { Curve }
+import ./cubics { Cubic, exact_value, height_of }
+import ./curves { Curve, StepCount, max_steps }
 import ./formats { Float, Ordinal }
 import ./heights { height_unit }
 import ./number_line { Point }
-import ./sieve { Cubic, StepCount, exact_value, height_of, max_steps }
 import ./wide { Wide }
 
 part proofs/taylor

@@ -205,9 +205,9 @@ proof fn near_step_is_kept(
   spec radius = fit.window.radius
   spec height = height_at(raised_tangent(local, fit), d)
 
-  require sieve.is_bend_of(bend, curve.cubic, curve.count),
-    sieve.is_fit_for(fit, bend, curve.tolerance)
-  require sieve.is_counted_from(local, curve.cubic, center), fit.window.width < max_width
+  require bends.is_bend_of(bend, curve.cubic, curve.count),
+    bends.is_fit_for(fit, bend, curve.tolerance)
+  require cubics.is_counted_from(local, curve.cubic, center), fit.window.width < max_width
   require (allowed - curve.tolerance - radius - 3) * (1 << 64)
     >= curve.cubic.c3.abs() * radius * radius * radius
   require 0 <= center < curve.count, 0 <= center + d < curve.count, -radius <= d <= radius
@@ -218,8 +218,8 @@ proof fn near_step_is_kept(
   spec value = exact_value(curve.cubic, center) + fit.lift
   spec slope = exact_slope(curve.cubic, center)
   spec tangent = Line { value: height_of(value), slope: height_of(slope) }
-  sieve.same_height(local.c0 +% fit.lift, value)
-  sieve.tangent_follows(curve.cubic, curve.count, curve.tolerance, bend, fit, tangent, center, d)
+  cubics.same_height(local.c0 +% fit.lift, value)
+  bends.tangent_follows(curve.cubic, curve.count, curve.tolerance, bend, fit, tangent, center, d)
   prove raised_tangent(local, fit).slope == tangent.slope
   prove height == wrapped(tangent.value + tangent.slope * d) + fit.window.width
 
@@ -237,7 +237,7 @@ proof fn near_step_is_kept(
   product_bound(curve.cubic.c3 * d * d, d, curve.cubic.c3.abs() * radius * radius, radius)
   spec raise = ((local.c2 * (d * d)) >> 64) - (fit.lift >> 64)
   if allowed < 1 << 63 {
-    sieve.truncation_is_bounded(
+    bends.truncation_is_bounded(
       value + raise * (1 << 64),
       slope,
       d,
