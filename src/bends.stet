@@ -1,6 +1,6 @@
 // How far a curve strays from its tangents, and so how wide a window a tangent needs.
-import ./cubics { Cubic, exact_slope, exact_value, height_of, is_near }
-import ./curves { StepCount }
+import ./cubics { Cubic, exact_slope, exact_value, height_of }
+import ./curves { Curve }
 import ./heights { Line, Radius, Width, Window, enters, product_bound, wrapped }
 
 part proofs/bends
@@ -9,10 +9,11 @@ part proofs/bends
 pub data Bend { low: i128, high: i128 } where -(1 << 120) <= low <= 0, 0 <= high <= 1 << 120
 
 // Returns none if the cubic bends too sharply for any line to follow it.
-pub fn Bend.of(cubic: Cubic, count: StepCount) -> Bend? {
-  claim if result is some(bend) { is_bend_of(bend, cubic, count) }
+pub fn Bend.of(curve: Curve) -> Bend? {
+  claim if result is some(bend) { is_bend_of(bend, curve) }
 
   // For a tangent at c, the factor is just c2 + c3 (3c + d), and 3c + d is from 0 to 3 * count.
+  Curve { cubic, count, .. } = curve
   far_end = try cubic.c2.checked_add(try cubic.c3.checked_mul(3 * count))
   (low, high) = (min(min(cubic.c2, far_end), 0), max(max(cubic.c2, far_end), 0))
   if -(1 << 120) <= low and high <= 1 << 120 { Bend { low, high } } else { none }

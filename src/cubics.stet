@@ -13,10 +13,6 @@ pub spec fn exact_value(cubic: Cubic, t: Int) -> Int {
 // The distance above the nearest whole number, in fractions of 2^64.
 pub spec fn height_of(value: Int) -> Int { wrapped(value >> 64) }
 
-pub spec fn is_near(cubic: Cubic, tolerance: Int, step: Int) -> Bool {
-  -tolerance <= height_of(exact_value(cubic, step)) <= tolerance
-}
-
 pub fn Cubic.height(self, step: Int) -> Int {
   claim result == height_of(exact_value(self, step))
 

@@ -1,5 +1,5 @@
 // What the filters search: a cubic, and how near to a whole number it has to be.
-import ./cubics { Cubic }
+import ./cubics { Cubic, exact_value, height_of }
 import ./heights { Width }
 
 pub const max_steps = 1 << 32
@@ -10,7 +10,9 @@ pub data Curve { cubic: Cubic, count: StepCount, tolerance: Width }
 // A filter found more steps than the caller allowed.
 pub data TooMany {}
 
-pub spec fn Curve.has_near(self, step: Int) -> Bool { cubics.is_near(@cubic, @tolerance, step) }
+pub spec fn Curve.has_near(self, step: Int) -> Bool {
+  -@tolerance <= height_of(exact_value(@cubic, step)) <= @tolerance
+}
 
 // These are steps from `start` up to `end`, in rising order and once each.
 pub spec fn rise_within(steps: [Int], start: Int, end: Int) -> Bool {

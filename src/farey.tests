@@ -27,7 +27,7 @@ pub fn any_curve(edit rng: Rng, stretch_bits: Int) -> Curve {
 }
 
 fn check(curves: [Curve]) {
-  plain = curves.map(curve => sieve.near_steps(curve.cubic, curve.count, curve.tolerance, 1 << 32))
+  plain = curves.map(curve => sieve.near_steps(curve, 1 << 32))
   expect near_steps(curves, 1 << 32) == plain
 }
 

@@ -35,7 +35,7 @@ pub fn Survivors.search(edit self, curve: Curve) {
   claim if succeeds { @is_done_to(curve, curve.count) }
 
   @size = 0
-  bend = Bend.of(curve.cubic, curve.count) else return @search_plainly(curve, 0, curve.count)
+  bend = Bend.of(curve) else return @search_plainly(curve, 0, curve.count)
 
   // Longer stretches are fewer, but have wider windows. This was found by timing.
   longest = (1.7 / in_turns(bend.high - bend.low).cbrt()).to_int_clamped(0, curve.count)

@@ -14,7 +14,7 @@ fn check(curve: Curve, near_steps: [Int]) -> Int {
 
 test "it keeps every near step of any cubic" (cubic: Cubic, count: u8, tolerance: Width) {
   curve = Curve { cubic, count: Int(count) + 1, tolerance }
-  _ = check(curve, plain_near_steps(cubic, curve.count, tolerance))
+  _ = check(curve, plain_near_steps(curve))
 }
 
 test "it keeps every near step of a gentle curve" (seed: u64) {
@@ -29,7 +29,8 @@ test "it keeps every near step of a gentle curve" (seed: u64) {
   c2 = draw(edit rng, bend_bits)
   start = Cubic { c0: 0, c1, c2, c3: draw(edit rng, bend_bits - 8 - rng.below(30)) }
   cubic = planted(edit rng, start, rng.below(count), tolerance)
-  _ = check(Curve { cubic, count, tolerance }, plain_near_steps(cubic, count, tolerance))
+  curve = Curve { cubic, count, tolerance }
+  _ = check(curve, plain_near_steps(curve))
 }
 
 test "it matches the plain sieve on a long curve, and keeps few other steps" (seed: u64) {
@@ -39,8 +40,8 @@ test "it matches the plain sieve on a long curve, and keeps few other steps" (se
   c2 = draw(edit rng, 72 - rng.below(40))
   start = Cubic { c0: 0, c1: draw(edit rng, 127), c2, c3: c2 >> 50 }
   cubic = planted(edit rng, start, rng.below(count), tolerance)
-  near_steps = sieve.near_steps(cubic, count, tolerance, count)
-  expect check(Curve { cubic, count, tolerance }, near_steps) < 10
+  curve = Curve { cubic, count, tolerance }
+  expect check(curve, sieve.near_steps(curve, count)) < 10
 }
 
 test "it gives up past the limit" {

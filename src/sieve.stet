@@ -5,10 +5,9 @@
 // that the cubic does.
 import ./bends { Bend, Fit, is_bend_of, is_fit_for, is_tangent, tangent_follows }
 import ./cubics {
-  Cubic, exact_slope, exact_value, height_of, is_congruent, is_near, same_curve, same_height,
-  top_half,
+  Cubic, exact_slope, exact_value, height_of, is_congruent, same_curve, same_height, top_half,
 }
-import ./curves { Curve, StepCount, TooMany, rise_within }
+import ./curves { Curve, TooMany, rise_within }
 import ./euclid { Strides }
 import ./heights { Line, Radius, Width, enters, stays_out }
 
@@ -20,23 +19,23 @@ const few_steps = 8
 const lines_per_batch = 512
 
 // The list has each near step below `end`, in rising order, and nothing else.
-pub spec fn lists_near_steps(steps: [Int], cubic: Cubic, tolerance: Int, end: Int) -> Bool {
+pub spec fn lists_near_steps(steps: [Int], curve: Curve, end: Int) -> Bool {
   (every step in 0..end {
-    if is_near(cubic, tolerance, step) { steps.has(step) }
+    if curve.has_near(step) { steps.has(step) }
   })
-    and (every step in steps { 0 <= step < end and is_near(cubic, tolerance, step) })
+    and (every step in steps { 0 <= step < end and curve.has_near(step) })
     and (every i in 1..steps.size { steps[i - 1] < steps[i] })
 }
 
-// Returns, in order, each step below `count` whose height is from -tolerance to tolerance.
-pub fn near_steps(cubic: Cubic, count: StepCount, tolerance: Width, limit: Size) -> List<Int> {
-  claim if succeeds { lists_near_steps(result, cubic, tolerance, count) }
+// Returns, in order, each of the curve's steps whose height is within its tolerance.
+pub fn near_steps(curve: Curve, limit: Size) -> List<Int> {
+  claim if succeeds { lists_near_steps(result, curve, curve.count) }
 
-  var sieve = Sieve { cubic, count, tolerance, limit }
-  if Bend.of(cubic, count) is some(bend) and best_radius(bend, tolerance) is some(radius) {
+  var sieve = Sieve { curve, limit }
+  if Bend.of(curve) is some(bend) and best_radius(bend, curve.tolerance) is some(radius) {
     sieve.sweep(bend, radius)
   } else {
-    sieve.try_each(0, count)
+    sieve.try_each(0, curve.count)
   }
 
   sieve.found
@@ -52,14 +51,12 @@ pub fn near_steps_between(curve: Curve, start: Int, end: Int, limit: Size) -> Li
     every step in result { curve.has_near(step) }
   }
 
-  local = curve.cubic.from(start)
-  prove every t in 0..end - start {
-    is_near(local, curve.tolerance, t) == curve.has_near(start + t)
-  } by {
-    same_curve(local, curve.cubic, start, t)
+  local = Curve { ..curve, cubic: curve.cubic.from(start), count: end - start }
+  prove every t in 0..end - start { local.has_near(t) == curve.has_near(start + t) } by {
+    same_curve(local.cubic, curve.cubic, start, t)
   }
 
-  near_steps(local, end - start, curve.tolerance, limit).map(step => start + step)
+  near_steps(local, limit).map(step => start + step)
 }
 
 // Longer stretches are fewer, but need more of Euclid's steps, and more often have to be halved.
@@ -126,27 +123,25 @@ fn fill_lines(cubic: Cubic, center: Int, spacing: Int, lift: i128, edit lines: [
   }
 }
 
-type Sieve { cubic: Cubic, count: StepCount, tolerance: Width, limit: Size, found: List<Int> = [] }
+type Sieve { curve: Curve, limit: Size, found: List<Int> = [] }
 
-spec fn Sieve.is_done_to(self, end: Int) -> Bool {
-  lists_near_steps(@found, @cubic, @tolerance, end)
-}
+spec fn Sieve.is_done_to(self, end: Int) -> Bool { lists_near_steps(@found, @curve, end) }
 
 fn Sieve.sweep(edit self, bend: Bend, radius: Radius) {
-  proved require @is_done_to(0), is_bend_of(bend, @cubic, @count)
-  claim if succeeds { @is_done_to(@count) }
+  proved require @is_done_to(0), is_bend_of(bend, @curve)
+  claim if succeeds { @is_done_to(@curve.count) }
 
-  fit = bend.fit(radius, @tolerance)
+  fit = bend.fit(radius, @curve.tolerance)
   length = 2 * radius + 1
   var lines = [Line { value: 0, slope: 0 }; lines_per_batch], strides = Strides {}, start = 0
-  while start + length <= @count {
-    batch_size = min((@count - start) / length, lines_per_batch)
-    fill_lines(@cubic, start + radius, length, fit.lift, edit lines[..batch_size])
+  while start + length <= @curve.count {
+    batch_size = min((@curve.count - start) / length, lines_per_batch)
+    fill_lines(@curve.cubic, start + radius, length, fit.lift, edit lines[..batch_size])
     @search_batch(start, lines[..batch_size], bend, fit, edit strides)
     start += batch_size * length
   }
 
-  @search_stretch(start, @count, bend, strides)
+  @search_stretch(start, @curve.count, bend, strides)
 }
 
 // Searches one stretch for each line, from `start` on.
@@ -160,10 +155,10 @@ fn Sieve.search_batch(
 ) {
   spec radius = fit.window.radius
   spec span = 2 * radius + 1
-  proved require 0 <= start, start + lines.size * span <= @count, @is_done_to(start)
-  proved require is_bend_of(bend, @cubic, @count), is_fit_for(fit, bend, @tolerance)
+  proved require 0 <= start, start + lines.size * span <= @curve.count, @is_done_to(start)
+  proved require is_bend_of(bend, @curve), is_fit_for(fit, bend, @curve.tolerance)
   proved require every i in 0..lines.size {
-    is_tangent(lines[i], @cubic, start + radius + i * span, fit.lift)
+    is_tangent(lines[i], @curve.cubic, start + radius + i * span, fit.lift)
   }
 
   claim if succeeds { @is_done_to(start + lines.size * span) }
@@ -187,19 +182,19 @@ fn Sieve.search_batch(
 }
 
 fn Sieve.search_stretch(edit self, start: Int, end: Int, bend: Bend, nearby: Strides) {
-  proved require 0 <= start <= end <= @count, @is_done_to(start), is_bend_of(bend, @cubic, @count)
+  proved require 0 <= start <= end <= @curve.count, @is_done_to(start), is_bend_of(bend, @curve)
   claim if succeeds { @is_done_to(end) }
 
   if end - start <= few_steps { return @try_each(start, end) }
 
   radius = (end - start) / 2
-  fit = bend.fit(radius, @tolerance)
+  fit = bend.fit(radius, @curve.tolerance)
   center = start + radius
-  line = line_at(@cubic, center, fit.lift)
+  line = line_at(@curve.cubic, center, fit.lift)
   prove every step in start..end {
-    if is_near(@cubic, @tolerance, step) { enters(line, fit.window, step - center) }
+    if @curve.has_near(step) { enters(line, fit.window, step - center) }
   } by {
-    tangent_follows(@cubic, @count, @tolerance, bend, fit, line, center, step - center)
+    tangent_follows(@curve, bend, fit, line, center, step - center)
   }
 
   var strides = copy nearby
@@ -219,8 +214,9 @@ fn Sieve.try_each(edit self, start: Int, end: Int) {
   proved require 0 <= start <= end, @is_done_to(start)
   claim if succeeds { @is_done_to(end) }
 
+  // The other filters are tested against this one, so it doesn't share their `Curve.is_near`.
   for step in start..end {
-    if -@tolerance <= @cubic.height(step) <= @tolerance {
+    if -@curve.tolerance <= @curve.cubic.height(step) <= @curve.tolerance {
       if @found.size == @limit { fail TooMany {} }
       @found.push(step)
     }

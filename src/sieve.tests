@@ -2,7 +2,8 @@ import random { Rng }
 import ./curves { max_steps }
 
 // The plain version tries every step, and adds up the terms one by one.
-pub fn plain_near_steps(cubic: Cubic, count: StepCount, tolerance: Width) -> List<Int> {
+pub fn plain_near_steps(curve: Curve) -> List<Int> {
+  Curve { cubic, count, tolerance } = curve
   var steps = List<Int>()
   for step in 0..count {
     t = i128(step)
@@ -13,8 +14,8 @@ pub fn plain_near_steps(cubic: Cubic, count: StepCount, tolerance: Width) -> Lis
   steps
 }
 
-fn check(cubic: Cubic, count: StepCount, tolerance: Width) {
-  expect near_steps(cubic, count, tolerance, count) == plain_near_steps(cubic, count, tolerance)
+fn check(curve: Curve) {
+  expect near_steps(curve, curve.count) == plain_near_steps(curve)
 }
 
 // Returns a number of either sign, with up to this many bits.
@@ -29,7 +30,7 @@ pub fn planted(edit rng: Rng, cubic: Cubic, step: Int, tolerance: Width) -> Cubi
 }
 
 test "it matches the plain version on any cubic" (cubic: Cubic, count: u8, tolerance: Width) {
-  check(cubic, Int(count) + 1, tolerance)
+  check(Curve { cubic, count: Int(count) + 1, tolerance })
 }
 
 test "it matches the plain version on gentle curves" (seed: u64) {
@@ -43,7 +44,7 @@ test "it matches the plain version on gentle curves" (seed: u64) {
   c1 = fraction +% draw(edit rng, if rng.below(2) == 0 { 127 } else { rng.below(127) })
   c2 = draw(edit rng, bend_bits)
   cubic = Cubic { c0: 0, c1, c2, c3: draw(edit rng, bend_bits - 8 - rng.below(30)) }
-  check(planted(edit rng, cubic, rng.below(count), tolerance), count, tolerance)
+  check(Curve { cubic: planted(edit rng, cubic, rng.below(count), tolerance), count, tolerance })
 }
 
 test "it finds a step that's planted among billions" (seed: u64) {
@@ -51,7 +52,8 @@ test "it finds a step that's planted among billions" (seed: u64) {
   c2 = draw(edit rng, rng.below(58))
   cubic = Cubic { c0: 0, c1: draw(edit rng, 127), c2, c3: draw(edit rng, rng.below(26)) }
   step = [0, max_steps - 1, rng.below(max_steps), rng.below(max_steps)][rng.below(4)]
-  expect near_steps(planted(edit rng, cubic, step, 1000), max_steps, 1000, 100).has(step)
+  curve = Curve { cubic: planted(edit rng, cubic, step, 1000), count: max_steps, tolerance: 1000 }
+  expect near_steps(curve, 100).has(step)
 }
 
 test "differences give the same lines as the polynomials do" (
@@ -66,6 +68,6 @@ test "differences give the same lines as the polynomials do" (
 
 test "it gives up past the limit" {
   flat = Cubic { c0: 0, c1: 0, c2: 0, c3: 0 }
-  expect near_steps(flat, 3, 0, 3) == [0, 1, 2]
-  expect near_steps(flat, max_steps, 0, 3) fails TooMany {}
+  expect near_steps(Curve { cubic: flat, count: 3, tolerance: 0 }, 3) == [0, 1, 2]
+  expect near_steps(Curve { cubic: flat, count: max_steps, tolerance: 0 }, 3) fails TooMany {}
 }

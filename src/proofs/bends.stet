@@ -6,7 +6,8 @@ pub spec fn is_tangent(line: Line, cubic: Cubic, center: Int, lift: Int) -> Bool
     and line.slope == height_of(exact_slope(cubic, center))
 }
 
-pub spec fn is_bend_of(bend: Bend, cubic: Cubic, count: Int) -> Bool {
+pub spec fn is_bend_of(bend: Bend, curve: Curve) -> Bool {
+  Curve { cubic, count, .. } = curve
   bend.low <= cubic.c2 <= bend.high and bend.low <= cubic.c2 + 3 * count * cubic.c3 <= bend.high
 }
 
@@ -18,15 +19,10 @@ pub spec fn is_fit_for(fit: Fit, bend: Bend, tolerance: Int) -> Bool {
 }
 
 // At d steps from its center, the cubic is in the band above its tangent that the bend gives.
-proof fn residual_is_bounded(
-  cubic: Cubic,
-  count: Int,
-  bend: Bend,
-  radius: Int,
-  center: Int,
-  d: Int,
-) {
-  require is_bend_of(bend, cubic, count), 0 <= center < count, 0 <= center + d < count
+proof fn residual_is_bounded(curve: Curve, bend: Bend, radius: Int, center: Int, d: Int) {
+  spec cubic = curve.cubic
+
+  require is_bend_of(bend, curve), 0 <= center < curve.count, 0 <= center + d < curve.count
   require -radius <= d <= radius
 
   spec residual =
@@ -60,24 +56,21 @@ pub proof fn truncation_is_bounded(
   product_bound(low_slope, d, 1 << 64, radius)
 }
 
-pub proof fn tangent_follows(
-  cubic: Cubic,
-  count: Int,
-  tolerance: Int,
-  bend: Bend,
-  fit: Fit,
-  line: Line,
-  center: Int,
-  d: Int,
-) {
-  require is_bend_of(bend, cubic, count), is_fit_for(fit, bend, tolerance)
-  require is_tangent(line, cubic, center, fit.lift)
-  require 0 <= center < count, 0 <= center + d < count, -fit.window.radius <= d <= fit.window.radius
-  claim if is_near(cubic, tolerance, center + d) { enters(line, fit.window, d) }
+pub proof fn tangent_follows(curve: Curve, bend: Bend, fit: Fit, line: Line, center: Int, d: Int) {
+  spec cubic = curve.cubic
+  spec tolerance = curve.tolerance
 
-  if not is_near(cubic, tolerance, center + d) { return }
+  require is_bend_of(bend, curve), is_fit_for(fit, bend, tolerance)
+  require is_tangent(line, cubic, center, fit.lift)
+  require 0 <= center < curve.count,
+    0 <= center + d < curve.count,
+    -fit.window.radius <= d <= fit.window.radius
+
+  claim if curve.has_near(center + d) { enters(line, fit.window, d) }
+
+  if not curve.has_near(center + d) { return }
   spec radius = fit.window.radius
-  residual_is_bounded(cubic, count, bend, radius, center, d)
+  residual_is_bounded(curve, bend, radius, center, d)
   truncation_is_bounded(
     exact_value(cubic, center) + fit.lift,
     exact_slope(cubic, center),

@@ -205,8 +205,7 @@ proof fn near_step_is_kept(
   spec radius = fit.window.radius
   spec height = height_at(raised_tangent(local, fit), d)
 
-  require bends.is_bend_of(bend, curve.cubic, curve.count),
-    bends.is_fit_for(fit, bend, curve.tolerance)
+  require bends.is_bend_of(bend, curve), bends.is_fit_for(fit, bend, curve.tolerance)
   require cubics.is_counted_from(local, curve.cubic, center), fit.window.width < max_width
   require (allowed - curve.tolerance - radius - 3) * (1 << 64)
     >= curve.cubic.c3.abs() * radius * radius * radius
@@ -219,7 +218,7 @@ proof fn near_step_is_kept(
   spec slope = exact_slope(curve.cubic, center)
   spec tangent = Line { value: height_of(value), slope: height_of(slope) }
   cubics.same_height(local.c0 +% fit.lift, value)
-  bends.tangent_follows(curve.cubic, curve.count, curve.tolerance, bend, fit, tangent, center, d)
+  bends.tangent_follows(curve, bend, fit, tangent, center, d)
   prove raised_tangent(local, fit).slope == tangent.slope
   prove height == wrapped(tangent.value + tangent.slope * d) + fit.window.width
 

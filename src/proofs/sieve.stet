@@ -13,10 +13,12 @@ proof fn clear_lines_skip_nothing(
   spec radius = fit.window.radius
   spec length = 2 * radius + 1
 
-  require 0 <= start, 0 <= from <= to <= lines.size, start + lines.size * length <= sieve.count
-  require is_bend_of(bend, sieve.cubic, sieve.count), is_fit_for(fit, bend, sieve.tolerance)
+  require 0 <= start,
+    0 <= from <= to <= lines.size,
+    start + lines.size * length <= sieve.curve.count
+  require is_bend_of(bend, sieve.curve), is_fit_for(fit, bend, sieve.curve.tolerance)
   require every i in 0..lines.size {
-    is_tangent(lines[i], sieve.cubic, start + radius + i * length, fit.lift)
+    is_tangent(lines[i], sieve.curve.cubic, start + radius + i * length, fit.lift)
   }
 
   require every i in from..to { stays_out(lines[i], fit.window) }
@@ -28,19 +30,8 @@ proof fn clear_lines_skip_nothing(
 
   if from == to { return }
   spec center = start + radius + from * length
-  prove every step in center - radius..center + radius + 1 {
-    not is_near(sieve.cubic, sieve.tolerance, step)
-  } by {
-    tangent_follows(
-      sieve.cubic,
-      sieve.count,
-      sieve.tolerance,
-      bend,
-      fit,
-      lines[from],
-      center,
-      step - center,
-    )
+  prove every step in center - radius..center + radius + 1 { not sieve.curve.has_near(step) } by {
+    tangent_follows(sieve.curve, bend, fit, lines[from], center, step - center)
   }
 
   clear_lines_skip_nothing(sieve, start, lines, bend, fit, from + 1, to)
