@@ -20,7 +20,13 @@ import ./heights { height_unit }
 import ./sieve
 import ./single { Pair, agree, is_within, tiny, u }
 
-part farey/lanes, farey/rounding, farey/stretch, farey/walk, proofs/fractions, proofs/lane
+part farey/batch
+part farey/lanes
+part farey/rounding
+part farey/stretch
+part farey/walk
+part proofs/fractions
+part proofs/lane
 
 // Returns the cubic, or its negative, whichever curves upward. Either is as near to a boundary.
 fn upward(cubic: Cubic) -> Cubic {
@@ -87,128 +93,4 @@ fn Found.search_plainly(edit self, index: Size, start: Int, end: Int) {
 
   steps = sieve.near_steps_between(@curves[index], start, end, @room)
   for step in steps { @add(index, step) }
-}
-
-simd fn search_batch(first_index: Size, count: Size, edit found: Found) {
-  require count <= batch_size
-
-  // These are locals so that their rows are aligned.
-  var shapes = [Shapes {}; groups], frames = [Frames {}; groups], scratch = [Scratch {}; groups]
-  var trail = [[Fractions {}; groups]; max_moves + 1], flags = [u64(0); max_moves]
-  var live: u64 = 0, moves: Moves = max_moves
-  for i in 0..count {
-    curve = found.curves[first_index + i]
-    if Shape.of(curve) is some(shape) {
-      if live == 0 { moves = shape.best_moves() }
-      shapes[i / lanes].put(
-        i % lanes,
-        shape,
-        moves,
-        edit frames[i / lanes],
-        edit trail[0][i / lanes],
-      )
-      live |= u64(1) << i
-    } else {
-      found.search_plainly(first_index + i, 0, curve.count)
-    }
-  }
-
-  used_groups = count.ceil_div(lanes)
-  loop {
-    for g in 0..used_groups { shapes[g].choose_origins(trail[0][g], edit frames[g]) }
-    for g in 0..used_groups {
-      live &= ~(u64(shapes[g].describe(edit frames[g])) << (g * lanes))
-    }
-
-    var in_doubt: u64 = 0
-    for g in 0..used_groups {
-      in_doubt |= live & (u64(shapes[g].start(edit trail[0][g], edit frames[g])) << (g * lanes))
-    }
-
-    while in_doubt != 0 {
-      i = masks.first_set_bit(in_doubt)
-      in_doubt = masks.clear_first_set_bit(in_doubt)
-      (g, k) = (i / lanes, i % lanes)
-      settle_doubt(edit frames[g], edit trail[0][g], k, first_index + i, edit found)
-    }
-
-    if live == 0 { return }
-    var flagged_moves: u64 = 0
-    for at in 0..moves {
-      flags[at] = move(frames, trail[at], edit trail[at + 1], edit scratch) & live
-      flagged_moves |= u64(Int(flags[at] != 0)) << at
-    }
-
-    while flagged_moves != 0 {
-      at = masks.first_set_bit(flagged_moves)
-      i = masks.first_set_bit(flags[at])
-      flags[at] = masks.clear_first_set_bit(flags[at])
-      flagged_moves ^= u64(Int(flags[at] == 0)) << at
-      (g, k) = (i / lanes, i % lanes)
-      look_closer(frames[g], trail[at][g], k, first_index + i, edit found)
-    }
-
-    trail[0] = trail[moves]
-  }
-}
-
-// Searches the first stretch of a lane's frame for it, and has it wait at the next one.
-fn settle_doubt(
-  edit frames: Frames,
-  edit fractions: Fractions,
-  k: Lane,
-  index: Size,
-  edit found: Found,
-) {
-  (stride, stride_before) = (whole_of(fractions.stride[k]), whole_of(fractions.stride_before[k]))
-  (start, end) = frames.first_stretch(k, fractions.stride[k], found.curves[index].count)
-  found.search_stretch(index, stride, stride_before, start, end)
-
-  order = whole_of(frames.order[k].floor())
-  fractions.stride[k] = F32(order - (order + stride_before) % stride)
-  fractions.stride_before[k] = F32(stride)
-  (fractions.index_before[k], fractions.index[k]) = (0.0, 1.0)
-  fractions.tested_to[k] = lowest_height
-  frames.max_reach[k] = -1.0
-}
-
-// Returns the steps at which a frame's first stretch starts and ends.
-inline fn Frames.first_stretch(self, k: Lane, stride: F32, count: StepCount) -> (Int, Int) {
-  bound = Bound.of(self, k, 1.0 / stride, @touch[k])
-
-  // The cubic term moves the stretch's ends.
-  (scale, reach) = (F64(@scale[k]), F64(bound.reach))
-  drift = (1.5 * F64(@cubic_error[k]) * reach).min_ignoring_nan(0.04) * reach
-  radius = (F64(bound.radius) + drift) * scale + @slack(k, bound)
-  center = @origin[k] + F64(@touch[k]) * scale
-  ((center - radius).to_int_clamped(0, count), (center + radius + 1.0).to_int_clamped(0, count))
-}
-
-// Bounds how many steps a place in the stretch is off by, for rounding.
-inline fn Frames.slack(self, k: Lane, bound: Bound) -> F64 {
-  F64(10.0 * unit_error * (@touch[k].abs() + bound.reach) * @scale[k]) + 0.001
-}
-
-// Tries the steps at a level that a lane couldn't rule out.
-fn look_closer(frames: Frames, fractions: Fractions, k: Lane, index: Size, edit found: Found) {
-  level = Level.of(frames, fractions, k)
-  bound = Bound.of(frames, k, level.inverse, level.touch)
-  (scale, error, slack) = (F64(frames.scale[k]), F64(bound.error), frames.slack(k, bound))
-
-  // The curve is at this level once on each side of where the line touches it.
-  height = F64(level.height * level.inverse)
-  inner = (height - error).max_ignoring_nan(0.0).sqrt() * scale - slack
-  outer = (height + error).max_ignoring_nan(0.0).sqrt() * scale + slack
-  stride = fractions.stride[k]
-  dropped = (stride * frames.value_high[k]).round_half_even()
-  on_level = -F64(fractions.stride_before[k]) * F64(level.number + dropped)
-  steps = Steps {
-    first: whole_of(frames.origin[k] + on_level),
-    stride: whole_of(stride),
-    inverse_stride: 1.0 / F64(stride),
-  }
-
-  center = F64(level.touch) * scale - on_level
-  found.try_between(index, steps, center - outer, center - inner)
-  found.try_between(index, steps, center + inner, center + outer)
 }

@@ -28,6 +28,10 @@ data Frames {
   max_error: Row = [0.0; lanes],
 }
 
+// Keeps a lane where it is until its next frame, which sets its `max_reach` again. No stretch's
+// reach is negative, so each move finds this one too far, and neither tests it nor leaves it.
+inline fn Frames.park(edit self, k: Lane) { @max_reach[k] = -1.0 }
+
 // Returns the origin's height times a stride, less the nearest whole number.
 inline fn Frames.value_times(self, k: Lane, stride: F32) -> F32 {
   whole_part = (stride * @value_high[k]).round_half_even()
@@ -139,14 +143,14 @@ inline fn Scratch.level(self, k: Lane) -> Level {
   }
 }
 
-// Returns a mask of the lanes that couldn't rule out their levels. Each pass is short, so that the
-// processor can overlap the groups.
+// Returns the lanes that couldn't rule out their levels. Each pass is short, so that the processor
+// can overlap the groups.
 inline fn move(
   all_frames: [Frames; groups],
   all_fractions: [Fractions; groups],
   edit all_next: [Fractions; groups],
   edit all_scratch: [Scratch; groups],
-) -> u64 {
+) -> LaneSet {
   for g in 0..groups {
     edit scratch = all_scratch[g]
     for k in 0..lanes {
@@ -161,9 +165,9 @@ inline fn move(
     test_lines(all_frames[g], all_fractions[g], edit all_next[g], edit all_scratch[g])
   }
 
-  var flags: u64 = 0
+  var flags: LaneSet = 0
   for g in 0..groups {
-    flags |= u64(masks.bitmask_x32(k => not all_scratch[g].misses(k))) << (g * lanes)
+    flags |= in_group(g, masks.bitmask_x32(k => not all_scratch[g].misses(k)))
   }
 
   flags
