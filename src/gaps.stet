@@ -7,7 +7,7 @@
 import ./bends { Bend, Fit }
 import ./cubics { Cubic, exact_slope, exact_value, height_of, in_turns }
 import ./curves { Curve, TooMany, rise_within }
-import ./heights { Line, Radius, Width, is_within, product_bound, wrapped }
+import ./heights { Line, Radius, Width, is_within, product_bound, turn, wrapped }
 import ./sieve
 
 part proofs/gaps
@@ -214,9 +214,17 @@ inline fn Gaps.adapt(edit self, slope: Int, width: Int) -> Bool {
   true
 }
 
-// Up to a stride's worth of visits come before a stretch, and have to be hopped over.
+// Up to a stride's worth of visits come before a stretch, and have to be hopped over. If that's
+// more than this many, the plain sieve takes the stretch. This has no effect on what's found.
+const max_visits_per_stride = 200
+
+// A line is in its window for about width / turn of its steps.
 inline fn usable(stride: i128, width: Int) -> Int? {
-  if stride <= 1 << 60 and stride * width <= 200 << 64 { Int(stride) } else { none }
+  if stride <= 1 << 60 and stride * width <= max_visits_per_stride * turn {
+    Int(stride)
+  } else {
+    none
+  }
 }
 
 // Returns a step at or before `first` at which the line is in the window, and its height there.

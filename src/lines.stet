@@ -11,6 +11,10 @@ const floats_room = 112
 const ending_room = 16
 const line_room = floats_room + ending_room
 
+// This is for guessing how long lines will be. Their four floats have a digit for every four bits
+// after the point, which adds one byte for each such bit.
+const line_without_digits = "near 0x1.p+0 0x1.p+0 0x1.p+0 0x1.p+0 12 midpoint\n"
+
 // A line's last two columns, padded so that they're quick to copy.
 data Ending { bytes: [u8; ending_room], size: Int where 0 <= it <= ending_room }
 
@@ -64,9 +68,8 @@ pub Lines is NearMisses {
   fn count(self) -> Int { @line_count }
 
   fn make_room(edit self, count: Size) {
-    if count > 0 {
-      @buffer.grow_to(@size + count * (48 + @format.precision) + line_room, 0)
-    }
+    usual_size = line_without_digits.size + @format.precision - 1
+    if count > 0 { @buffer.grow_to(@size + count * usual_size + line_room, 0) }
   }
 
   inline fn add(edit self, miss: NearMiss) {
@@ -102,6 +105,8 @@ inline fn Lines.write(edit self, miss: NearMiss) {
   if not is_like_last { return @write_afresh(miss) }
 
   (down_digits, up_digits) = (@last_digits(down), @last_digits(up))
+
+  // Which way an answer rounds is too hard to predict for a branch. This is all ones or all zeros.
   if_up = u64.wrap(-Int(miss.rounds_up))
   nearest_digits = (up_digits & if_up) | (down_digits & ~if_up)
   columns = [@last_digits(miss.input), nearest_digits, down_digits, up_digits]
@@ -114,6 +119,8 @@ inline fn Lines.write(edit self, miss: NearMiss) {
   @finish_line(miss)
 }
 
+// Two floats have the same key if they differ only in their last digits. It's the bits above those,
+// all flipped for a negative float, since `float >> 63` is then all ones.
 inline fn Lines.key(self, float: Ordinal) -> Int { (float.abs() >> @last_bits) ^ (float >> 63) }
 
 // Spells out each float, and keeps the result as the template.
@@ -152,12 +159,20 @@ inline fn Lines.finish_line(edit self, miss: NearMiss) {
   @size = at + ending.size
 }
 
-// Returns up to eight digits, with the first in the lowest byte.
+// Multiplying a byte by this puts it in each of a word's eight bytes.
+const in_each_byte: u64 = 0x0101_0101_0101_0101
+
+// Returns up to eight hexadecimal digits as text, with the first in the lowest byte.
 inline fn Lines.last_digits(self, float: Ordinal) -> u64 {
+  // The first digit goes to the top of 32 bits, and the bits above it are dropped.
   bits = u64(u32.wrap(float.abs() <<% (32 - @last_bits)))
+
+  // Each step cuts the pieces in two and moves them apart, until each digit has a byte of its own.
   halves = (bits | (bits << 16)) & 0x0000_ffff_0000_ffff
   bytes = (halves | (halves <<% 8)) & 0x00ff_00ff_00ff_00ff
-  nibbles = ((bytes | (bytes <<% 4)) & 0x0f0f_0f0f_0f0f_0f0f).swap_bytes()
-  is_letter = ((nibbles + 0x0606_0606_0606_0606) >> 4) & 0x0101_0101_0101_0101
-  (nibbles + 0x3030_3030_3030_3030 + is_letter * u64('a' - '9' - 1)) & @digit_mask
+  digits = ((bytes | (bytes <<% 4)) & 0x0f0f_0f0f_0f0f_0f0f).swap_bytes()
+
+  // Adding 6 carries out of a digit's four bits just when it's 10 or more, and so is a letter.
+  is_letter = ((digits + 6 * in_each_byte) >> 4) & in_each_byte
+  (digits + u64('0') * in_each_byte + is_letter * u64('a' - '9' - 1)) & @digit_mask
 }

@@ -5,6 +5,7 @@ import ./ball { Ball }
 pub data Wide { mantissa: i128, exponent: Int }
 
 pub const mantissa_bits = 126
+const top_bit = mantissa_bits - 1
 
 // Returns n * 2^exponent exactly, for an n of up to 126 bits.
 pub inline fn Wide.of(n: i128, exponent: Int) -> Wide {
@@ -14,12 +15,22 @@ pub inline fn Wide.of(n: i128, exponent: Int) -> Wide {
   Wide { mantissa: n << (mantissa_bits - bits), exponent: exponent - (mantissa_bits - bits) }
 }
 
+// An F64 stores this many bits after its leading 1, and above them its exponent plus the bias.
+const fraction_bits = 52
+const exponent_bias = 1023
+
 // Returns a finite float exactly, or zero if it's subnormal.
 pub inline fn Wide.of_float(x: F64) -> Wide {
-  biased_exponent = Int((x.bits() >> 52) & 0x7ff)
+  biased_exponent = Int((x.bits() >> fraction_bits) & 0x7ff)
   if biased_exponent == 0 { return Wide { mantissa: 0, exponent: 0 } }
-  magnitude = i128((x.bits() & ((1 << 52) - 1)) | (1 << 52)) << 73
-  Wide { mantissa: if x < 0.0 { -magnitude } else { magnitude }, exponent: biased_exponent - 1148 }
+  significand = (x.bits() & ((1 << fraction_bits) - 1)) | (1 << fraction_bits)
+
+  // The leading 1 moves up to the mantissa's top bit.
+  magnitude = i128(significand) << (top_bit - fraction_bits)
+  Wide {
+    mantissa: if x < 0.0 { -magnitude } else { magnitude },
+    exponent: biased_exponent - exponent_bias - top_bit,
+  }
 }
 
 // Keeps a ball's leading bits.
@@ -39,9 +50,13 @@ pub fn Wide.reciprocal(n: Int) -> Wide {
 
   zeros = u64(n).leading_zeros()
   divisor = u64(n) << zeros
-  (high, remainder) = (u64(1) << 60).div_wide(0, divisor)
+
+  // This divides 2^power, which takes three words, a word at a time. The divisor is at least 2^63,
+  // so the quotient is at most 2^top_bit, and fits in a mantissa.
+  power = 63 + top_bit
+  (high, remainder) = (u64(1) << (power - 128)).div_wide(0, divisor)
   (low, _) = remainder.div_wide(0, divisor)
-  Wide.of((i128(high) << 64) | low, zeros - 188)
+  Wide.of((i128(high) << 64) | low, zeros - power)
 }
 
 // The relative error is below 2^-120.
@@ -67,7 +82,11 @@ pub inline fn Wide.to_float(self) -> F64 { times_two_to(F64(Int(@mantissa >> 64)
 
 // This is `ldexp`, without a call in the usual case.
 pub inline fn times_two_to(x: F64, n: Int) -> F64 {
-  if -1022 <= n <= 1023 { x * F64.from_bits(u64(n + 1023) << 52) } else { x.ldexp(n) }
+  if -1022 <= n <= 1023 {
+    x * F64.from_bits(u64(n + exponent_bias) << fraction_bits)
+  } else {
+    x.ldexp(n)
+  }
 }
 
 // Returns a * b / 2^128, which is low by less than 3.
