@@ -192,7 +192,7 @@ tested.
   - Each step that it reports is near a boundary, and they're in order, once each.
   - Its search for a lane's first fraction finds the last one that's at most the slope.
   - When a lane works out a level's height and where its steps are, the lane's error bound covers
-    the difference between single and double precision (src/farey/rounding.stet). That takes the
+    the difference between single and double precision (src/proofs/lane_bound.stet). That takes the
     lane's numbers to be in their usual ranges, and the rest of the bound to cover the tolerance,
     the cubic term and double precision's own error. Those are only tested, and so are the move to
     the next fraction, the last comparison in `misses`, and all the work in double precision.

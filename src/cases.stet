@@ -2,7 +2,7 @@
 import ./formats { Format, Ordinal }
 import ./functions { Answer, Function }
 import ./number_line { Point, nearer_needs_more, needs_just_so_many }
-import ./rounding { Position }
+import ./places { Position }
 
 part proofs/cases
 

@@ -1,10 +1,10 @@
 import big { Integer }
 
 // Classifies the binary16 answer 1 + ulps / 256.
-fn kind_of(mode: Rounding, min_bits: MinBits, ulps: Int) -> Kind? {
-  place = rounding.place(:binary16, Integer.from_int((1 << 18) + ulps), -18)
+fn kind_of(rounding: Rounding, min_bits: MinBits, ulps: Int) -> Kind? {
+  place = places.place(:binary16, Integer.from_int((1 << 18) + ulps), -18)
   :among_floats(answer) = place else panic("it's in range")
-  Query { function: :exp, format: :binary16, rounding: mode, min_bits }.classify(answer)
+  Query { function: :exp, format: :binary16, rounding, min_bits }.classify(answer)
 }
 
 test "the threshold includes answers that need just that many bits" {

@@ -81,7 +81,7 @@ pub fn Strides.look(self, line: Line, window: Window) -> Sighting {
 }
 
 // Returns a number of lines, from the first on, that all stay out of the window. It stops at one
-// that needs other strides or a closer look. The search spends most of its time here.
+// that needs other strides or a closer look.
 pub fn Strides.count_clear(self, lines: [Line], window: Window) -> Size {
   claim result <= lines.size, every i in 0..result { stays_out(lines[i], window) }
 

@@ -17,16 +17,16 @@ import masks
 import ./cubics { Cubic, in_turns }
 import ./curves { Curve, StepCount, TooMany, rise_within }
 import ./heights { height_unit }
+import ./proofs/single { Pair, agree, is_within, tiny, u }
 import ./sieve
-import ./single { Pair, agree, is_within, tiny, u }
 
 part farey/batch
 part farey/lanes
-part farey/rounding
 part farey/stretch
 part farey/walk
 part proofs/fractions
 part proofs/lane
+part proofs/lane_bound
 
 // Returns the cubic, or its negative, whichever curves upward. Either is as near to a boundary.
 fn upward(cubic: Cubic) -> Cubic {

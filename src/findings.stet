@@ -3,7 +3,7 @@ import ./cases { Case, NearMiss, Query }
 import ./curves { rise_within }
 import ./formats { Ordinal }
 import ./near_misses { NearMisses }
-import ./rounding { Position }
+import ./places { Position }
 
 pub data Findings<N: NearMisses> {
   // The inputs from `first` up to `end` have been searched.

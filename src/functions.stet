@@ -2,7 +2,7 @@
 import big { Integer }
 import ./ball { Ball }
 import ./formats { Float, Format, Ordinal }
-import ./rounding { Place, Position }
+import ./places { Place, Position }
 import ./series
 import ./short_series { Rate }
 import ./wide { Wide }
@@ -53,7 +53,7 @@ pub fn Base.logarithm(self) -> read Logarithm { logarithms[Int(self)] }
 pub fn Function.answer(self, format: Format, input: Ordinal) -> Answer {
   x = format.decode(input)
   if @obvious_answer(x) is some(answer) { return answer }
-  place = rounding.place_of_estimate(format, @estimate(x)) else return @plain_answer(format, input)
+  place = places.place_of_estimate(format, @estimate(x)) else return @plain_answer(format, input)
   answer_at_place(place)
 }
 
@@ -90,8 +90,8 @@ pub fn Function.plain_answer(self, format: Format, input: Ordinal) -> Answer {
   var bits: Size = first_bits
   loop {
     value = @exact_value(x) else @approximate(x, bits)
-    place = rounding.place(format, value.low(), value.exponent)
-    if value.has_known_sign() and place == rounding.place(format, value.high(), value.exponent) {
+    place = places.place(format, value.low(), value.exponent)
+    if value.has_known_sign() and place == places.place(format, value.high(), value.exponent) {
       return answer_at_place(place)
     }
 
@@ -153,7 +153,7 @@ pub fn Function.exact_candidates(self, format: Format) -> List<Ordinal> {
       Ball.exact(1, n)
     }
 
-    if rounding.place(format, x.center, x.exponent) is :among_floats(at) and at.is_float() {
+    if places.place(format, x.center, x.exponent) is :among_floats(at) and at.is_float() {
       inputs.push(at.down())
     }
   }

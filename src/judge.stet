@@ -4,7 +4,7 @@ import ./formats { Format, Ordinal }
 import ./functions { Answer, Function }
 import ./number_line { Point }
 import ./results { Entry, Value }
-import ./rounding { Position }
+import ./places { Position }
 
 // How a routine should round, and the boundaries at which that changes.
 pub table Mode | boundaries: Rounding {

@@ -1,5 +1,5 @@
 import random
-import ./rounding { Position }
+import ./places { Position }
 
 // The plain version spells out each float afresh.
 pub fn plain_line(

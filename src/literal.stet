@@ -1,8 +1,9 @@
-// Reads the ends of a range exactly, from decimal or from C's hexadecimal notation.
+// Reads a number exactly, from decimal or from C's hexadecimal notation. It's used for the ends of
+// a range, and for every input and result in a log.
 import big { Integer, Nat }
 import system
 import ./formats { Format, Ordinal }
-import ./rounding
+import ./places
 
 // The floats on each side of a number, which are equal if it's a float. One may be infinite.
 pub data Bracket { down: Ordinal, up: Ordinal }
@@ -54,7 +55,7 @@ fn parse_scientific(text: Str, radix: Int, mark: u8, exponent_per_digit: Int) ->
 }
 
 fn bracket(format: Format, mantissa: Nat, exponent: Int) -> Bracket {
-  match rounding.place(format, mantissa.to_integer(), exponent) {
+  match places.place(format, mantissa.to_integer(), exponent) {
     :vanishing => Bracket { down: 0, up: 1 }
     :overflowing => Bracket { down: format.infinity() - 1, up: format.infinity() }
     :among_floats(position) => Bracket { down: position.down(), up: position.up() }

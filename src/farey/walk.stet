@@ -79,8 +79,8 @@ inline fn Level.of(frames: Frames, fractions: Fractions, k: Lane) -> Level {
 // left over for the rounding of `misses`. The error is a cubic in the reach:
 // - Its constant term is the tolerance, and the F64s' rounding of the origin's height.
 // - Its last term bounds the curve's own cubic term, which the frame leaves out.
-// - The other two are for single precision, and the F64s' rounding of the touch. rounding.stet
-//   proves that they're enough for single precision.
+// - The other two are for single precision, and the F64s' rounding of the touch. That they're
+//   enough for single precision is proved in proofs/lane_bound.stet.
 data Bound { radius: F32, reach: F32, error: F32 }
 
 inline fn Bound.of(frames: Frames, k: Lane, inverse: F32, touch: F32) -> Bound {

@@ -4,7 +4,7 @@ import ./formats { Format, Ordinal }
 import ./number_line { Point }
 import ./wide { Wide, mantissa_bits }
 
-part proofs/rounding
+part proofs/places
 
 // A number's place on the line of floats. Every number between two with the same place has it too.
 pub type Place =

@@ -1,4 +1,5 @@
-// What a lane loses to single precision, when it tests a level.
+// A lane's error bound covers what it loses to single precision, when it tests a level. This states
+// that, with what it assumes, and lane.stet has the lemmas.
 part of farey
 
 // A lane's frame before it was rounded to single precision.

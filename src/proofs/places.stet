@@ -1,5 +1,5 @@
 // Why a number's bits give its place.
-part of rounding
+part of places
 
 proof fn same_power(n: Int) {
   claim big.power(2, n) == pow2(n)
