@@ -1,15 +1,15 @@
 import random { Rng }
 import ./cases { Query, Rounding }
-import ./formats { Format }
+import ./curves { draw, planted }
+import ./formats { Format, ordinal_of_one }
 import ./functions { Function }
 import ./heights { Width }
 import ./planner { Planner }
-import ./sieve { draw, planted }
 import ./span { Span }
 import ./taylor { Block }
 
 // Returns a curve of up to 2^stretch_bits stretches, with one step just inside its tolerance.
-pub fn any_curve(edit rng: Rng, stretch_bits: Int) -> Curve {
+fn any_curve(edit rng: Rng, stretch_bits: Int) -> Curve {
   order_bits = 2 + rng.below(21)
   count = 1 + rng.below(1 << min(order_bits + rng.below(stretch_bits + 1), 32))
   c2 = draw(edit rng, 128 - 3 * order_bits)
@@ -301,7 +301,7 @@ test "so is every move along a curve of billions of steps" (seed: u64) {
 
 // Returns the first block of a search that starts at a random input, if it gets a lane.
 fn any_real_curve(edit rng: Rng, function: Function, format: Format) -> Curve? {
-  one = format.max_exponent * format.binade_size()
+  one = ordinal_of_one(format)
   offset = rng.below(1 << rng.below(format.precision))
   middling = one - 8 * format.binade_size() + rng.below(18 * format.binade_size())
   magnitude = [offset, one - offset, one + offset, middling, middling][rng.below(5)]

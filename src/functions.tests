@@ -1,4 +1,5 @@
 import random
+import ./formats { binary64, ordinal_of_one }
 import ./literal
 
 fn answer_at(function: Function, format: Format, text: Str) -> Answer {
@@ -20,9 +21,9 @@ test "the hardest binary64 logarithm, which Lefèvre and Muller found" {
 
 test "the precision rises as far as an input needs" {
   above = position_at(:exp, :binary64, "0x1p-1074")
-  expect above.bits_for_float == 1022 and above.down() == Int(F64(1).bits())
+  expect above.bits_for_float == 1022 and above.down() == binary64(1.0)
   below = position_at(:exp, :binary64, "-0x1p-1074")
-  expect below.bits_for_float == 1022 and below.up() == Int(F64(1).bits())
+  expect below.bits_for_float == 1022 and below.up() == binary64(1.0)
 }
 
 test "exact answers and exact ties" {
@@ -101,7 +102,7 @@ test "two words give the plain answer" (function: Function, format: Format, seed
     offset = rng.below(1 << rng.below(format.precision)) * (1 - 2 * rng.below(2))
     magnitude = match rng.below(4) {
       0 => rng.below(format.infinity())
-      1 => format.max_exponent * format.binade_size() + offset
+      1 => ordinal_of_one(format) + offset
       else => (binade * format.binade_size() + offset).abs()
     }
 

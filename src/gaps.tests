@@ -1,5 +1,5 @@
 import random
-import ./sieve { draw, plain_near_steps, planted }
+import ./curves { draw, gentle_curve, plain_near_steps, planted }
 
 // Returns how many steps survive that aren't near.
 fn check(curve: Curve, near_steps: [Int]) -> Int {
@@ -19,17 +19,8 @@ test "it keeps every near step of any cubic" (cubic: Cubic, count: u8, tolerance
 
 test "it keeps every near step of a gentle curve" (seed: u64) {
   var rng = random.new(seed)
-  count = 1 + rng.below(4000)
-  tolerance = rng.below(1 << (61 - rng.below(20)))
-  bend_bits = 118 - rng.below(30)
-
-  // Half of the slopes are near a simple fraction, where Euclid's algorithm ends early.
-  fraction = i128.max_value() / (1 + rng.below(12)) *% i128(2 * rng.below(12))
-  c1 = fraction +% draw(edit rng, if rng.below(2) == 0 { 127 } else { rng.below(127) })
-  c2 = draw(edit rng, bend_bits)
-  start = Cubic { c0: 0, c1, c2, c3: draw(edit rng, bend_bits - 8 - rng.below(30)) }
-  cubic = planted(edit rng, start, rng.below(count), tolerance)
-  curve = Curve { cubic, count, tolerance }
+  (tolerance_bits, bend_bits) = (61 - rng.below(20), 118 - rng.below(30))
+  curve = gentle_curve(edit rng, tolerance_bits, bend_bits)
   _ = check(curve, plain_near_steps(curve))
 }
 

@@ -2,7 +2,7 @@ import random
 import ./places { Position }
 
 // The plain version spells out each float afresh.
-pub fn plain_line(
+fn plain_line(
   format: Format,
   input: Ordinal,
   answer: Position,

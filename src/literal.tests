@@ -1,3 +1,5 @@
+import ./formats { binary64 }
+
 fn exactly(ordinal: Ordinal) -> Bracket { Bracket { down: ordinal, up: ordinal } }
 fn just_above(ordinal: Ordinal) -> Bracket { Bracket { down: ordinal, up: ordinal + 1 } }
 
@@ -34,5 +36,5 @@ test "a decimal is beside the float that the machine reads" (digits: u64, expone
   text = "{digits}e{Int(exponent) % 350}"
   found = parse(:binary64, text) else panic("it's a number")
   expect found.up - found.down <= 1
-  if text.to_float() is some(nearest) { expect found.down <= Int(nearest.bits()) <= found.up }
+  if text.to_float() is some(nearest) { expect found.down <= binary64(nearest) <= found.up }
 }

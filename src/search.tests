@@ -1,6 +1,6 @@
 import random
 import ./cases { Case, Query, Rounding }
-import ./formats { Format, binary64 }
+import ./formats { Format, binary64, ordinal_of_one }
 import ./functions { Function }
 import ./lines { Lines }
 import ./near_misses { Inputs }
@@ -70,7 +70,7 @@ test "filtering loses nothing on a random range" (
 ) {
   var rng = random.new(seed)
   binades = rng.below(format.precision + 14) - format.precision - 4
-  start = max(format.max_exponent + binades, 0) * format.binade_size()
+  start = max(ordinal_of_one(format) + binades * format.binade_size(), 0)
 
   // Half of the ranges cross from one binade to the next.
   magnitude = start + if rng.below(2) == 0 { rng.below(format.binade_size()) } else { 0 }
@@ -116,7 +116,7 @@ test "skipping flat spans loses no crossing of a boundary" (rounding: Rounding, 
   function = [Function.exp, Function.exp2, Function.exp10][rng.below(3)]
   format = [Format.binary32, Format.binary64][rng.below(2)]
   query = Query { function, format, rounding, min_bits: format.precision - 5 }
-  float = format.max_exponent * format.binade_size() + (1 + rng.below(6)) * (1 - 2 * rng.below(2))
+  float = ordinal_of_one(format) + (1 + rng.below(6)) * (1 - 2 * rng.below(2))
   (low, high) = (input_below(query, float), input_below(query, float + 1))
   if low.sign() != high.sign() or min(low.abs(), high.abs()) < 1000 { return }
 
@@ -134,7 +134,7 @@ test "skipping flat spans loses no crossing of a boundary" (rounding: Rounding, 
 }
 
 test "the hardest binary64 logarithm is found among ten billion inputs" {
-  hardest = ((1023 + 678) << 52) + 0x6_2a88_6136_29b6
+  hardest = binary64(F64(1).ldexp(678)) + 0x6_2a88_6136_29b6
   found = run(
     Query { function: :log, format: :binary64, rounding: :any, min_bits: 55 },
     Span { first: hardest - 7_000_000_000, last: hardest + 3_000_000_000 },

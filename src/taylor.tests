@@ -1,7 +1,7 @@
 import random { Rng }
 import ./ball { Ball }
 import ./cases { Rounding }
-import ./formats { Format }
+import ./formats { Format, binary64, ordinal_of_one }
 import ./functions { Function }
 import ./span { Span }
 
@@ -83,7 +83,7 @@ test "the cubic is within its error bound of the true answers" (
   seed: u64,
 ) {
   var rng = random.new(seed)
-  one = format.max_exponent * format.binade_size()
+  one = ordinal_of_one(format)
   start = one - 8 * format.binade_size() + rng.below(11 * format.binade_size())
   sign = if function.is_logarithm or rng.below(2) == 0 { 1 } else { -1 }
   _ = check_block_at(Query { function, format, rounding, min_bits: 1000 }, sign * start, edit rng)
@@ -132,7 +132,7 @@ test "the error bound holds where answers are subnormal, or about to overflow" {
 test "a logarithm's error bound holds near 1, and for subnormal inputs" {
   (function, format) = (each(Function.log, :log2, :log10), each(Format.binary32, Format.binary64))
   query = Query { function, format, rounding: each(Rounding.all), min_bits: 1000 }
-  one = format.max_exponent * format.binade_size()
+  one = ordinal_of_one(format)
   var rng = random.new(1)
   for bits in 8..format.precision - 1 {
     offset = (1 << bits) + rng.below(1 << bits)
@@ -145,7 +145,7 @@ test "a logarithm's error bound holds near 1, and for subnormal inputs" {
 }
 
 test "a binary64 block of a billion inputs is followed to 32 bits" {
-  first = Int(F64(1.5).bits())
+  first = binary64(1.5)
   block = Block { first, count: 1 << 30, ulp_exponent: -50 }
   query = Query { function: :exp, format: :binary64, rounding: :any, min_bits: 60 }
   expect approximate(query, block) is some(found)
