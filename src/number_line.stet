@@ -53,8 +53,6 @@ pub proof fn needs_just_so_many(x: Point, distance: Int, bits: Int, min_bits: In
   require x.needs(bits, distance), min_bits >= 1
   claim x.needs_at_least(min_bits, distance) == (bits >= min_bits)
 
-  prove distance > 0
-
   if bits >= min_bits { pow2_grows(min_bits, bits) }
 }
 

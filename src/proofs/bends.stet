@@ -29,8 +29,9 @@ proof fn residual_is_bounded(curve: Curve, bend: Bend, radius: Int, center: Int,
     exact_value(cubic, center + d) - exact_value(cubic, center) - exact_slope(cubic, center) * d
   claim bend.low * radius * radius <= residual <= bend.high * radius * radius
 
-  // The residual is d^2 times a factor that's between the bend's two ends.
   spec factor = cubic.c2 + cubic.c3 * (3 * center + d)
+
+  // The residual is d^2 times a factor that's between the bend's two ends.
   prove residual == factor * (d * d)
   prove bend.low <= factor <= bend.high
   prove 0 <= d * d <= radius * radius

@@ -11,8 +11,9 @@ proof fn stride_equation(stride: Int, line: Line, window: Window, t: Int) {
     stride * y - rise * t == wrapped(stride * line.value)
   }
 
-  // The slope cancels, and only whole turns are left.
   spec k = whole_turns(stride * line.slope) * t - stride * whole_turns(line.value + line.slope * t)
+
+  // The slope cancels, and only whole turns are left.
   prove stride * y - rise * t == stride * line.value + (1 << 64) * k
 }
 
@@ -47,8 +48,7 @@ proof fn cross_is_small(u: Int, v: Int, line: Line, window: Window, max_rise: In
   stride_equation(v, line, window, t)
 
   // In q times the first equation minus p times the second, t cancels.
-  prove u * y - p * t == wrapped(u * line.value)
-  prove v * y - q * t == wrapped(v * line.value)
+  prove u * y - p * t == wrapped(u * line.value), v * y - q * t == wrapped(v * line.value)
   prove q * wrapped(u * line.value) - p * wrapped(v * line.value) == (u * q - v * p) * y
   product_bound(u, q, u.abs(), max_rise)
   product_bound(v, p, v.abs(), max_rise)

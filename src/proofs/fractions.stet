@@ -9,9 +9,10 @@ proof fn none_between(low: (Int, Int), high: (Int, Int), slope: Int, p: Int, q: 
 
   prove (p << 64) * high.1 <= q * slope * high.1, q * (high.1 * slope) < q * (high.0 << 64)
 
-  // It's made of `above_low` times the higher neighbor, and `below_high` times the lower.
   spec above_low = p * low.1 - low.0 * q
   spec below_high = high.0 * q - p * high.1
+
+  // It's made of `above_low` times the higher neighbor, and `below_high` times the lower.
   prove above_low * high.1 + below_high * low.1 == q
 }
 

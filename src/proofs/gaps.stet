@@ -116,8 +116,6 @@ proof fn made_of_strides(gaps: Gaps, slope: Int, run: Int, rise: Int, ups: Int, 
   claim rise == ups * gaps.up - downs * gaps.down
 
   same_multiple(-gaps.down, gaps.down_stride * slope, run)
-  same_multiple(rise, run * slope, gaps.up_stride)
-  same_multiple(rise, run * slope, gaps.down_stride)
   prove ups * (1 << 64) == run * gaps.down + rise * gaps.down_stride
   prove downs * (1 << 64) == run * gaps.up - rise * gaps.up_stride
   spec determinant = gaps.up_stride * gaps.down + gaps.down_stride * gaps.up
@@ -141,7 +139,6 @@ proof fn going_back_ends_on_line(gaps: Gaps, line: Line, up_part: Int, down_part
 
   spec height = line.value + ups * gaps.up - downs * gaps.down
   spec determinant = gaps.up_stride * gaps.down + gaps.down_stride * gaps.up
-  prove determinant == 1 << 64
   prove up_part * gaps.up - down_part * gaps.down
     == (gaps.up - line.value) * determinant - (height - line.value) * (1 << 64)
   prove up_part * gaps.up - down_part * gaps.down == (gaps.up - height) * (1 << 64)
@@ -228,8 +225,9 @@ proof fn near_step_is_kept(
   // The bend is small, so it hasn't wrapped around.
   prove exact_bend == local.c2
 
-  // The cubic is its tangent, its parabola and its term in t^3.
   spec target = exact_value(curve.cubic, center + d)
+
+  // The cubic is its tangent, its parabola and its term in t^3.
   prove target == value - fit.lift + slope * d + exact_bend * (d * d) + curve.cubic.c3 * d * d * d
   product_bound(curve.cubic.c3, d, curve.cubic.c3.abs(), radius)
   product_bound(curve.cubic.c3 * d, d, curve.cubic.c3.abs() * radius, radius)
@@ -251,8 +249,6 @@ proof fn near_step_is_kept(
     spec parabola = Parabola.of(local, fit, allowed)
     spec raised = height_of(value + raise * (1 << 64)) + tangent.slope * d
     spec estimate = ((local.c2 * (d * d)) >> 64) + height - parabola.lift
-    prove is_same_height(parabola.lift, (fit.lift >> 64) + fit.window.width)
     prove is_same_height(estimate, raised)
-    prove wrapped(estimate) == wrapped(raised)
   }
 }

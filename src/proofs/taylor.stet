@@ -14,7 +14,6 @@ proof fn height_gives_bits(x: Point, far: Int, scale_bits: Int, low: Int, high: 
   pow2_is_shift(scale_bits + 1)
   pow2_of_sum(bits, width - 1)
   prove least * x.ulp <= far * (1 << scale_bits) < 2 * least * x.ulp
-  prove 2 * x.ulp * least <= far * pow2(bits) * least < 4 * x.ulp * least
 }
 
 // A number that's less than half an ulp from a boundary is between the floats beside that.
