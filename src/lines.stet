@@ -2,6 +2,7 @@
 //
 // Neighboring floats differ only in their last digits. So a line is copied from an earlier one, and
 // just those digits are worked out.
+import hint
 import ./cases { Boundary, NearMiss }
 import ./formats { Format, Ordinal }
 import ./near_misses { NearMisses }
@@ -125,6 +126,9 @@ inline fn Lines.key(self, float: Ordinal) -> Int { (float.abs() >> @last_bits) ^
 
 // Spells out each float, and keeps the result as the template.
 fn Lines.write_afresh(edit self, miss: NearMiss) {
+  // Inlined, this would take registers from the usual case, and slow a long list down.
+  hint.no_inline()
+
   floats = [miss.input, miss.down + Int(miss.rounds_up), miss.down, miss.down + 1]
   var text = "near ", template = Template { keys: (@key(miss.input), @key(miss.down)) }
   for i, float in floats {
