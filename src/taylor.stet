@@ -218,8 +218,9 @@ fn threshold_bits(query: Query) -> Int {
   max(65 - query.min_bits + boundaries_per_ulp_bits(query), 0)
 }
 
-// Returns none if the cubic wouldn't rule out enough inputs.
-pub fn approximate(query: Query, block: Block) -> Approximation? {
+// Returns none if the cubic wouldn't rule out enough inputs. It's inline to save copying its result
+// for each block.
+pub inline fn approximate(query: Query, block: Block) -> Approximation? {
   claim if result is some(found) {
     found.query == query and found.first == block.first and found.curve.count == block.count
   }
