@@ -5,9 +5,9 @@
    or when its near misses would all be beyond `--limit`.
 2. Every float in the range is searched, and none outside it. The list is the one that checking each
    input individually would give: the same inputs, in rising order, once each.
-3. `--limit N` leaves out near misses and nothing else. The list has exactly the first N of them, and
-   says that more were left out just when there were more. The rest of the range is still searched
-   for exact answers, ties and inputs that are out of range.
+3. `--limit N` leaves out near misses and nothing else. The list has exactly the first N of them,
+   and says that more were left out just when there were more. The rest of the range is still
+   searched for exact answers, ties and inputs that are out of range.
 4. An exactly representable answer is always listed, whatever the options, and never among the near
    misses.
 5. Every answer that's printed is correctly rounded, and its count of extra bits is exact.
@@ -27,8 +27,6 @@
   if its answer vanishes, or if its answer overflows. An answer vanishes if it's below a quarter of
   the smallest subnormal. It overflows if it's at least the power of two after the largest float,
   and that power of two counts as a float boundary for the answers below it.
-- An ulp is the gap between the two floats that the true answer lies between, and a boundary is one
-  of those two or their midpoint. Subnormal answers use the subnormal gap.
 - Ties are listed whatever `--bits` is, and a tie's nearest float is the even one. But under
   `--rounding directed`, a midpoint is an ordinary answer that needs 1 extra bit.
 - An answer that's equally far from both kinds of boundary says `midpoint`.

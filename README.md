@@ -1,10 +1,126 @@
 # hardround
 
-Finds the inputs whose exponential or logarithm is hardest to round, and prints them with their
-correct answers, as test cases for a math library. It skips nearly all inputs by Lefèvre's method,
-and lists just what checking each one would. It then judges a routine's results for them.
+hardround helps you test whether a math library rounds its exponentials and logarithms correctly. A
+routine that's slightly too imprecise gives the right result for almost every input, so random tests
+rarely catch it. hardround finds the few inputs that are hardest to round, and prints them with
+their correct answers. You run your routine on those inputs, and hardround then judges its results.
 
-Build it with `stet release -o out/hardround`, and then:
+## The words it uses
+The true answer for an input nearly always lies between two neighboring floats, and a routine has to
+choose one of them.
+- An **ulp** (a unit in the last place) is the gap between those two floats, even if they're
+  subnormal.
+- A **boundary** is a point at which the right choice changes. When rounding to nearest, it's the
+  midpoint between the two floats. When rounding down, up or toward zero, which are called the
+  directed roundings, the floats themselves are the boundaries.
+- An answer needs n **extra bits** if it's at least 2^-n ulp from the boundary, but less than twice
+  that. So a routine whose error is below 2^-n ulp is sure to be on the right side.
+- A **near miss** is an input whose answer is very close to a boundary, without being on it. You say
+  how close, by the number of extra bits that it has to need.
+- An **exact answer** is exactly a float, as log2(8) is. A **tie** is exactly a midpoint, as 10^23
+  is in binary64. These are listed apart from the near misses.
+- An input is **out of range**, and isn't listed, if its answer is undefined, or is too large or too
+  small for the format. NOTES.md gives the exact limits, and the other fine points.
+
+## From search to verdict
+This example tests a small binary32 routine for exp. It needs sh or bash, and a C compiler. First
+build hardround, with `stet release -o out/hardround`.
+
+**1. Search** for the inputs from 0.5 to 1 that need at least 23 extra bits to round to nearest:
+
+    $ search="--format binary32 --from 0.5 --to 1 --bits 23 --rounding nearest"
+    $ out/hardround exp $search > list.txt
+    hardround: inputs 8388609, out of range 0, evaluated 17, near misses 4, exact answers 0, exact ties 0
+    $ cat list.txt
+    # exp in binary32, from 0x1.000000p-1 to 0x1.000000p+0, nearest rounding, at least 23 extra bits
+    # Near misses: input nearest down up extra_bits boundary
+    near 0x1.66344ap-1 0x1.01a96ep+1 0x1.01a96cp+1 0x1.01a96ep+1 23 midpoint
+    near 0x1.b78498p-1 0x1.2e02d6p+1 0x1.2e02d6p+1 0x1.2e02d8p+1 25 midpoint
+    near 0x1.c0c9b0p-1 0x1.338766p+1 0x1.338764p+1 0x1.338766p+1 23 midpoint
+    near 0x1.eca4f6p-1 0x1.4f0838p+1 0x1.4f0836p+1 0x1.4f0838p+1 23 midpoint
+    # Exact answers: input answer
+    # Exact ties: input nearest down up
+
+Of eight million inputs, four are that hard. Each line gives the input, its answer rounded to
+nearest, down and up, the extra bits that it needs, and the kind of boundary that it's near. Floats
+are in C's hexadecimal notation, which is exact.
+
+**2. Run the routine** on each input, and log the input and its result. Save this as run.c. Its
+routine stops its series too early, and you can later put your own in its place.
+
+```c
+#include <stdio.h>
+
+static float short_exp(float x) {
+  double sum = 1;
+  for (int n = 11; n >= 1; n--) sum = 1 + sum * x / n;
+  return sum;
+}
+
+int main(void) {
+  float x;
+  while (scanf("%a", &x) == 1) printf("%a %a\n", x, short_exp(x));
+}
+```
+
+    $ cc run.c -o run
+    $ awk '!/^#/ { print $2 }' list.txt | ./run > results.txt
+
+**3. Judge** the log. Give the same search again, so that a log that was cut short can't pass:
+
+    $ out/hardround exp --judge results.txt $search
+    wrong 0x1.66344ap-1 0x1.01a96cp+1 0x1.01a96ep+1 1 23
+    wrong 0x1.c0c9b0p-1 0x1.338764p+1 0x1.338766p+1 1 23
+    wrong 0x1.eca4f6p-1 0x1.4f0836p+1 0x1.4f0838p+1 1 23
+    hardround: results 4, wrong 3, missing 0, listed 4
+    $ echo $?
+    3
+
+The routine got three of the four wrong. Each line gives the input, the routine's result, the right
+result, how many floats apart those are, and the extra bits that were needed. A log that has only
+the one right result fails too:
+
+    $ sed -n 2p results.txt | out/hardround exp --judge - $search
+    missing 0x1.66344ap-1
+    missing 0x1.c0c9b0p-1
+    missing 0x1.eca4f6p-1
+    hardround: results 1, wrong 0, missing 3, listed 4
+
+## How far you can trust it
+A search is meant to list just what checking each input would, though it skips nearly all of them.
+It follows the function with a simple curve whose error is bounded, and one of three *filters* rules
+out the inputs at which that curve is far from a boundary. It works out the answers for the rest.
+
+No proof covers a whole run. Stet proves some of the parts for every input, and the rest are tested.
+
+**These parts are proved.**
+- Given the true value of an answer, its roundings and its extra bits are right, and so is the
+  decision whether to list it.
+- Two of the three filters keep every input at which the curve is near a boundary.
+- The range is cut into pieces with no gap or overlap. Within a piece, each section's inputs are in
+  rising order, once each.
+- A limit keeps exactly the first N of the near misses that are found, and every exact answer and
+  tie that's found.
+- Given the answer for an input, a result is called wrong exactly when it isn't the right one.
+- A verdict is a pass just when no result was called wrong and, with a search, at least one input
+  was counted as listed and none as missing.
+
+**These parts are only tested.**
+- **That the third filter, the vector filter, loses nothing is only tested.** It makes most of a
+  large search's skips.
+- **The error bounds are only tested,** both for the curves and for the series that work out the
+  answers. Every skip and every near miss's answer depends on them.
+- It's only tested that every exact answer and tie is found, and that nothing is listed which
+  shouldn't be.
+- Reading the command line and the log, passing data between the proved parts, and printing are only
+  tested.
+
+The tests compare whole lists with checking each input, with an independent program in Python, and
+with published hard cases. [The last section](#the-proofs-and-tests-in-detail) says just where each
+proof stops.
+
+## Searching
+This searches 2^44 inputs in binary64, for both kinds of boundary:
 
     $ out/hardround exp --from 1 --to 0x1.01p0 --bits 46
     # exp in binary64, from 0x1.0000000000000p+0 to 0x1.0100000000000p+0, any rounding, at least 46 extra bits
@@ -25,38 +141,18 @@ Build it with `stet release -o out/hardround`, and then:
 | `--limit N` | List only the first N near misses |
 | `--exhaustive` | Check each input, until `--limit` cuts the list off. Beyond that it needn't, and finds exact answers and ties as any search does. The list is the same, and it takes 2 µs an input on each core |
 
-A near miss has its answer rounded to nearest, down and up. It needs n extra bits if it's at least
-2^-n ulp from the boundary, but less than twice that. So a routine whose error is below 2^-n ulp is
-sure to be on the right side. Answers that are exactly a float, or exactly a midpoint, have their
-own sections. The last line is a summary, on standard error. The exit code is 2 for a bad command
-line, and 1 if the list couldn't be written. Giving any option but `--exhaustive` twice makes a bad
+The last line is a summary, on standard error. The exit code is 0 if the list was written, 1 if it
+couldn't be, and 2 for a bad command line. Giving any option but `--exhaustive` twice makes a bad
 command line, even with the same value.
 
 Near zero, exp is so close to 1 that every input is a near miss of that float. Use `--rounding
 nearest` to leave those out, as in this search of all of binary32:
 
-    $ out/hardround exp --format binary32 --from -1e39 --to 1e39 --bits 28 --rounding nearest
+    out/hardround exp --format binary32 --from -1e39 --to 1e39 --bits 28 --rounding nearest
 
-That and the first example each take a few hundredths of a second.
+Both of these searches take a few hundredths of a second.
 
-## Time and memory
-These are for a release on four cores with AVX-512, with the output discarded.
-
-| Command | Time | Memory |
-|-|-|-|
-| `hardround exp --from 1 --to 2 --bits 50` | 5 to 7 s for its 2^52 inputs, and up to 15 s on a busy machine | 4 MB |
-| `hardround exp --from 700 --to 704 --bits 50` | 3 to 4 s for its 2^45 inputs | 4 MB |
-| `hardround exp --from 0x1p-34 --to 0x1p-30 --bits 20` | A very long list, at about 60 million lines a second | 65 to 75 MB after 15 s, and 83 MB after five minutes |
-
-A search is slower where the function curves more for each input, as in the second row. With only
-AVX2, one like the first takes twice as long. Where every answer needs the long series, as exp's do
-below about 2^-110, a list comes out at one or two million lines a second.
-
-For a long list, allow 100 MB on four cores. The third row took the most of two dozen that were
-tried. Its memory levels off with time, but grows with the number of cores: it took 9 MB on one, and
-38 MB on two.
-
-## A limit on a long list
+### A limit on a long list
 A low `--bits` can give trillions of near misses. `--limit N` prints the first N, and adds a line if
 there were more:
 
@@ -77,35 +173,8 @@ range. `near misses` counts those that were printed, and the exit code is 0 eith
 A search goes on until it knows whether there were more. So if there are no more, it takes as long
 as it would with no limit.
 
-## From search to verdict
-This tests a C library's `expf`. First search, and keep the list's inputs:
-
-    $ search="--format binary32 --from -1e39 --to 1e39 --bits 28 --rounding nearest"
-    $ out/hardround exp $search | awk '!/^#/ { print $2 }' > inputs.txt
-
-Then run the routine on each, and log the input and its result:
-
-    $ cat run.c
-    #include <math.h>
-    #include <stdio.h>
-    int main(void) {
-      float x;
-      while (scanf("%a", &x) == 1) printf("%a %a\n", x, expf(x));
-    }
-    $ cc run.c -o run -lm && ./run < inputs.txt > results.txt
-
-Judge the log, with the same search, so that one that was cut short can't pass:
-
-    $ out/hardround exp --judge results.txt $search
-    wrong -0x1.d2259ap+3 0x1.fa6634p-22 0x1.fa6636p-22 1 29
-    wrong -0x1.c1c4b8p-10 0x1.ff1f50p-1 0x1.ff1f4ep-1 1 28
-    hardround: results 7, wrong 2, missing 0, listed 7
-    $ head -n 5 results.txt | out/hardround exp --judge - $search
-    wrong -0x1.d2259ap+3 0x1.fa6634p-22 0x1.fa6636p-22 1 29
-    wrong -0x1.c1c4b8p-10 0x1.ff1f50p-1 0x1.ff1f4ep-1 1 28
-    missing 0x1.fdff02p-17
-    missing 0x0p+0
-    hardround: results 5, wrong 2, missing 2, listed 7
+## Judging
+Give the function and any `--format` as for a search, and these options:
 
 | Argument | Meaning |
 |-|-|
@@ -145,119 +214,160 @@ and the line before says `hardround: the search lists no input`.
 | 2 | The command line is bad, or the file is unreadable, has no results or has a bad line. Nothing goes to standard output |
 | 1 | The report couldn't be written |
 
-`--help` prints the help and exits with 0, even beside `--judge`. That isn't a verdict, and it has no
-summary.
+`--help` prints the help and exits with 0, even beside `--judge`. That isn't a verdict, and it has
+no summary.
 
-On four cores, a million binary64 results take about 0.2 s, or 0.7 s in decimal. Each wrong result
-takes about 50 bytes until the file ends, and with a search each distinct input takes about 30.
+## Time and memory
+These are for a release on four cores with AVX-512, with the output discarded.
+
+| Command | Time | Memory |
+|-|-|-|
+| `hardround exp --from 1 --to 2 --bits 50` | 5 to 7 s for its 2^52 inputs, and up to 15 s on a busy machine | 4 MB |
+| `hardround exp --from 700 --to 704 --bits 50` | 3 to 4 s for its 2^45 inputs | 4 MB |
+| `hardround exp --from 0x1p-34 --to 0x1p-30 --bits 20` | A very long list, at about 60 million lines a second | 65 to 75 MB after 15 s, and 83 MB after five minutes |
+
+A search is slower where the function curves more for each input, as in the second row. With only
+AVX2, one like the first takes twice as long. Where every answer needs the long series, as exp's do
+below about 2^-110, a list comes out at one or two million lines a second.
+
+For a long list, allow 100 MB on four cores. The third row took the most of two dozen that were
+tried. Its memory levels off with time, but grows with the number of cores: it took 9 MB on one, and
+38 MB on two.
+
+With `hardround exp --judge FILE`, a million binary64 results take about 0.2 s, or 0.7 s in decimal.
+Each wrong result takes about 50 bytes until the file ends, and with a search each distinct input
+takes about 30.
 
 ## How it works
-1. The range is cut into jobs in which inputs and boundaries are evenly spaced (src/planner.stet).
-   They run on all cores, and are printed in order (src/search.stet). Beyond a limit
-   (src/quota.stet), the rest is planned again, with just the inputs whose answers may be exact or
-   ties left to evaluate.
-2. A job is cut into blocks (src/examiner.stet). Each is approximated by a 128-bit fixed-point
-   cubic, with an error bound (src/taylor.stet).
-3. The cubic is approximated by a line on each short stretch, and Euclid's steps rule the stretch
-   out or leave a few inputs. Three filters do that:
-   - Where near misses are rare, 64 blocks are searched side by side in vector lanes. One of
-     Euclid's steps gives the next stretch, whose line has a fraction as its slope. That rules out
-     over half of the stretches. The rest leave evenly spaced inputs, which are kept only where the
-     curve is at their height (src/farey.stet).
-   - Otherwise, Euclid's algorithm finds the gaps between the inputs at which a line is near a
-     boundary, and the search hops from one to the next (src/gaps.stet).
+src/options.stet reads the command line. src/report.stet then prints a search's list, or
+src/judging.stet prints a verdict. Both get the list from src/case_list.stet, and it's found like
+this, by Lefèvre's method.
+1. The range is cut into *jobs*, in which inputs and boundaries are evenly spaced
+   (src/planner.stet). They run on all cores, and their findings are passed on in order
+   (src/search.stet). Beyond a limit (src/quota.stet), the rest is planned again, with just the
+   inputs whose answers may be exact or ties left to evaluate.
+2. A job is cut into *blocks* (src/examiner.stet), whose inputs are called *steps*. Each block is
+   approximated by a 128-bit fixed-point cubic, with an error bound (src/taylor.stet). That bound
+   and `--bits` give the *tolerance*, which is how near to a boundary the cubic has to be for a step
+   to need a closer look (src/curves.stet).
+3. The cubic is approximated by a line on each short *stretch*, and Euclid's algorithm rules the
+   stretch out or leaves a few inputs. Three filters do that.
+   - Where near misses are rare, the vector filter searches 64 blocks side by side, one in each
+     vector *lane* (src/farey.stet). Euclid's algorithm gives a lane its next stretch, whose line
+     has a fraction as its slope. The boundaries are then at evenly spaced *levels* above the line,
+     and that rules out over half of the stretches. The rest leave evenly spaced inputs, which are
+     kept only where the curve is at their level. A lane works in floats, with their rounding added
+     to its error bound. To keep them small, it takes a new *frame* of reference every few *moves*.
+   - Otherwise, the three-gap filter finds the gaps between the inputs at which a line is near a
+     boundary, and hops from one to the next (src/gaps.stet).
    - The plain sieve takes the curves and stretches that suit neither (src/sieve.stet,
      src/euclid.stet). It's also what the other two are tested against.
-4. Survivors are evaluated by multiword series, with more bits until both ends of the error bound
-   round the same way. The block's cubic is tried first, then a series in two words
-   (src/short_series.stet), and then series of any length (src/series.stet).
+4. The inputs that are left are evaluated with more and more bits, until both ends of the error
+   bound round the same way (src/places.stet). The block's cubic is tried first, then a series in
+   two words (src/short_series.stet), and then series of any length (src/series.stet).
 
 Results are read a megabyte at a time (src/results.stet), and judged by those same series, on all
 cores (src/judge.stet, src/verdict.stet). A search then looks up its inputs among them
-(src/missing.stet).
+(src/coverage.stet).
 
-## What's proved
-No single proof says that the list is right. These cover its parts, and each says where it stops.
-They're about calls that return. Overflow and indexes are checked at run time. The claims and the
-code share each format's sizes and the value of each float (src/formats.stet), which are only
-tested.
+Claims are beside the code that they're about, and the longer proofs are in src/proofs/. To check a
+change, run `stet prove --thorough` and `stet test --thorough --scripts`.
 
-**Skipping inputs**
+## The proofs and tests in detail
+This section is for programmers, and uses the words of the one above. The proofs are about calls
+that return. Overflow and indexes are checked at run time. The claims and the code share each
+format's sizes and the value of each float (src/formats.stet), which are only tested.
+
+### Skipping inputs
+These are proved.
 - The plain sieve and the three-gap filter lose nothing. For any cubic and tolerance, a list that
   either returns has every step at which the cubic is within that tolerance of a boundary, in order,
   once each. The plain sieve's has no others. Either may instead say that there are too many steps,
   and the job is then cut in two.
-- **That the vector filter loses nothing is only tested, and it makes most of a large search's
-  skips.** Three things about it are proved:
-  - Each step that it reports is near a boundary, and they're in order, once each.
-  - Its search for a lane's first fraction finds the last one that's at most the slope.
-  - When a lane works out a level's height and where its steps are, the lane's error bound covers
-    the difference between single and double precision (src/proofs/lane_bound.stet). That takes the
-    lane's numbers to be in their usual ranges, and the rest of the bound to cover the tolerance,
-    the cubic term and double precision's own error. Those are only tested, and so are the move to
-    the next fraction, the last comparison in `misses`, and all the work in double precision.
+- Each step that the vector filter reports is near a boundary, and they're in order, once each. Its
+  search for a lane's first fraction finds the last one that's at most the slope.
+- When a lane works out a level's height and where its steps are, its error bound covers the
+  difference between single and double precision (src/proofs/lane_bound.stet). That assumes that the
+  lane's numbers are in their usual ranges, and that the rest of the bound covers the tolerance, the
+  cubic term and double precision's own error.
 - If a cubic is within its error bound of an answer, and that answer is a near miss or a tie, then
-  its step is within the tolerance. **The error bound itself is only tested.**
+  its step is within the tolerance.
 - The planner skips a span as out of range only if both its ends are, in the same way. It skips one
   as flat only if no number between its ends' answers would be listed. It has one filtered only if
   its inputs are evenly spaced, within a run whose ends' answers have one sign and one ulp. It skips
   one as beyond the limit only if it has been told to stop hunting, and both its ends are in range.
   All four rely on each function being increasing, which is taken from mathematics.
-- A job is skipped whole only if it's marked to be, or if its own ends show it to be flat in the
-  same way. That a job's halves keep the planner's mark is only tested.
+- A job is skipped whole only if it's marked to be, or if its own ends show it to be flat.
 - The planner has a list of the inputs whose answers may be exact or ties. It marks each of them to
-  be evaluated, and never skipped or filtered, even beyond the limit. That the list is complete is
-  only tested.
+  be evaluated, and never skipped or filtered, even beyond the limit.
 
-**Each input once, in order**
+These are only tested.
+- The vector filter loses nothing. That includes the two assumptions above, the move to the next
+  fraction, the last comparison in `misses`, and all the work in double precision.
+- Each cubic is within its error bound.
+- A job's halves keep the planner's mark.
+- The planner's list has every input whose answer is exact or a tie.
+
+### Making the list
+These are proved.
 - Jobs, their halves and their blocks each begin where the last one ended. They cover just what they
   were cut from, unless a job says that it was cut short. Even then, the parts whose findings a
-  search accepts are consecutive, and make up its range. Handing them on is only tested.
+  search accepts are consecutive, and make up its range.
 - Within each part, the cases of each kind are for inputs in that part, in rising order, once each.
 - Each input that's to be evaluated, and each step that a block's filter leaves, is looked at. If
   the answer that's found for it should be listed, it's added to the right list. Adding a case, or
-  joining two parts' lists, loses none. **That nothing else is added is only tested.** So are giving
-  each block's curve to a filter and its steps to that code, and printing the lists.
-
-**The limit**
+  joining two parts' lists, loses none.
 - Of the near misses that the search finds, exactly the first N are chosen for the list, or all of
   them if there's no limit. It's recorded that some were left out just when more than N were found.
   Every exact answer and tie that's found is kept.
-- The rest is only tested: reading N and passing it on, stopping the hunt at the right time, and
-  printing the chosen lines, `# More near misses were left out` and the summary.
 
-**Answers**
+These are only tested.
+- Nothing else is added to the lists.
+- Each block's curve is given to a filter, the filter's steps are passed on to be looked at, and
+  each part's findings are handed on.
+- N is read and passed on, and the hunt stops at the right time.
+- The chosen lines, `# More near misses were left out` and the summary are printed rightly.
+
+### Answers
+These are proved.
 - Given an exact number, its roundings and extra bits are the ones that this page defines, and it's
   out of range just when NOTES.md says so. What's read off a two-word estimate is right for every
-  number within that estimate's error. **The series and their error bounds are only tested.** So are
-  the loop that adds bits until both ends of the bound agree, and the answers that need no series:
-  exact ones, a huge input's exponential and the logarithm of a number that isn't positive.
+  number within that estimate's error.
 - Such a number is classed as exact, a tie or a near miss just when it is one, so none with enough
   extra bits is left out. A near miss gets the nearest boundary that counts.
-- A near miss that's read off the cubic, as most of a long list's are, has the right roundings,
-  boundary and extra bits for every answer within the cubic's error bound, and passes the threshold
-  just when that answer does. Which boundary the cubic is near is found in floats, and only tested.
+- Most of a long list's near misses are read off the cubic. Given the boundary that the cubic is
+  near, such a near miss has the right roundings, kind of boundary and extra bits for every answer
+  within the cubic's error bound. It passes the threshold just when that answer does.
 
-**Judging**
+These are only tested.
+- The series and their error bounds are right, and so is the loop that adds bits until both ends of
+  the bound agree.
+- The answers that need no series are right. They're the exact ones, a huge input's exponential and
+  the logarithm of a number that isn't positive.
+- The boundary that the cubic is near, which is found in floats, is the right one.
+- Numbers are read and printed exactly.
+
+### Verdicts
+These are proved.
 - Given the answer that's found for an input, a result is called wrong exactly when it isn't that
   answer rounded in the mode, or what NOTES.md gives for one that's out of range. The RIGHT that
-  goes with it is that result. **That the answer is the true one is only tested, as above.**
+  goes with it is that result.
 - A result that passes is less than an ulp from an answer that's in range, and never on the side
   that its mode forbids. Under `nearest` it's within half an ulp. -0 never passes, and `nan` passes
   only for a logarithm of a negative number.
 - Of the results that are handed to the verdict, each is counted, and just the wrong ones are kept,
   in order. The verdict's exit code is 0 just when none is wrong and, with a search, the count of
   listed inputs is at least one and the count of missing inputs is zero.
-- With no `--limit`, each near miss, exact answer and tie that the search finds adds one to the
-  listed count, and the missing count is zero just when each has a result. With one, that's still
-  proved of exact answers and ties. **That just the first N near misses are counted and need results
-  is only tested.**
-- Reading the command line and the file, passing the results, the search's findings and the two
-  counts to that code, OFF, HARDNESS and printing the report are only tested. So is the list itself,
-  wherever this page says so.
+- Each near miss, exact answer and tie that's handed on from the list adds one to the listed count.
+  The missing count is zero just when each of them has a result.
 
-## What's only tested
-Everything that's named above, and reading and printing numbers.
+These are only tested.
+- The answer that's found is the true one, and the list is right, wherever this page says so above.
+- The command line and the file are read rightly. The results, the list and the two counts are
+  passed to the proved code.
+- OFF and HARDNESS are right, and the report is printed rightly.
+
+### How it's tested
 - The vector filter is compared with the plain sieve, on curves with a step planted at the edge of
   the tolerance. Each of a lane's frames and moves is also compared with the exact cubic, at its
   stretch's ends, to check its error bounds, its fractions and the ranges that the proof assumes.
