@@ -2,7 +2,6 @@
 //
 // Neighboring floats differ only in their last digits. So a line is copied from an earlier one, and
 // just those digits are worked out.
-import hint
 import ./cases { Boundary, NearMiss }
 import ./formats { Format, Ordinal }
 import ./near_misses { NearMisses }
@@ -124,11 +123,9 @@ inline fn Lines.write(edit self, miss: NearMiss) {
 // all flipped for a negative float, since `float >> 63` is then all ones.
 inline fn Lines.key(self, float: Ordinal) -> Int { (float.abs() >> @last_bits) ^ (float >> 63) }
 
-// Spells out each float, and keeps the result as the template.
-fn Lines.write_afresh(edit self, miss: NearMiss) {
-  // Inlined, this would take registers from the usual case, and slow a long list down.
-  hint.no_inline()
-
+// Spells out each float, and keeps the result as the template. It's `simd` so that it isn't
+// inlined, which would take registers from the usual case, and slow a long list down.
+simd fn Lines.write_afresh(edit self, miss: NearMiss) {
   floats = [miss.input, miss.down + Int(miss.rounds_up), miss.down, miss.down + 1]
   var text = "near ", template = Template { keys: (@key(miss.input), @key(miss.down)) }
   for i, float in floats {
