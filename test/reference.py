@@ -4,6 +4,7 @@
 The reference takes each input in turn, gets 120 digits of its answer from Python's decimal module,
 and rounds them with exact fractions.
 """
+import functools
 import math
 import os
 import random
@@ -29,6 +30,7 @@ def decode(format, ordinal):
     return -value if ordinal < 0 else value
 
 
+@functools.cache
 def true_answer(function, x):
     """Returns None where the answer is undefined or is far out of range."""
     if function.startswith("log"):
